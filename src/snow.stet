@@ -1,0 +1,88 @@
+// Keeps the books on snow. Other modules decide where snow goes, but they can only move it through
+// these methods, so no rule for wind or digging can make or lose any.
+
+// A depth of snow on one cell, in micrometres. All cells are the same size and all snow has the
+// same density, so this measures volume too. Whole numbers keep the books exact.
+pub type Amount = Int where it >= 0
+
+// Each list has an entry for each cell of the map.
+pub type Snow {
+  pub readonly loose: List<Amount>,
+  pub readonly hard: List<Amount>,
+  pub readonly air: List<Amount>,
+  pub readonly fallen: Amount = 0,
+  pub readonly blown_in: Amount = 0,
+  pub readonly carried_off: Amount = 0,
+}
+  claim @hard.size == @loose.size and @air.size == @loose.size
+  // All snow is lying, airborne or carried off the map.
+  claim @loose.sum() + @hard.sum() + @air.sum() + @carried_off == @fallen + @blown_in
+
+// Where the snow came from and where it is now.
+pub data Balance { fallen: Int, blown_in: Int, lying: Int, airborne: Int, carried_off: Int }
+
+// Returns a map with no snow on it.
+pub fn Snow.new(cell_count: Size) -> Snow {
+  bare = List.filled(cell_count, Amount(0))
+  Snow { loose: bare, hard: bare, air: bare }
+}
+
+pub fn Snow.depth(self, cell: Int) -> Amount { @loose[cell] + @hard[cell] }
+
+// Counts the lying and airborne snow afresh, cell by cell.
+pub fn Snow.balance(self) -> Balance {
+  claim result.lying + result.airborne + result.carried_off == result.fallen + result.blown_in
+
+  Balance {
+    fallen: @fallen,
+    blown_in: @blown_in,
+    lying: @loose.sum() + @hard.sum(),
+    airborne: @air.sum(),
+    carried_off: @carried_off,
+  }
+}
+
+// Lays the same depth of new snow on every cell.
+pub fn Snow.fall(edit self, depth: Amount) {
+  claim @fallen == old @fallen + depth * @loose.size
+
+  for cell in 0..@loose.size {
+    @loose[cell] += depth
+    @fallen += depth
+  }
+}
+
+pub fn Snow.lift(edit self, cell: Int, amount: Amount) {
+  @loose[cell] -= amount
+  @air[cell] += amount
+}
+
+pub fn Snow.deposit(edit self, cell: Int, amount: Amount) {
+  @air[cell] -= amount
+  @loose[cell] += amount
+}
+
+// Moves airborne snow. An end that's none is beyond the edge of the map.
+pub fn Snow.carry(edit self, from: Int?, to: Int?, amount: Amount) {
+  if from is some(cell) { @air[cell] -= amount } else { @blown_in += amount }
+  if to is some(cell) { @air[cell] += amount } else { @carried_off += amount }
+}
+
+// Lets all airborne snow land where it is.
+pub fn Snow.settle(edit self) {
+  for cell in 0..@air.size { @deposit(cell, @air[cell]) }
+}
+
+// Hardens this share of each cell's loose snow.
+pub fn Snow.harden(edit self, share: F64) {
+  for cell in 0..@loose.size {
+    amount = share_of(@loose[cell], share)
+    @loose[cell] -= amount
+    @hard[cell] += amount
+  }
+}
+
+// Returns a share of an amount, from 0 to 1, rounded down.
+pub fn share_of(amount: Amount, share: F64) -> Amount {
+  (F64(amount) * share).to_int(0, amount) else panic("a share is from 0 to 1")
+}

@@ -1,0 +1,27 @@
+test "snow is followed from the sky to the edge of the map" {
+  var snow = Snow.new(2)
+  snow.fall(100)
+  snow.lift(0, 60)
+  snow.carry(0, 1, 50)
+  snow.carry(none, 0, 7)
+  snow.deposit(1, 20)
+  snow.carry(1, none, 25)
+
+  expect snow.loose == [40, 120] and snow.air == [17, 5]
+  expect snow.balance()
+    == Balance { fallen: 200, blown_in: 7, lying: 160, airborne: 22, carried_off: 25 }
+}
+
+test "airborne snow settles where it is" {
+  var snow = Snow.new(2)
+  snow.carry(none, 1, 9)
+  snow.settle()
+  expect snow.loose == [0, 9] and snow.air == [0, 0]
+}
+
+test "hardening keeps the depth" {
+  var snow = Snow.new(1)
+  snow.fall(100)
+  snow.harden(0.25)
+  expect snow.loose == [75] and snow.hard == [25] and snow.depth(0) == 100
+}
