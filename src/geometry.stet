@@ -1,0 +1,31 @@
+// Positions on the site, in whole millimetres east and north of the map's south-west corner.
+
+// A rectangle whose sides run along the map's axes.
+pub data Rect { west: Int, south: Int, east: Int, north: Int }
+
+// Rectangles that only touch don't overlap.
+pub fn Rect.overlaps(self, other: Rect) -> Bool {
+  max(@west, other.west) < min(@east, other.east)
+    and max(@south, other.south) < min(@north, other.north)
+}
+
+pub fn Rect.contains(self, other: Rect) -> Bool {
+  @west <= other.west and other.east <= @east and @south <= other.south and other.north <= @north
+}
+
+// Whether the square millimetre to the north-east of this point is in the rectangle.
+pub spec fn covers(rect: Rect, x: Int, y: Int) -> Bool {
+  rect.west <= x < rect.east and rect.south <= y < rect.north
+}
+
+// The rules for layouts rest on `overlaps` and `contains`, so this ties them to what they mean.
+pub proof fn rectangles_are_judged_by_their_ground(a: Rect, b: Rect, x: Int, y: Int) {
+  claim if covers(a, x, y) and covers(b, x, y) { a.overlaps(b) }
+  claim if a.contains(b) and covers(b, x, y) { covers(a, x, y) }
+
+  spec corner_x = max(a.west, b.west)
+  spec corner_y = max(a.south, b.south)
+  claim if a.overlaps(b) {
+    covers(a, corner_x, corner_y) and covers(b, corner_x, corner_y)
+  }
+}

@@ -1,0 +1,107 @@
+// The height map, which is an Esri ASCII grid, as any GIS exports it.
+import ./geometry { Rect }
+import ./input { BadInput }
+
+// Cells are numbered a row at a time from the south-west corner, so the file's last row comes
+// first.
+pub data Grid { columns: Size, rows: Size, cell_mm: CellSize }
+pub type CellSize = Int where 10 <= it <= 100_000
+
+pub data Terrain {
+  grid: Grid,
+  heights: List<F64>,  // In metres, for each cell.
+  header: Text,  // The lines that say where the map is, so that depth maps can line up with it.
+}
+
+// No ground is this far from sea level, in metres, so such a height can only be a code for a gap.
+const impossible_height = 9000.0
+
+pub fn Grid.cell_count(self) -> Size { @columns * @rows }
+
+pub fn Grid.cell_metres(self) -> F64 { F64(@cell_mm) / 1000.0 }
+
+pub fn Grid.bounds(self) -> Rect {
+  Rect { west: 0, south: 0, east: @columns * @cell_mm, north: @rows * @cell_mm }
+}
+
+// Returns the cells whose centres are in the rectangle. Rectangles that don't overlap therefore
+// share no cell.
+pub fn Grid.cells_in(self, rect: Rect) -> List<Int> {
+  require @bounds().contains(rect)
+
+  var cells = List<Int>()
+  for row in @centres_before(rect.south)..@centres_before(rect.north) {
+    for column in @centres_before(rect.west)..@centres_before(rect.east) {
+      cells.push(row * @columns + column)
+    }
+  }
+
+  cells
+}
+
+// Counts the rows or columns whose centres come before this distance from the map's edge.
+fn Grid.centres_before(self, distance: Int) -> Int {
+  (2 * distance + @cell_mm - 1) / (2 * @cell_mm)
+}
+
+pub fn parse(text: Str) -> Terrain {
+  var settings = Map<Text, F64>(), header = "", values = List<F64>()
+  for index, line in text.trim_prefix("\u{feff}").lines() {
+    words = line.words().list()
+    if values.is_empty() and words is [name, value] and is_setting(name) {
+      settings[name.lower_ascii()] = number(value, index + 1)
+      if not name.equals_no_case_ascii("nodata_value") { header.add("{name} {value}\n") }
+      continue
+    }
+
+    for word in words {
+      height = number(word, index + 1)
+      if settings.get("nodata_value") == height or height.abs() >= impossible_height {
+        fail BadInput {
+          message: "line {index + 1}: {word} is a gap, and every cell needs a height",
+        }
+      }
+
+      values.push(height)
+    }
+  }
+
+  grid = grid_of(settings)
+  if grid.columns.checked_mul(grid.rows) != values.size {
+    fail BadInput {
+      message: "expected {grid.rows} rows of {grid.columns} heights, but found {values.size} in all",
+    }
+  }
+
+  var heights = List<F64>()
+  for row in reverse 0..grid.rows {
+    heights.extend(values[row * grid.columns..(row + 1) * grid.columns])
+  }
+
+  Terrain { grid, heights, header }
+}
+
+fn is_setting(word: Str) -> Bool {
+  word.lower_ascii() is "ncols" | "nrows" | "cellsize" | "nodata_value" | "xllcorner" | "yllcorner"
+    | "xllcenter" | "yllcenter"
+}
+
+fn number(word: Str, line_number: Int) -> F64 {
+  if word.to_float() is some(value) and not value.is_nan() { return value }
+  fail BadInput { message: "line {line_number}: expected a number, but found {word}" }
+}
+
+fn grid_of(settings: Map<Text, F64>) -> Grid {
+  columns = count(settings, "ncols")
+  rows = count(settings, "nrows")
+  metres = settings.get("cellsize") else fail BadInput { message: "the header has no cellsize" }
+  cell_mm = (metres * 1000.0).round().to_int(10, 100_000)
+    else fail BadInput { message: "cellsize must be from 0.01 to 100 metres" }
+  Grid { columns, rows, cell_mm }
+}
+
+fn count(settings: Map<Text, F64>, name: Str) -> Size {
+  value = settings.get(name) else fail BadInput { message: "the header has no {name}" }
+  if value == value.floor() and value.to_int(1, 1 << 48) is some(whole) { return whole }
+  fail BadInput { message: "{name} must be a whole number above 0" }
+}
