@@ -1,0 +1,46 @@
+const grid = Grid { columns: 61, rows: 61, cell_mm: 1000 }
+
+type Bearing = Int where 0 <= it <= 360
+
+// Flat ground, with a block 3 m high in the middle.
+fn with_block(half_width: Int) -> List<F64> {
+  List.filled_by(61 * 61, cell => {
+    is_block = (cell % 61 - 30).abs() <= half_width and (cell / 61 - 30).abs() <= half_width
+    if is_block { 103.0 } else { 100.0 }
+  })
+}
+
+// Returns the cell that's this far from the middle, on a compass bearing.
+fn cell_at(bearing: Int, metres: F64) -> Int {
+  column = (30.5 + metres * F64(bearing).to_radians().sin()).to_int_clamped()
+  row = (30.5 + metres * F64(bearing).to_radians().cos()).to_int_clamped()
+  row * 61 + column
+}
+
+test "flat ground has no shelter" (from: Bearing) {
+  expect exposure(grid, List.filled(61 * 61, 12.0), F64(from), 0.5).all(share => share == 1.0)
+}
+
+test "a block shelters its lee from any wind, and not its sides" (from: Bearing) {
+  shares = exposure(grid, with_block(3), F64(from), 0.5)
+  expect shares.all(share => 0.0 <= share <= 1.0)
+  expect shares[cell_at(from + 180, 10.0)] < 0.3
+  expect shares[cell_at(from, 12.0)] == 1.0
+  expect shares[cell_at(from + 90, 7.0)] == 1.0 and shares[cell_at(from + 270, 7.0)] == 1.0
+  expect shares[cell_at(0, 0.0)] == 1.0
+}
+
+test "the wind slows just before a wall" {
+  expect exposure(grid, with_block(3), 270.0, 0.5)[cell_at(270, 4.0)] == 0.0
+}
+
+test "a narrow block has a shorter shadow than a wide one" {
+  expect exposure(grid, with_block(0), 0.0, 0.5)[cell_at(180, 12.0)] == 1.0
+  expect exposure(grid, with_block(4), 0.0, 0.5)[cell_at(180, 16.0)] < 0.5
+}
+
+test "a long wall's shadow is ten times its height" {
+  strip = Grid { columns: 40, rows: 1, cell_mm: 1000 }
+  shares = exposure(strip, List.filled_by(40, x => if x == 0 { 2.05 } else { 0.0 }), 270.0, 0.5)
+  expect shares[20] < 1.0 and shares[21] == 1.0
+}
