@@ -19,6 +19,9 @@ pub fn exposure(grid: Grid, surface: [F64], from: F64, phase: F64) -> List<F64> 
   shares
 }
 
+// A cell with this exposure is at least this many metres below a shadow's top.
+pub fn shadow_depth(exposure: F64) -> F64 { (1.0 - exposure) * still_depth }
+
 fn cast_shadows(sweep: Sweep, slope: F64, surface: [F64], edit shares: [F64]) {
   // For each lane, the height of the shadow's top, or of the surface where there's no shadow.
   var tops = List.filled_by(sweep.lanes, lane => surface[sweep.cell(0, lane)])
