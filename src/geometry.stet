@@ -1,5 +1,14 @@
 // Positions on the site, in whole millimetres east and north of the map's south-west corner.
 
+// A distance as the technician's files give it. Its `units` are millimetres. The range takes in any
+// map, and keeps sums of distances from overflowing.
+pub type Metres = Thousandths where -1_000_000 <= it <= 1_000_000
+pub type Thousandths = Decimal(3)
+
+pub fn format_metres(millimetres: Int) -> Text {
+  Thousandths.units(millimetres).text().without_trailing_zeros()
+}
+
 // A rectangle whose sides run along the map's axes.
 pub data Rect { west: Int, south: Int, east: Int, north: Int }
 

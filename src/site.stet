@@ -1,0 +1,25 @@
+// The station: all that stays the same from one layout to another. site_file makes one.
+import ./drift { Supply }
+import ./geometry { Rect }
+import ./snow { Amount }
+import ./terrain { Terrain }
+
+pub data Site {
+  terrain: Terrain,
+  upwind_supply: Supply,
+  buildings: List<Building>,
+  containers: List<Container>,
+  places: List<Place>,
+  dumps: List<Dump>,
+  parking: List<Rect>,  // Where a container may be moved to.
+}
+
+// Sizes are in millimetres.
+pub data Building { name: Text, area: Rect, height: Int }
+pub data Container { name: Text, length: Int, width: Int, height: Int }
+
+// A door, a fuel valve or anything else that has to be kept open. Its cells leave out any roof.
+pub data Place { name: Text, area: Rect, cells: List<Int>, max_depth: Amount }
+
+// Where dug snow is piled. Its cells leave out any roof, and no place has any of them.
+pub data Dump { name: Text, area: Rect, cells: List<Int> }
