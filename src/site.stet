@@ -14,9 +14,10 @@ pub data Site {
   parking: List<Rect>,  // Where a container may be moved to.
 }
 
-// Sizes are in millimetres.
-pub data Building { name: Text, area: Rect, height: Int }
-pub data Container { name: Text, length: Int, width: Int, height: Int }
+pub type Millimetres = Int where 1 <= it <= 1_000_000
+
+pub data Building { name: Text, area: Rect, height: Millimetres }
+pub data Container { name: Text, length: Millimetres, width: Millimetres, height: Millimetres }
 
 // A door, a fuel valve or anything else that has to be kept open. Its cells leave out any roof.
 pub data Place { name: Text, area: Rect, cells: List<Int>, max_depth: Amount }

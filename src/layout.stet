@@ -1,0 +1,97 @@
+// Where the containers stand. A Layout can only be made here, so every one obeys the rules, whether
+// it was read from a file or suggested.
+import ./geometry { Rect }
+import ./input { BadInput }
+import ./site { Container, Site }
+
+// The way that a container's length runs.
+pub table Axis | word: Str {
+  east_west    | "east-west"
+  north_south  | "north-south"
+}
+
+// The position of a container's south-west corner, in millimetres.
+pub data Spot { x: Coordinate, y: Coordinate, along: Axis }
+pub type Coordinate = Int where -2_000_000_000 <= it <= 2_000_000_000
+
+// `spots` is in the order of the site's containers.
+pub type Layout { pub readonly site: read Site, pub readonly spots: List<Spot> }
+  claim is_legal(@site, @spots)
+
+// Each container has one spot, on free ground, and no two overlap.
+pub spec fn is_legal(site: Site, spots: [Spot]) -> Bool {
+  spots.size == site.containers.size and every i in 0..spots.size { stands_well(site, spots, i) }
+}
+
+spec fn stands_well(site: Site, spots: [Spot], i: Int) -> Bool {
+  area = footprint(site.containers[i], spots[i])
+  is_free(site, area)
+    and every j in 0..i { not area.overlaps(footprint(site.containers[j], spots[j])) }
+}
+
+// The area is on the map, and clear of every building, marked place and dump.
+pub spec fn is_free(site: Site, area: Rect) -> Bool {
+  site.terrain.grid.bounds().contains(area)
+    and (every building in site.buildings { not area.overlaps(building.area) })
+    and (every place in site.places { not area.overlaps(place.area) })
+    and (every dump in site.dumps { not area.overlaps(dump.area) })
+}
+
+pub fn footprint(container: Container, spot: Spot) -> Rect {
+  (across, up) = match spot.along {
+    :east_west => (container.length, container.width)
+    :north_south => (container.width, container.length)
+  }
+
+  Rect { west: spot.x, south: spot.y, east: spot.x + across, north: spot.y + up }
+}
+
+pub fn Layout.new(site: Site, take spots: List<Spot>) -> Layout {
+  require spots.size == site.containers.size
+  claim fails == not is_legal(site, old spots)
+  claim if succeeds { identical(result.site, site) and result.spots == old spots }
+
+  for i, container in site.containers {
+    invariant every done in 0..i { stands_well(site, spots, done) }
+
+    area = footprint(container, spots[i])
+    if obstruction(site, area) is some(reason) {
+      fail BadInput { message: "\"{container.name}\" {reason}" }
+    }
+
+    for j in 0..i {
+      invariant every k in 0..j { not area.overlaps(footprint(site.containers[k], spots[k])) }
+
+      other = site.containers[j]
+      if area.overlaps(footprint(other, spots[j])) {
+        fail BadInput { message: "\"{container.name}\" overlaps \"{other.name}\"" }
+      }
+    }
+  }
+
+  Layout { site, spots }
+}
+
+pub fn Layout.footprints(self) -> List<Rect> {
+  List.filled_by(@spots.size, i => footprint(@site.containers[i], @spots[i]))
+}
+
+// Says why no container may stand on the area, if there's a reason.
+fn obstruction(site: Site, area: Rect) -> Text? {
+  claim (result is none) == is_free(site, area)
+
+  if not site.terrain.grid.bounds().contains(area) { return "is off the map" }
+  for building in site.buildings {
+    if area.overlaps(building.area) { return "overlaps the building \"{building.name}\"" }
+  }
+
+  for place in site.places {
+    if area.overlaps(place.area) { return "blocks \"{place.name}\"" }
+  }
+
+  for dump in site.dumps {
+    if area.overlaps(dump.area) { return "stands on the dump \"{dump.name}\"" }
+  }
+
+  none
+}

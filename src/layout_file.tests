@@ -1,0 +1,38 @@
+import ./fixtures { camp }
+
+const header = "container,x,y,along\n"
+
+fn complaint(rows: Str) -> Text {
+  _ = parse(header + rows, camp()) catch e { return e.message }
+  "none"
+}
+
+// Returns the message for a layout with the blue container here, and the red one at 0, 0.
+fn with_blue_at(position: Str) -> Text { complaint("red,0,0,east-west\nblue,{position}") }
+
+test "rows may come in any order" {
+  station = camp()
+  expect parse(header + "blue, 10.5, 2, north-south\nred,0,0,east-west", station).spots
+    == [Spot { x: 0, y: 0, along: :east_west }, Spot { x: 10_500, y: 2000, along: :north_south }]
+}
+
+test "each container is placed exactly once" {
+  expect complaint("red,0,0,east-west") == `"blue" isn't placed`
+  expect with_blue_at("9,0,east-west\nred,0,9,east-west") == `"red" is placed more than once`
+  expect with_blue_at("9,0,east-west\ngreen,0,9,east-west")
+    == `the site has no container named "green"`
+  expect with_blue_at("9,0,sideways") == `"blue" must lie along east-west or north-south`
+}
+
+test "a container may touch anything, but not overlap it by a millimetre" {
+  expect with_blue_at("6.058,0,east-west") == "none"
+  expect with_blue_at("6.057,0,east-west") == `"blue" overlaps "red"`
+  expect with_blue_at("18,8,north-south") == "none"
+  expect with_blue_at("18.001,8,north-south") == `"blue" overlaps the building "hut"`
+  expect with_blue_at("23,17,east-west") == "none"
+  expect with_blue_at("23,16.999,east-west") == `"blue" blocks "door"`
+  expect with_blue_at("36,22,east-west") == "none"
+  expect with_blue_at("36,22.001,east-west") == `"blue" stands on the dump "tip"`
+  expect with_blue_at("36.001,22,east-west") == `"blue" is off the map`
+  expect with_blue_at("-0.001,22,east-west") == `"blue" is off the map`
+}
