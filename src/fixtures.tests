@@ -15,6 +15,7 @@ pub const camp_json = """
     "buildings": [\{"name": "hut", "corners": [[20, 8], [28, 14]], "height": 3}],
     "containers": [\{"name": "red"}, \{"name": "blue", "length": 4, "width": 2, "height": 2}],
     "places": [\{"name": "door", "corners": [[23, 14], [26, 17]]}],
+    "routes": [\{"name": "track", "points": [[0, 27], [12, 27], [18, 21]], "width": 3}],
     "dumps": [\{"name": "tip", "corners": [[34, 24], [40, 30]]}]
   }
   """

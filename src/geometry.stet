@@ -22,6 +22,38 @@ pub fn Rect.contains(self, other: Rect) -> Bool {
   @west <= other.west and other.east <= @east and @south <= other.south and other.north <= @north
 }
 
+// Returns the part that's inside the frame.
+pub fn Rect.clipped_to(self, frame: Rect) -> Rect {
+  Rect {
+    west: max(@west, frame.west),
+    south: max(@south, frame.south),
+    east: min(@east, frame.east),
+    north: min(@north, frame.north),
+  }
+}
+
+// Returns rectangles that cover all ground within half the width of a straight line. A slanting
+// line gets a staircase, which errs on the wide side.
+pub fn strip(from: (Int, Int), to: (Int, Int), width: Int) -> List<Rect> {
+  require width > 0
+
+  (east, north) = (to.0 - from.0, to.1 - from.1)
+  steps = 1 + min(east.abs(), north.abs()) / max(width / 8, 100)
+
+  // Rounding a slanting line's points can move them by a millimetre.
+  margin = width.ceil_div(2) + if steps > 1 { 1 } else { 0 }
+  List.filled_by(steps, step => {
+    (x1, y1) = (from.0 + east * step / steps, from.1 + north * step / steps)
+    (x2, y2) = (from.0 + east * (step + 1) / steps, from.1 + north * (step + 1) / steps)
+    Rect {
+      west: min(x1, x2) - margin,
+      south: min(y1, y2) - margin,
+      east: max(x1, x2) + margin,
+      north: max(y1, y2) + margin,
+    }
+  })
+}
+
 // Whether the square millimetre to the north-east of this point is in the rectangle.
 pub spec fn covers(rect: Rect, x: Int, y: Int) -> Bool {
   rect.west <= x < rect.east and rect.south <= y < rect.north

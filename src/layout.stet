@@ -3,6 +3,7 @@
 import ./geometry { Rect }
 import ./input { BadInput }
 import ./site { Container, Site }
+import ./way_out
 
 // The way that a container's length runs.
 pub table Axis | word: Str {
@@ -17,6 +18,7 @@ pub type Coordinate = Int where -2_000_000_000 <= it <= 2_000_000_000
 // `spots` is in the order of the site's containers.
 pub type Layout { pub readonly site: read Site, pub readonly spots: List<Spot> }
   claim is_legal(@site, @spots)
+  claim walled_in_place(@site, @spots) is none
 
 // Each container has one spot, on free ground, and no two overlap.
 pub spec fn is_legal(site: Site, spots: [Spot]) -> Bool {
@@ -29,11 +31,14 @@ spec fn stands_well(site: Site, spots: [Spot], i: Int) -> Bool {
     and every j in 0..i { not area.overlaps(footprint(site.containers[j], spots[j])) }
 }
 
-// The area is on the map, and clear of every building, marked place and dump.
+// The area is on the map, and clear of every building, marked place, route and dump.
 pub spec fn is_free(site: Site, area: Rect) -> Bool {
   site.terrain.grid.bounds().contains(area)
     and (every building in site.buildings { not area.overlaps(building.area) })
     and (every place in site.places { not area.overlaps(place.area) })
+    and (every route in site.routes {
+      every piece in route.areas { not area.overlaps(piece) }
+    })
     and (every dump in site.dumps { not area.overlaps(dump.area) })
 }
 
@@ -48,7 +53,7 @@ pub fn footprint(container: Container, spot: Spot) -> Rect {
 
 pub fn Layout.new(site: Site, take spots: List<Spot>) -> Layout {
   require spots.size == site.containers.size
-  claim fails == not is_legal(site, old spots)
+  claim succeeds == (is_legal(site, old spots) and walled_in_place(site, old spots) is none)
   claim if succeeds { identical(result.site, site) and result.spots == old spots }
 
   for i, container in site.containers {
@@ -69,11 +74,26 @@ pub fn Layout.new(site: Site, take spots: List<Spot>) -> Layout {
     }
   }
 
+  if walled_in_place(site, spots) is some(name) {
+    fail BadInput { message: "the containers leave no way out from \"{name}\"" }
+  }
+
   Layout { site, spots }
 }
 
-pub fn Layout.footprints(self) -> List<Rect> {
-  List.filled_by(@spots.size, i => footprint(@site.containers[i], @spots[i]))
+pub fn Layout.footprints(self) -> List<Rect> { footprints_of(@site, @spots) }
+
+fn footprints_of(site: Site, spots: [Spot]) -> List<Rect> {
+  List.filled_by(spots.size, i => footprint(site.containers[i], spots[i]))
+}
+
+// Names a place that the containers shut in. One that the buildings alone shut in doesn't count.
+fn walled_in_place(site: Site, spots: [Spot]) -> Text? {
+  buildings = site.buildings.map(building => building.area)
+  obstacles = buildings + footprints_of(site, spots)
+  site.places.first_where(place => {
+    not way_out.exists(place.area, obstacles) and way_out.exists(place.area, buildings)
+  })?.name
 }
 
 // Says why no container may stand on the area, if there's a reason.
@@ -87,6 +107,10 @@ fn obstruction(site: Site, area: Rect) -> Text? {
 
   for place in site.places {
     if area.overlaps(place.area) { return "blocks \"{place.name}\"" }
+  }
+
+  for route in site.routes {
+    if route.areas.any(piece => area.overlaps(piece)) { return "blocks the route \"{route.name}\"" }
   }
 
   for dump in site.dumps {

@@ -36,3 +36,10 @@ test "a container may touch anything, but not overlap it by a millimetre" {
   expect with_blue_at("36.001,22,east-west") == `"blue" is off the map`
   expect with_blue_at("-0.001,22,east-west") == `"blue" is off the map`
 }
+
+test "a container may stand beside a route, but not on it" {
+  expect with_blue_at("2,23.5,east-west") == "none"
+  expect with_blue_at("2,23.501,east-west") == `"blue" blocks the route "track"`
+  expect with_blue_at("11,21.5,east-west") == `"blue" blocks the route "track"`
+  expect with_blue_at("9,20,east-west") == "none"
+}

@@ -3,7 +3,8 @@ import json { Json }
 import ./drift { Supply }
 import ./geometry { Metres, Rect }
 import ./input { BadInput }
-import ./site { Building, Container, Dump, Place, Site }
+import ./site { Building, Container, Dump, Place, Route, Site }
+import ./snow { Amount }
 import ./terrain { Grid, Terrain }
 
 type Length = Metres where 0 < it <= 1000, "must be over 0 and at most 1000 metres"
@@ -13,12 +14,14 @@ type Name = Text
   where not it.is_blank() and it == it.trim(), "can't be blank, or have spaces around it"
 
 type Point = (Metres, Metres)
+type Points = List<Point> where it.size >= 2, "needs at least two points"
 
 data SiteFile is Json {
   upwind_supply: Supply = 0.5,
   buildings: List<BuildingEntry> = [],
   containers: List<ContainerEntry> = [],
   places: List<PlaceEntry> = [],
+  routes: List<RouteEntry> = [],
   dumps: List<AreaEntry>,
   parking: List<AreaEntry> = [],
 }
@@ -26,6 +29,7 @@ data SiteFile is Json {
 data AreaEntry { name: Name, corners: (Point, Point) }
 data BuildingEntry { name: Name, corners: (Point, Point), height: Length }
 data PlaceEntry { name: Name, corners: (Point, Point), max_depth: Depth = 0.1 }
+data RouteEntry { name: Name, points: Points, width: Length, max_depth: Depth? }
 
 // The defaults are those of a 20-foot shipping container.
 data ContainerEntry {
@@ -39,13 +43,17 @@ pub fn parse(text: Str, take terrain: Terrain) -> Site {
   file = json.decode_strict<SiteFile>(text) catch e { fail BadInput { message: "{e}" } }
   grid = terrain.grid
   refuse_repeats("containers", file.containers.map(entry => entry.name))
-  refuse_repeats("places", file.places.map(entry => entry.name))
+  refuse_repeats(
+    "places or routes",
+    file.places.map(entry => entry.name) + file.routes.map(entry => entry.name),
+  )
 
   buildings = file.buildings.map(entry => building(grid, entry))
   roofs = Set.of(buildings.flat_map(each => grid.cells_in(each.area)))
   containers = file.containers.map(entry => container(grid, entry))
-  places = file.places.map(entry => place(grid, roofs, entry))
-  dumps = file.dumps.map(entry => dump(grid, roofs, places, entry))
+  places = file.places.map(entry => place(grid, buildings, entry))
+  routes = file.routes.map(entry => route(grid, roofs, entry))
+  dumps = file.dumps.map(entry => dump(grid, roofs, places, routes, entry))
   if dumps.is_empty() {
     fail BadInput { message: "there must be a dump, for the snow that's dug" }
   }
@@ -53,7 +61,16 @@ pub fn parse(text: Str, take terrain: Terrain) -> Site {
   var parking = file.parking.map(entry => area_on(grid, entry.name, entry.corners))
   if parking.is_empty() { parking.push(grid.bounds()) }
 
-  Site { terrain, upwind_supply: file.upwind_supply, buildings, containers, places, dumps, parking }
+  Site {
+    terrain,
+    upwind_supply: file.upwind_supply,
+    buildings,
+    containers,
+    places,
+    routes,
+    dumps,
+    parking,
+  }
 }
 
 fn refuse_repeats(what: Str, names: [Name]) {
@@ -83,7 +100,7 @@ fn off_map(grid: Grid, name: Str) -> BadInput {
   BadInput { message: "\"{name}\" is off the map, which runs from 0, 0 to {width}, {height}" }
 }
 
-// The wind would pass through something that fell between the cells' centres.
+// The simulation wouldn't see something that fell between the cells' centres.
 fn too_small(name: Str) -> BadInput {
   BadInput { message: "\"{name}\" is narrower than a cell, so the height map needs smaller ones" }
 }
@@ -104,8 +121,8 @@ fn container(grid: Grid, entry: ContainerEntry) -> Container {
   }
 }
 
-fn open_cells(grid: Grid, roofs: Set<Int>, name: Str, area: Rect) -> List<Int> {
-  cells = grid.cells_in(area).filter(cell => not roofs.has(cell))
+fn open_cells(grid: Grid, roofs: Set<Int>, name: Str, areas: [Rect]) -> List<Int> {
+  cells = Set.of(areas.flat_map(area => grid.cells_in(area))).difference(roofs).keys()
   if cells.is_empty() {
     fail BadInput { message: "\"{name}\" must cover the centre of a cell that's outdoors" }
   }
@@ -113,17 +130,44 @@ fn open_cells(grid: Grid, roofs: Set<Int>, name: Str, area: Rect) -> List<Int> {
   cells
 }
 
-fn place(grid: Grid, roofs: Set<Int>, entry: PlaceEntry) -> Place {
+fn place(grid: Grid, buildings: [Building], entry: PlaceEntry) -> Place {
   area = area_on(grid, entry.name, entry.corners)
-  cells = open_cells(grid, roofs, entry.name, area)
-  Place { name: entry.name, area, cells, max_depth: entry.max_depth.units * 1000 }
-}
-
-fn dump(grid: Grid, roofs: Set<Int>, places: [Place], entry: AreaEntry) -> Dump {
-  area = area_on(grid, entry.name, entry.corners)
-  if places.first_where(each => each.area.overlaps(area)) is some(buried) {
-    fail BadInput { message: "the dump \"{entry.name}\" would bury \"{buried.name}\"" }
+  if buildings.first_where(each => each.area.overlaps(area)) is some(cover) {
+    fail BadInput { message: "\"{entry.name}\" must be outside \"{cover.name}\"" }
   }
 
-  Dump { name: entry.name, area, cells: open_cells(grid, roofs, entry.name, area) }
+  cells = grid.cells_in(area)
+  if cells.is_empty() { fail too_small(entry.name) }
+  Place { name: entry.name, area, cells, max_depth: amount_of(entry.max_depth) }
+}
+
+fn amount_of(depth: Depth) -> Amount { depth.units * 1000 }
+
+fn route(grid: Grid, roofs: Set<Int>, entry: RouteEntry) -> Route {
+  var areas = List<Rect>()
+  for i in 1..entry.points.size {
+    (from, to) = (entry.points[i - 1], entry.points[i])
+    _ = area_on(grid, entry.name, (from, to))
+    leg = geometry.strip((from.0.units, from.1.units), (to.0.units, to.1.units), entry.width.units)
+    areas.append(leg.map(area => area.clipped_to(grid.bounds())))
+  }
+
+  cells = open_cells(grid, roofs, entry.name, areas)
+  Route {
+    name: entry.name,
+    areas,
+    cells,
+    max_depth: entry.max_depth.map(depth => amount_of(depth)),
+  }
+}
+
+fn dump(grid: Grid, roofs: Set<Int>, places: [Place], routes: [Route], entry: AreaEntry) -> Dump {
+  area = area_on(grid, entry.name, entry.corners)
+  buried = places.first_where(each => each.area.overlaps(area))?.name
+    else routes.first_where(each => each.areas.any(piece => piece.overlaps(area)))?.name
+  if buried is some(name) {
+    fail BadInput { message: "the dump \"{entry.name}\" would bury \"{name}\"" }
+  }
+
+  Dump { name: entry.name, area, cells: open_cells(grid, roofs, entry.name, [area]) }
 }

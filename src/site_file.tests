@@ -19,9 +19,9 @@ test "any two opposite corners will do" {
   expect site_of(camp_json.replace("[20, 8], [28, 14]", "[28, 8], [20, 14]")) == camp()
 }
 
-test "a place that reaches into a building leaves out its roof" {
-  expect site_of(camp_json.replace("[23, 14]", "[23, 12]")).places[0].cells
-    == camp().places[0].cells
+test "a dump that reaches into a building leaves out its roof" {
+  found = site_of(camp_json.replace("[34, 24], [40, 30]", "[27, 8], [29, 9]"))
+  expect found.dumps[0].cells == [8 * 40 + 28]
 }
 
 test "a site that can't be simulated is refused" {
@@ -32,8 +32,15 @@ test "a site that can't be simulated is refused" {
     == `"blue" is narrower than a cell, so the height map needs smaller ones`
   expect complaint("[28, 14]", "[20.4, 14]")
     == `"hut" is narrower than a cell, so the height map needs smaller ones`
-  expect complaint("[26, 17]", "[26, 12]")
-    == `"door" must cover the centre of a cell that's outdoors`
+  expect complaint("[26, 17]", "[26, 12]") == `"door" must be outside "hut"`
+  expect complaint("[26, 17]", "[26, 14.4]")
+    == `"door" is narrower than a cell, so the height map needs smaller ones`
+  expect complaint("[34, 24], [40, 30]", "[21, 9], [23, 11]")
+    == `"tip" must cover the centre of a cell that's outdoors`
+  expect complaint("[34, 24]", "[19, 21]") == `the dump "tip" would bury "track"`
+  expect complaint("[0, 27]", "[-1, 27]")
+    == `"track" is off the map, which runs from 0, 0 to 40, 30`
+  expect complaint(`"track"`, `"door"`) == `two places or routes are named "door"`
   expect complaint("[34, 24]", "[25, 16]") == `the dump "tip" would bury "door"`
   expect complaint(`{"name": "tip", "corners": [[34, 24], [40, 30]]}`, "")
     == "there must be a dump, for the snow that's dug"

@@ -1,0 +1,23 @@
+type Position = Int where -50_000 <= it <= 50_000
+type Width = Int where 1 <= it <= 10_000
+type Percent = Int where 0 <= it <= 100
+
+test "a strip covers all ground within half its width of the line" (
+  from: (Position, Position),
+  to: (Position, Position),
+  width: Width,
+  along: Percent,
+  bearing: Percent,
+) {
+  angle = (F64(bearing) * 3.6).to_radians()
+  x = F64(from.0) + F64((to.0 - from.0) * along) / 100.0 + F64(width) / 2.0 * angle.sin()
+  y = F64(from.1) + F64((to.1 - from.1) * along) / 100.0 + F64(width) / 2.0 * angle.cos()
+  expect strip(from, to, width).any(rect => {
+    F64(rect.west) <= x <= F64(rect.east) and F64(rect.south) <= y <= F64(rect.north)
+  })
+}
+
+test "a strip along an axis is one rectangle" {
+  expect strip((9000, 0), (1000, 0), 4000)
+    == [Rect { west: -1000, south: -2000, east: 11_000, north: 2000 }]
+}

@@ -1,0 +1,34 @@
+import ./fixtures { camp_json, site_of }
+
+// Three containers make a porch round the hut's door, with a gap between two of them.
+fn porch(gap: Int) -> List<Spot> {
+  [
+    Spot { x: 20_562, y: 14_000, along: :north_south },
+    Spot { x: 26_000, y: 14_000, along: :north_south },
+    Spot { x: 23_000 + gap, y: 18_000, along: :east_west },
+  ]
+}
+
+test "containers may not wall a door in" {
+  station = site_of(camp_json.replace(`"height": 2}`, `"height": 2}, {"name": "green"}`))
+  expect Layout(station, porch(1000)).spots == porch(1000)
+  expect Layout(station, porch(999)) fails BadInput {
+    message: `the containers leave no way out from "door"`,
+  }
+}
+
+test "a door in a courtyard isn't blamed on the containers" {
+  station = site_of(
+    camp_json.replace(
+      `"height": 3}`,
+      """
+        "height": 3},
+        \{"name": "west wing", "corners": [[20, 14], [22, 22]], "height": 3},
+        \{"name": "east wing", "corners": [[27, 14], [29, 22]], "height": 3},
+        \{"name": "north wing", "corners": [[20, 20], [29, 22]], "height": 3}
+        """,
+    )
+  )
+  spots = [Spot { x: 0, y: 0, along: :east_west }, Spot { x: 0, y: 5000, along: :east_west }]
+  expect Layout(station, copy spots[..]).spots == spots
+}

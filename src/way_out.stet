@@ -1,0 +1,65 @@
+// Whether a person can walk from a place to open country. A ring of containers would keep a door
+// free of snow without standing on it, so a search for the least digging has to be told not to
+// build one.
+import ./geometry { Rect }
+
+// A person is a square this many millimetres wide.
+const walker = 1000
+
+pub fn exists(place: Rect, obstacles: [Rect]) -> Bool {
+  // The walker's south-west corner only needs to travel on these lines. On each, it brushes an
+  // obstacle or a side of the place. The outermost lines are beyond every obstacle.
+  rects = obstacles + [place]
+  xs = lines(rects.flat_map(each => [each.west, each.east]))
+  ys = lines(rects.flat_map(each => [each.south, each.north]))
+
+  var pending = List<(Int, Int)>(), seen = Set<(Int, Int)>()
+  for i, x in xs {
+    if not starts_within(x, place.west, place.east) { continue }
+    for j, y in ys {
+      if starts_within(y, place.south, place.north) and is_clear(swept(x, y, x, y), obstacles) {
+        pending.push((i, j))
+      }
+    }
+  }
+
+  while pending.pop() is some((i, j)) {
+    if i == 0 or j == 0 or i == xs.size - 1 or j == ys.size - 1 { return true }
+    for (next_i, next_j) in [(i - 1, j), (i + 1, j), (i, j - 1), (i, j + 1)] {
+      if seen.has((next_i, next_j)) { continue }
+      if is_clear(swept(xs[i], ys[j], xs[next_i], ys[next_j]), obstacles) {
+        seen.add((next_i, next_j))
+        pending.push((next_i, next_j))
+      }
+    }
+  }
+
+  false
+}
+
+fn lines(sides: [Int]) -> List<Int> {
+  var positions = sides.flat_map(side => [side - walker, side])
+  positions.sort()
+  positions.dedup()
+  positions
+}
+
+// The walker starts wholly inside the place, or astride it if it's narrower. Merely touching it
+// wouldn't do, since a shoulder fits through a gap that a body doesn't.
+fn starts_within(position: Int, start: Int, end: Int) -> Bool {
+  min(start, end - walker) <= position <= max(start, end - walker)
+}
+
+// Returns the ground that the walker covers in one straight step.
+fn swept(x1: Int, y1: Int, x2: Int, y2: Int) -> Rect {
+  Rect {
+    west: min(x1, x2),
+    south: min(y1, y2),
+    east: max(x1, x2) + walker,
+    north: max(y1, y2) + walker,
+  }
+}
+
+fn is_clear(area: Rect, obstacles: [Rect]) -> Bool {
+  not obstacles.any(each => each.overlaps(area))
+}
