@@ -82,6 +82,45 @@ pub fn Snow.harden(edit self, share: F64) {
   }
 }
 
+// Digs the cells down to `max_depth`, and spreads the snow evenly over the pile's cells, where it
+// sets hard, as worked snow does. Returns the amount that was moved.
+pub fn Snow.shovel(edit self, cells: [Int], max_depth: Amount, pile: [Int]) -> Amount {
+  require pile.size > 0
+  claim is_rearranged(old self, self)
+
+  var dug: Amount = 0
+  for cell in cells {
+    invariant @loose.sum() + @hard.sum() + dug == (old @loose).sum() + (old @hard).sum()
+
+    excess = max(@loose[cell] + @hard[cell] - max_depth, 0)
+    loose = min(excess, @loose[cell])
+    @loose[cell] -= loose
+    @hard[cell] -= excess - loose
+    dug += excess
+  }
+
+  var left = dug
+  for done, cell in pile {
+    invariant @loose.sum() + @hard.sum() + left == (old @loose).sum() + (old @hard).sum()
+    invariant done < pile.size or left == 0
+
+    portion = left / (pile.size - done)
+    @hard[cell] += portion
+    left -= portion
+  }
+
+  dug
+}
+
+// The same amount of snow is lying, and none has come or gone or taken to the air.
+pub spec fn is_rearranged(before: Snow, after: Snow) -> Bool {
+  after.loose.sum() + after.hard.sum() == before.loose.sum() + before.hard.sum()
+    and after.air == before.air
+    and after.fallen == before.fallen
+    and after.blown_in == before.blown_in
+    and after.carried_off == before.carried_off
+}
+
 // Returns a share of an amount, from 0 to 1, rounded down.
 pub fn share_of(amount: Amount, share: F64) -> Amount {
   (F64(amount) * share).to_int(0, amount) else panic("a share is from 0 to 1")

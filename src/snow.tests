@@ -25,3 +25,12 @@ test "hardening keeps the depth" {
   snow.harden(0.25)
   expect snow.loose == [75] and snow.hard == [25] and snow.depth(0) == 100
 }
+
+test "a shovel takes the loose snow on top first, and piles it evenly" {
+  var snow = Snow.new(5)
+  snow.fall(100)
+  snow.harden(0.5)
+  expect snow.shovel([0], 60, [2, 3, 4]) == 40
+  expect snow.shovel([1], 20, [4]) == 80
+  expect snow.loose == [10, 0, 50, 50, 50] and snow.hard == [50, 20, 63, 63, 144]
+}
