@@ -23,3 +23,13 @@ pub const camp_json = """
 pub fn site_of(json: Str) -> Site { site_file.parse(json, terrain.parse(flat_heights())) }
 
 pub fn camp() -> Site { site_of(camp_json) }
+
+pub const weather_header = "start,hours,wind_from,wind_m_s,snowfall_cm\n"
+
+// Two westerly storms, which blow along the hut's north wall.
+pub const westerlies =
+  weather_header + "2026-05-01 00:00,12,270,18,2\n2026-05-09 06:00,8,265,22,0\n"
+
+// The red container stands just upwind of the door in one layout, and out of the way in the other.
+pub const bad_layout = "container,x,y,along\nred,20,14,north-south\nblue,30,1,east-west\n"
+pub const good_layout = "container,x,y,along\nred,32,4,north-south\nblue,30,1,east-west\n"

@@ -21,6 +21,10 @@ pub type Snow {
 // Where the snow came from and where it is now.
 pub data Balance { fallen: Int, blown_in: Int, lying: Int, airborne: Int, carried_off: Int }
 
+pub spec fn Balance.adds_up(self) -> Bool {
+  @lying + @airborne + @carried_off == @fallen + @blown_in
+}
+
 // Returns a map with no snow on it.
 pub fn Snow.new(cell_count: Size) -> Snow {
   bare = List.filled(cell_count, Amount(0))
@@ -31,7 +35,7 @@ pub fn Snow.depth(self, cell: Int) -> Amount { @loose[cell] + @hard[cell] }
 
 // Counts the lying and airborne snow afresh, cell by cell.
 pub fn Snow.balance(self) -> Balance {
-  claim result.lying + result.airborne + result.carried_off == result.fallen + result.blown_in
+  claim result.adds_up()
 
   Balance {
     fallen: @fallen,

@@ -1,0 +1,99 @@
+// Takes one layout through all of the storms, an hour at a time, digging after each.
+import ./digging
+import ./drift
+import ./geometry { Rect }
+import ./layout { Layout }
+import ./site { Site }
+import ./snow { Amount, Balance, Snow }
+import ./terrain { Terrain }
+import ./weather { Period, Storm, Wind }
+
+// Real wind wanders this many degrees to each side of its recorded direction. Without that, a
+// layout could win by lining up exactly with a number in the record.
+const wander = 10.0
+
+// What one storm left. The balance counts from the start of the season to the storm's last hour.
+// `dug` is in the order of `digging.jobs_at`.
+pub data Aftermath { balance: Balance, dug: List<Amount> }
+
+// `look` is shown the snow as each storm leaves it, before it's dug, with the storm's index.
+pub fn run<E>(layout: Layout, storms: [Storm], look: fn(Int, Snow) fails E) -> List<Aftermath> {
+  claim if succeeds {
+    result.size == storms.size and every each in result { each.balance.adds_up() }
+  }
+
+  ground = ground_of(layout)
+  jobs = digging.jobs_at(layout.site)
+  var snow = Snow(ground.size), aftermaths = List<Aftermath>(), last_end: Moment? = none
+  for index, storm in storms {
+    for period in storm.periods {
+      if last_end is some(end) and end < period.start {
+        snow.settle()
+        drift.harden(edit snow, (period.start - end).float_seconds() / 3600.0)
+      }
+
+      weather_through(edit snow, layout.site, ground, period)
+      last_end = period.end()
+    }
+
+    balance = snow.balance()
+    snow.settle()
+    look(index, snow)
+    aftermaths.push(Aftermath { balance, dug: digging.dig(edit snow, jobs) })
+  }
+
+  aftermaths
+}
+
+// Returns what each job needs over the whole season.
+pub fn digging_by_job(layout: Layout, storms: [Storm]) -> List<Amount> {
+  totals(digging.jobs_at(layout.site).size, run(layout, storms, (_, _) => {}))
+}
+
+pub fn totals(job_count: Size, aftermaths: [Aftermath]) -> List<Amount> {
+  List.filled_by(job_count, job => aftermaths.sum(each => each.dug[job]))
+}
+
+fn weather_through(edit snow: Snow, site: Site, ground: [F64], period: Period) {
+  for hour in 0..period.hours {
+    // These depend on the time alone, so every layout meets the same weather.
+    clock_hour = (period.start + 1h * hour).seconds().floor_div(3600)
+    veer = wander * (2.0 * scattered(clock_hour, 0.7548776662) - 1.0)
+    phase = scattered(clock_hour, 0.5698402910)
+
+    wind = Wind { ..period.wind, from: period.wind.from + veer }
+    snow.fall(period.snowfall_in(hour))
+    drift.blow(edit snow, site.terrain.grid, ground, wind, site.upwind_supply, phase)
+    drift.harden(edit snow, 1.0)
+  }
+}
+
+// For an irrational stride, consecutive values of n cover 0 to 1 evenly.
+fn scattered(n: Int, stride: F64) -> F64 {
+  position = F64(n) * stride
+  position - position.floor()
+}
+
+// To the wind, buildings and containers are raised ground, so snow can lie on them and bury them.
+fn ground_of(layout: Layout) -> List<F64> {
+  terrain = layout.site.terrain
+  var ground = copy terrain.heights
+  for building in layout.site.buildings {
+    raise(edit ground, terrain, building.area, building.height)
+  }
+
+  for i, area in layout.footprints() {
+    raise(edit ground, terrain, area, layout.site.containers[i].height)
+  }
+
+  ground
+}
+
+// A roof is level, and its height is measured from the highest ground under it.
+fn raise(edit ground: [F64], terrain: Terrain, area: Rect, height_mm: Int) {
+  cells = terrain.grid.cells_in(area)
+  base = cells.map(cell => terrain.heights[cell]).max() else panic("everything covers a cell")
+  for cell in cells {
+    ground[cell] = max(ground[cell], base + F64(height_mm) / 1000.0)
+  }
+}
