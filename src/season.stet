@@ -47,11 +47,8 @@ pub fn run<E>(layout: Layout, storms: [Storm], look: fn(Int, Snow) fails E) -> L
 
 // Returns what each job needs over the whole season.
 pub fn digging_by_job(layout: Layout, storms: [Storm]) -> List<Amount> {
-  totals(digging.jobs_at(layout.site).size, run(layout, storms, (_, _) => {}))
-}
-
-pub fn totals(job_count: Size, aftermaths: [Aftermath]) -> List<Amount> {
-  List.filled_by(job_count, job => aftermaths.sum(each => each.dug[job]))
+  aftermaths = run(layout, storms, (_, _) => {})
+  List.filled_by(digging.jobs_at(layout.site).size, job => aftermaths.sum(each => each.dug[job]))
 }
 
 fn weather_through(edit snow: Snow, site: Site, ground: [F64], period: Period) {

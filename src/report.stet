@@ -1,0 +1,77 @@
+// The tables that the commands print.
+import unicode { Align }
+import ./digging { Job }
+import ./season { Aftermath }
+import ./terrain { Grid }
+import ./weather { Storm }
+
+pub fn cubic_metres(grid: Grid, amount: Int) -> Text {
+  (F64(amount) * 1e-6 * grid.cell_metres().powi(2)).to_fixed(1)
+}
+
+// The first column is for names, and the others are for numbers.
+fn tabulate(title: Str, rows: [List<Text>]) -> Text {
+  alignments =
+    List.filled_by(rows[0].size, column => if column == 0 { Align.left } else { Align.right })
+  "{title}\n{unicode.format_table(rows, alignments)}"
+}
+
+pub fn season_tables(grid: Grid, jobs: [Job], storms: [Storm], aftermaths: [Aftermath]) -> Text {
+  [
+    storm_table(grid, storms, aftermaths),
+    balance_table(grid, aftermaths),
+    digging_table(grid, jobs, aftermaths),
+  ].join("\n")
+}
+
+fn storm_table(grid: Grid, storms: [Storm], aftermaths: [Aftermath]) -> Text {
+  var rows: List<List<Text>> = [
+    ["storm", "start", "hours", "peak m/s", "from", "snowfall cm", "dug m³"],
+  ]
+  for index, storm in storms {
+    wind = storm.strongest_wind()
+    rows.push([
+      "{index + 1}",
+      weather.format_time(storm.start()),
+      "{(storm.end() - storm.start()).seconds() / 3600}",
+      wind.speed.to_fixed(1),
+      "{wind.from.to_fixed(0)}°",
+      (F64(storm.snowfall()) / 10_000.0).to_fixed(1),
+      cubic_metres(grid, aftermaths[index].dug.sum()),
+    ])
+  }
+
+  tabulate("Storms", rows)
+}
+
+fn balance_table(grid: Grid, aftermaths: [Aftermath]) -> Text {
+  var rows: List<List<Text>> = [
+    ["storm", "fallen", "+ blown in", "= lying", "+ airborne", "+ carried off"],
+  ]
+  for index, aftermath in aftermaths {
+    books = aftermath.balance
+    amounts = [books.fallen, books.blown_in, books.lying, books.airborne, books.carried_off]
+    rows.push(["{index + 1}"] + amounts.map(amount => cubic_metres(grid, amount)))
+  }
+
+  tabulate("All snow so far, as each storm ends, in m³", rows)
+}
+
+fn digging_table(grid: Grid, jobs: [Job], aftermaths: [Aftermath]) -> Text {
+  var rows: List<List<Text>> = [["place", "times", "most m³", "total m³"]]
+  for index, job in jobs {
+    rows.push(digging_row(grid, job.name, aftermaths.map(each => each.dug[index])))
+  }
+
+  rows.push(digging_row(grid, "all", aftermaths.map(each => each.dug.sum())))
+  tabulate("Digging", rows)
+}
+
+fn digging_row(grid: Grid, name: Str, by_storm: [Int]) -> List<Text> {
+  [
+    name,
+    "{by_storm.count(amount => amount > 0)}",
+    cubic_metres(grid, by_storm.max() else 0),
+    cubic_metres(grid, by_storm.sum()),
+  ]
+}
