@@ -11,6 +11,7 @@ import ./season
 import ./site { Site }
 import ./site_file
 import ./terrain
+import ./text_map
 import ./weather { Storm }
 
 // Blows snow across a polar station, to find where to park containers for the least digging.
@@ -48,7 +49,10 @@ fn print(text: Str) { io.with_stdout(add => add(text)) }
 fn run(folder: Path, layout_path: Path) {
   Station { site, storms } = read_station(folder)
   chosen = read_layout(layout_path, site)
-  aftermaths = season.run(chosen, storms, (_, _) => {})
+  aftermaths = season.run(chosen, storms, (index, snow) => {
+    print("{report.map_title(index, storms[index])}\n{text_map.draw(chosen, snow)}\n")
+  })
+
   print(report.season_tables(site.terrain.grid, digging.jobs_at(site), storms, aftermaths))
 }
 

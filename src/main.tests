@@ -19,8 +19,13 @@ const still_snow = weather_header + "2026-05-01 00:00,7,0,0,30\n2026-06-01 12:00
 test "run accounts for the snow and the digging" with scenarios {
   with_camp(() => {
     write_file("camp/weather.csv", still_snow)
-    expect run_command("run camp good.csv") == CommandResult {
-      stdout: """
+    ran = run_command("run camp good.csv")
+    expect ran.exit_code == 0 and ran.stderr == ""
+    expect ran.stdout.starts_with("After storm 1, 2026-05-01 07:00, before digging\n+---")
+    expect ran.stdout.contains("m wide.\n\nAfter storm 2, 2026-06-01 14:00, before digging\n+---")
+    expect ran.stdout.ends_with("""
+        m wide.
+
         Storms
         storm             start  hours  peak m/s  from  snowfall cm  dug m³
         1      2026-05-01 00:00      7       0.0    0°         30.0     1.8
@@ -36,8 +41,7 @@ test "run accounts for the snow and the digging" with scenarios {
         door       2      1.8       2.7
         all        2      1.8       2.7
 
-        """,
-    }
+        """)
   })
 }
 

@@ -9,6 +9,10 @@ pub fn cubic_metres(grid: Grid, amount: Int) -> Text {
   (F64(amount) * 1e-6 * grid.cell_metres().powi(2)).to_fixed(1)
 }
 
+pub fn map_title(index: Int, storm: Storm) -> Text {
+  "After storm {index + 1}, {weather.format_time(storm.end())}, before digging"
+}
+
 // The first column is for names, and the others are for numbers.
 fn tabulate(title: Str, rows: [List<Text>]) -> Text {
   alignments =
