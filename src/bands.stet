@@ -2,15 +2,15 @@
 // compared.
 import ./snow { Amount }
 
-pub table Band | from_cm: Int | symbol: Str {
-  bare         | 0            | " "
-  boot         | 25           | "."
-  knee         | 50           | ":"
-  waist        | 100          | "-"
-  shoulder     | 150          | "+"
-  overhead     | 200          | "*"
-  eaves        | 300          | "%"
-  buried       | 400          | "@"
+pub table Band | from_cm: Int | symbol: Str | color: Str {
+  bare         | 0            | " "         | "#ffffff"
+  boot         | 25           | "."         | "#e3eff9"
+  knee         | 50           | ":"         | "#c3ddf0"
+  waist        | 100          | "-"         | "#98c5e3"
+  shoulder     | 150          | "+"         | "#68a6d3"
+  overhead     | 200          | "*"         | "#4283c0"
+  eaves        | 300          | "%"         | "#2a5ca3"
+  buried       | 400          | "@"         | "#2c2f7a"
 }
 
 pub fn Band.of_depth(depth: Amount) -> Band {

@@ -29,7 +29,7 @@ pub fn blow(edit snow: Snow, grid: Grid, ground: [F64], wind: Wind, supply: Supp
 
   if wind.speed <= drifting_speed { return snow.settle() }
 
-  surface = List.filled_by(ground.size, cell => ground[cell] + F64(snow.depth(cell)) * 1e-6)
+  surface = List.filled_by(ground.size, cell => ground[cell] + snow.metres(cell))
   exposure = shelter.exposure(grid, surface, wind.from, phase)
   sweep = Sweep(grid, wind.from, phase)
   flow = Flow(sweep, wind.speed)

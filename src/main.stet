@@ -6,6 +6,7 @@ import ./digging
 import ./input { BadInput }
 import ./layout { Layout }
 import ./layout_file
+import ./picture
 import ./report
 import ./season
 import ./site { Site }
@@ -17,9 +18,14 @@ import ./weather { Storm }
 // Blows snow across a polar station, to find where to park containers for the least digging.
 // STATION is a folder that holds heights.asc, site.json and weather.csv.
 type Command =
-  | run(station: cli.File, layout: cli.File)  // take one layout through the season
+  | run(station: cli.File, layout: cli.File, Run)  // take one layout through the season
+
+data Run {
+  maps: cli.File?,  // save each storm's map in this folder, as a picture and a grid
+}
 
 Command is cli.Cli
+Run is cli.Cli { maps as "--maps FOLDER" }
 
 // A mistake in one of the technician's files.
 data BadFile { file: Text, message: Text }
@@ -46,11 +52,21 @@ fn read_layout(file: Path, site: Site) -> Layout {
 
 fn print(text: Str) { io.with_stdout(add => add(text)) }
 
-fn run(folder: Path, layout_path: Path) {
+fn run(folder: Path, layout_path: Path, maps: Path?) {
   Station { site, storms } = read_station(folder)
   chosen = read_layout(layout_path, site)
+  if maps is some(destination) { io.make_folders(destination) }
+
   aftermaths = season.run(chosen, storms, (index, snow) => {
-    print("{report.map_title(index, storms[index])}\n{text_map.draw(chosen, snow)}\n")
+    title = report.map_title(index, storms[index])
+    if maps is some(destination) {
+      name = "storm-{(index + 1).zero_pad(2)}"
+      drawing = picture.draw(chosen, snow, title, storms[index].strongest_wind())
+      io.save("{destination}/{name}.svg", drawing)
+      io.save("{destination}/{name}.asc", site.terrain.overlay(cell => snow.metres(cell)))
+    } else {
+      print("{title}\n{text_map.draw(chosen, snow)}\n")
+    }
   })
 
   print(report.season_tables(site.terrain.grid, digging.jobs_at(site), storms, aftermaths))
@@ -58,7 +74,8 @@ fn run(folder: Path, layout_path: Path) {
 
 fn perform(command: Command) {
   match command {
-    :run(station, layout_path) => run(station.path(), layout_path.path())
+    :run(station, layout_path, options) =>
+      run(station.path(), layout_path.path(), options.maps?.path())
   }
 }
 

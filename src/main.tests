@@ -1,5 +1,5 @@
 // These tests run the real main on a simulated machine.
-import server/scenarios { CommandResult, run_command, write_file }
+import server/scenarios { CommandResult, read_file, run_command, write_file }
 import ./fixtures { bad_layout, camp_json, flat_heights, good_layout, weather_header, westerlies }
 
 fn with_camp(scene: fn()) {
@@ -42,6 +42,23 @@ test "run accounts for the snow and the digging" with scenarios {
         all        2      1.8       2.7
 
         """)
+  })
+}
+
+test "--maps saves each storm's depths, as they were before digging" with scenarios {
+  with_camp(() => {
+    write_file("camp/weather.csv", still_snow)
+    write_file("camp/site.json", camp_json.replace("hut", "<hut & co>"))
+    expect run_command("run camp good.csv --maps out/maps").stdout.starts_with("Storms\n")
+
+    header = "ncols 40\nnrows 30\nxllcorner 500\nyllcorner 700\ncellsize 1\n"
+    expect read_file("out/maps/storm-01.asc")
+      == header + ("0.300 ".repeat(39) + "0.300\n").repeat(30)
+
+    // The first storm's 1.8 m³ has gone from the door to the 36 m² of the dump.
+    second = terrain.parse(read_file("out/maps/storm-02.asc") else "").heights
+    expect [second[0], second[15 * 40 + 24], second[29 * 40 + 39]] == [0.4, 0.2, 0.45]
+    expect (read_file("out/maps/storm-02.svg") else "").contains(">&lt;hut &amp; co&gt;</text>")
   })
 }
 

@@ -33,6 +33,8 @@ pub fn Snow.new(cell_count: Size) -> Snow {
 
 pub fn Snow.depth(self, cell: Int) -> Amount { @loose[cell] + @hard[cell] }
 
+pub fn Snow.metres(self, cell: Int) -> F64 { F64(@depth(cell)) * 1e-6 }
+
 // Counts the lying and airborne snow afresh, cell by cell.
 pub fn Snow.balance(self) -> Balance {
   claim result.adds_up()

@@ -81,6 +81,18 @@ pub fn parse(text: Str) -> Terrain {
   Terrain { grid, heights, header }
 }
 
+// Writes a value in metres for each cell, as a grid that lies exactly over the height map.
+pub fn Terrain.overlay(self, metres_at: fn(Int) -> F64) -> Text {
+  var text = @header
+  for row in reverse 0..@grid.rows {
+    values =
+      List.filled_by(@grid.columns, column => metres_at(row * @grid.columns + column).to_fixed(3))
+    text.add("{values.join(" ")}\n")
+  }
+
+  text
+}
+
 fn is_setting(word: Str) -> Bool {
   word.lower_ascii() is "ncols" | "nrows" | "cellsize" | "nodata_value" | "xllcorner" | "yllcorner"
     | "xllcenter" | "yllcenter"

@@ -28,6 +28,10 @@ sed -n '/^All snow/,/^$/p' out | awk '
   /^[0-9]/ { rows++; gap = $2 + $3 - $4 - $5 - $6; if (gap > 0.25 || gap < -0.25) bad = 1 }
   END { exit bad || rows != 9 }'
 
+expect_exit 0 "$PROGRAM" run example example/as-unloaded.csv --maps maps
+[ "$(ls maps | wc -l)" -eq 18 ]
+expect_text maps/storm-09.svg '>Workshop door</text>'
+
 expect_exit 2 "$PROGRAM" run example missing
 expect_text err 'no such file or folder'
 
