@@ -1,13 +1,14 @@
 // The command line and the files. No other module reaches outside the program.
 import cli
 import io
+import parallel
 import system
 import ./digging
 import ./input { BadInput }
 import ./layout { Layout }
 import ./layout_file
 import ./picture
-import ./report
+import ./report { Score }
 import ./season
 import ./site { Site }
 import ./site_file
@@ -19,6 +20,9 @@ import ./weather { Storm }
 // STATION is a folder that holds heights.asc, site.json and weather.csv.
 type Command =
   | run(station: cli.File, layout: cli.File, Run)  // take one layout through the season
+  | compare(station: cli.File, layouts: Layouts)   // rank layouts by the digging that they need
+
+type Layouts = List<cli.File> where it.size > 0
 
 data Run {
   maps: cli.File?,  // save each storm's map in this folder, as a picture and a grid
@@ -46,6 +50,8 @@ fn read_station(folder: Path) -> Station {
 }
 
 fn read_layout(file: Path, site: Site) -> Layout {
+  from site
+
   text = io.read_text(file)
   layout_file.parse(text, site) catch e { fail BadFile { file: "{file}", message: e.message } }
 }
@@ -72,10 +78,21 @@ fn run(folder: Path, layout_path: Path, maps: Path?) {
   print(report.season_tables(site.terrain.grid, digging.jobs_at(site), storms, aftermaths))
 }
 
+fn compare(folder: Path, files: [cli.File]) {
+  Station { site, storms } = read_station(folder)
+  var layouts = List<Layout>()
+  for file in files { layouts.push(read_layout(file.path(), site)) }
+
+  needs = parallel.map(layouts, each => season.digging_by_job(each, storms))
+  scores = List.filled_by(files.size, i => Score { name: "{files[i]}", by_job: needs[i] })
+  print(report.comparison(site.terrain.grid, digging.jobs_at(site), scores))
+}
+
 fn perform(command: Command) {
   match command {
     :run(station, layout_path, options) =>
       run(station.path(), layout_path.path(), options.maps?.path())
+    :compare(station, files) => compare(station.path(), files)
   }
 }
 

@@ -2,6 +2,7 @@
 import unicode { Align }
 import ./digging { Job }
 import ./season { Aftermath }
+import ./snow { Amount }
 import ./terrain { Grid }
 import ./weather { Storm }
 
@@ -78,4 +79,24 @@ fn digging_row(grid: Grid, name: Str, by_storm: [Int]) -> List<Text> {
     cubic_metres(grid, by_storm.max() else 0),
     cubic_metres(grid, by_storm.sum()),
   ]
+}
+
+// The digging that a layout needs over the season, for each job.
+pub data Score { name: Text, by_job: List<Amount> }
+
+// Has a column for each layout, with the least digging first. Equal layouts keep their order.
+pub fn comparison(grid: Grid, jobs: [Job], scores: [Score]) -> Text {
+  require scores.size > 0
+
+  ranked = scores.sorted_by(score => score.by_job.sum())
+  least = ranked[0].by_job.sum()
+  var rows: List<List<Text>> = [["place"]]
+  rows[0].append(ranked.map(score => score.name))
+  for index, job in jobs {
+    rows.push([job.name] + ranked.map(score => cubic_metres(grid, score.by_job[index])))
+  }
+
+  rows.push(["all"] + ranked.map(score => cubic_metres(grid, score.by_job.sum())))
+  rows.push(["over the best"] + ranked.map(score => cubic_metres(grid, score.by_job.sum() - least)))
+  tabulate("Digging over the season in m³, best layout first", rows)
 }
