@@ -51,6 +51,10 @@ pub fn digging_by_job(layout: Layout, storms: [Storm]) -> List<Amount> {
   List.filled_by(digging.jobs_at(layout.site).size, job => aftermaths.sum(each => each.dug[job]))
 }
 
+pub fn total_digging(layout: Layout, storms: [Storm]) -> Int {
+  digging_by_job(layout, storms).sum()
+}
+
 fn weather_through(edit snow: Snow, site: Site, ground: [F64], period: Period) {
   for hour in 0..period.hours {
     // These depend on the time alone, so every layout meets the same weather.

@@ -1,0 +1,102 @@
+// Looks for a layout that needs less digging. Each round tries a few ways to move one container,
+// takes each through the whole season, and keeps the best of them if it's an improvement.
+import parallel
+import random { Rng }
+import ./layout { Axis, Layout, Spot, footprint }
+import ./season { total_digging }
+import ./site { Site }
+import ./weather { Storm }
+
+// This doesn't depend on the number of cores, so that a seed gives one answer on any of them.
+const round_size = 8
+
+// A try is given up after this many random moves that all break a rule.
+const attempts_per_try = 200
+
+// How far a nudge may move a container each way, in millimetres.
+const nudge_reach = 5000
+
+// Nobody would start the crane to save less than this, in cubic metres.
+const worthwhile_saving = 0.1
+
+// `tried` counts the other layouts that were taken through the season.
+pub data Found { layout: Layout, tried: Size }
+
+// `on_progress` gets the number of layouts tried so far and the digging, for each one that's kept.
+pub fn improve(
+  start: Layout,
+  storms: [Storm],
+  tries: Size,
+  seed: u64,
+  on_progress: fn(Int, Int),
+) -> Found {
+  from start
+
+  // A suggestion is for the same site, and never needs more digging than the start.
+  claim identical(result.layout.site, start.site)
+  claim total_digging(result.layout, storms) <= total_digging(start, storms)
+
+  cell_metres = start.site.terrain.grid.cell_metres()
+  worthwhile = worthwhile_saving * 1e6 / (cell_metres * cell_metres)
+  var best = start, least = total_digging(start, storms), tried = 0, rng = random.new(seed)
+  for done in 0..tries by round_size {
+    invariant least == total_digging(best, storms) and least <= total_digging(start, storms)
+
+    candidates = moves_from(start.site, best.spots, min(round_size, tries - done), edit rng)
+    tried += candidates.size
+
+    needs = parallel.map(candidates, candidate => total_digging(candidate, storms))
+    winner = needs.find_min_by(need => need) else continue
+    if needs[winner] < least and F64(least - needs[winner]) >= worthwhile {
+      best = candidates[winner]
+      least = needs[winner]
+      on_progress(tried, least)
+    }
+  }
+
+  Found { layout: best, tried }
+}
+
+// Returns up to `count` layouts, each with one container moved to somewhere in a parking area.
+fn moves_from(site: Site, current: [Spot], count: Int, edit rng: Rng) -> List<Layout> {
+  from site
+  claim every each in result { identical(each.site, site) }
+
+  var moves = List<Layout>()
+  if current.is_empty() { return moves }
+  for _ in 0..count * attempts_per_try {
+    index = rng.below(current.size)
+    spot = propose(site, current[index], edit rng)
+    area = footprint(site.containers[index], spot)
+    if spot == current[index] or not site.parking.any(lot => lot.contains(area)) { continue }
+
+    var spots = copy current
+    spots[index] = spot
+    moves.push(Layout(site, spots) catch _ { continue })
+    if moves.size == count { break }
+  }
+
+  moves
+}
+
+// Either nudges a container or sends it anywhere in a parking area. It moves by whole cells, since
+// the simulation can't see less.
+fn propose(site: Site, spot: Spot, edit rng: Rng) -> Spot {
+  step = site.terrain.grid.cell_mm
+  along = if rng.chance(0.5) { Axis.east_west } else { Axis.north_south }
+  if rng.chance(0.5) {
+    reach = nudge_reach.ceil_div(step)
+    return Spot {
+      x: spot.x + step * rng.between(-reach, reach),
+      y: spot.y + step * rng.between(-reach, reach),
+      along,
+    }
+  }
+
+  lot = site.parking[rng.below(site.parking.size)]
+  Spot {
+    x: lot.west + step * rng.between(0, (lot.east - lot.west) / step),
+    y: lot.south + step * rng.between(0, (lot.north - lot.south) / step),
+    along,
+  }
+}
