@@ -19,6 +19,17 @@ pub fn parse(text: Str, site: Site) -> Layout {
   Layout(site, spots_for(site, rows.map(row => entry_of(row))))
 }
 
+pub fn format(chosen: Layout) -> Text {
+  var writer = csv.Writer.for_programs(',', line_ending: :lf)
+  writer.write_header<Row>()
+  for i, spot in chosen.spots {
+    (x, y) = (geometry.format_metres(spot.x), geometry.format_metres(spot.y))
+    writer.write_row([chosen.site.containers[i].name, x, y, spot.along.word])
+  }
+
+  writer.take_text()
+}
+
 fn entry_of(row: Row) -> Entry {
   along = Axis.all.first_where(axis => axis.word == row.along)
     else fail BadInput { message: "\"{row.container}\" must lie along east-west or north-south" }

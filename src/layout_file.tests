@@ -1,4 +1,4 @@
-import ./fixtures { camp }
+import ./fixtures { camp, camp_json, site_of }
 
 const header = "container,x,y,along\n"
 
@@ -14,6 +14,14 @@ test "rows may come in any order" {
   station = camp()
   expect parse(header + "blue, 10.5, 2, north-south\nred,0,0,east-west", station).spots
     == [Spot { x: 0, y: 0, along: :east_west }, Spot { x: 10_500, y: 2000, along: :north_south }]
+}
+
+type Offset = Int where 0 <= it <= 12_000
+
+test "a layout reads back as it was written" (x: Offset, y: Offset, along: Axis) {
+  station = site_of(camp_json.replace(`"red"`, `"=red, \"big\""`))
+  spots: List<Spot> = [Spot { x, y, along }, Spot { x: 30_000, y: 0, along }]
+  expect parse(format(Layout(station, spots)), station).spots == spots
 }
 
 test "each container is placed exactly once" {

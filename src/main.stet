@@ -9,6 +9,7 @@ import ./layout { Layout }
 import ./layout_file
 import ./picture
 import ./report { Score }
+import ./search
 import ./season
 import ./site { Site }
 import ./site_file
@@ -20,7 +21,8 @@ import ./weather { Storm }
 // STATION is a folder that holds heights.asc, site.json and weather.csv.
 type Command =
   | run(station: cli.File, layout: cli.File, Run)  // take one layout through the season
-  | compare(station: cli.File, layouts: Layouts)   // rank layouts by the digging that they need
+  | compare(station: cli.File, layouts: Layouts)  // rank layouts by the digging that they need
+  | suggest(station: cli.File, layout: cli.File, Suggest)  // look for a better layout than this one
 
 type Layouts = List<cli.File> where it.size > 0
 
@@ -28,11 +30,22 @@ data Run {
   maps: cli.File?,  // save each storm's map in this folder, as a picture and a grid
 }
 
+data Suggest {
+  out: cli.File?,      // save the suggested layout in this file
+  tries: Tries = 400,  // how many other layouts to take through the season
+  seed: u64 = 1,       // another seed tries other layouts
+}
+
+type Tries = Int where 1 <= it <= 1_000_000_000
+
 Command is cli.Cli
+Suggest is cli.Cli { out as "-o --out FILE" }
 Run is cli.Cli { maps as "--maps FOLDER" }
 
 // A mistake in one of the technician's files.
 data BadFile { file: Text, message: Text }
+
+const station_files = ["heights.asc", "site.json", "weather.csv"]
 
 data Station { site: Site, storms: List<Storm> }
 
@@ -88,11 +101,42 @@ fn compare(folder: Path, files: [cli.File]) {
   print(report.comparison(site.terrain.grid, digging.jobs_at(site), scores))
 }
 
+fn suggest(folder: Path, layout_path: Path, out: Path?, tries: Size, seed: u64) {
+  if out is some(destination) { refuse_to_replace_input(destination, folder, layout_path) }
+  Station { site, storms } = read_station(folder)
+  start = read_layout(layout_path, site)
+  grid = site.terrain.grid
+  found = search.improve(start, storms, tries, seed, (tried, least) => {
+    io.print_error("{tried} of {tries} tried: down to {report.cubic_metres(grid, least)} m³")
+  })
+
+  scores = [
+    Score { name: "{layout_path}", by_job: season.digging_by_job(start, storms) },
+    Score { name: "suggested", by_job: season.digging_by_job(found.layout, storms) },
+  ]
+  print("Tried {found.tried.with_noun("other layout", "other layouts")}.\n\n")
+  print(report.moves(start, found.layout) + "\n")
+  print(report.comparison(grid, digging.jobs_at(site), scores))
+
+  // This comes last, so that a long search's answer is on the screen even if it can't be saved.
+  if out is some(destination) { io.save(destination, layout_file.format(found.layout)) }
+}
+
+fn refuse_to_replace_input(destination: Path, folder: Path, layout_path: Path) {
+  if io.is_same_file(destination, layout_path)
+      or station_files.any(name => io.is_same_file(destination, "{folder}/{name}")) {
+    fail BadFile { file: "{destination}", message: "--out would replace one of the inputs" }
+  }
+}
+
 fn perform(command: Command) {
   match command {
     :run(station, layout_path, options) =>
       run(station.path(), layout_path.path(), options.maps?.path())
     :compare(station, files) => compare(station.path(), files)
+    :suggest(station, layout_path, options) => {
+      suggest(station.path(), layout_path.path(), options.out?.path(), options.tries, options.seed)
+    }
   }
 }
 

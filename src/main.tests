@@ -98,6 +98,37 @@ test "layouts that tie keep their order" with scenarios {
   })
 }
 
+test "suggest saves a layout that needs the digging that it promised" with scenarios {
+  with_camp(() => {
+    suggested = run_command("suggest camp bad.csv --tries 8 --out new.csv")
+    expect suggested.exit_code == 0
+      and suggested.stdout.starts_with("Tried 8 other layouts.\n\nMoves\n")
+    expect row(suggested.stdout, "red")[..4] == ["red", "20,", "14", "north-south"]
+    expect row(suggested.stdout, "place") == ["place", "suggested", "bad.csv"]
+    expect row(run_command("compare camp bad.csv new.csv").stdout, "all")
+      == row(suggested.stdout, "all")
+  })
+}
+
+test "suggest says so when it finds nothing better" with scenarios {
+  with_camp(() => {
+    write_file("camp/weather.csv", still_snow)
+    expect run_command("suggest camp good.csv --tries 1 -o new.csv").stdout
+      .starts_with("Tried 1 other layout.\n\nNone was better")
+    expect read_file("new.csv") == good_layout
+  })
+}
+
+test "suggest won't save over an input" with scenarios {
+  file = each("./bad.csv", "camp/heights.asc", "camp/site.json", "camp/weather.csv")
+  with_camp(() => {
+    expect run_command("suggest camp bad.csv -o {file}") == CommandResult {
+      exit_code: 1,
+      stderr: "snowdrift: {file}: --out would replace one of the inputs\n",
+    }
+  })
+}
+
 test "a mistake is reported with its file" with scenarios {
   with_camp(() => {
     write_file("blocked.csv", good_layout.replace("32,4", "24,15"))

@@ -1,6 +1,8 @@
 // The tables that the commands print.
 import unicode { Align }
 import ./digging { Job }
+import ./geometry
+import ./layout { Layout, Spot }
 import ./season { Aftermath }
 import ./snow { Amount }
 import ./terrain { Grid }
@@ -99,4 +101,23 @@ pub fn comparison(grid: Grid, jobs: [Job], scores: [Score]) -> Text {
   rows.push(["all"] + ranked.map(score => cubic_metres(grid, score.by_job.sum())))
   rows.push(["over the best"] + ranked.map(score => cubic_metres(grid, score.by_job.sum() - least)))
   tabulate("Digging over the season in m³, best layout first", rows)
+}
+
+pub fn moves(before: Layout, after: Layout) -> Text {
+  if before.spots == after.spots {
+    return "None was better, so leave the containers where they are.\n"
+  }
+
+  var rows: List<List<Text>> = [["container", "from", "to"]]
+  for i, container in before.site.containers {
+    if before.spots[i] != after.spots[i] {
+      rows.push([container.name, describe(before.spots[i]), describe(after.spots[i])])
+    }
+  }
+
+  "Moves\n{unicode.format_table(rows, [])}"
+}
+
+fn describe(spot: Spot) -> Text {
+  "{geometry.format_metres(spot.x)}, {geometry.format_metres(spot.y)} {spot.along.word}"
 }

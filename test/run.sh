@@ -32,6 +32,11 @@ expect_exit 0 "$PROGRAM" run example example/as-unloaded.csv --maps maps
 [ "$(ls maps | wc -l)" -eq 18 ]
 expect_text maps/storm-09.svg '>Workshop door</text>'
 
+# What's suggested can be read back, and beats both of the example's layouts.
+expect_exit 0 "$PROGRAM" suggest example example/as-unloaded.csv --out better.csv
+expect_exit 0 "$PROGRAM" compare example example/as-unloaded.csv example/cargo-line.csv better.csv
+grep -q '^place  *better.csv  *example/cargo-line.csv  *example/as-unloaded.csv$' out
+
 expect_exit 2 "$PROGRAM" run example missing
 expect_text err 'no such file or folder'
 
