@@ -5,6 +5,8 @@
 pub type Metres = Thousandths where -1_000_000 <= it <= 1_000_000
 pub type Thousandths = Decimal(3)
 
+pub const farthest_mm = 1_000_000_000  // The end of the range of Metres.
+
 pub fn format_metres(millimetres: Int) -> Text {
   Thousandths.units(millimetres).text().without_trailing_zeros()
 }

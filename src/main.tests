@@ -145,3 +145,29 @@ test "a mistake is reported with its file" with scenarios {
     }
   })
 }
+
+type Input = heights | site | layout | weather
+type Typo = u8 where it < 128
+
+// Changes one byte of one file, or cuts the file short there.
+test "a damaged file is refused or simulated, and never causes a panic" (
+  input: Input,
+  position: u16,
+  typo: Typo?,
+) {
+  var texts: List<Text> = [
+    flat_heights(),
+    camp_json,
+    bad_layout,
+    weather_header + "2026-05-01 00:00,2,70,18,2",
+  ]
+  var bytes = copy texts[Int(input)].bytes
+  index = Int(position) % bytes.size
+  if typo is some(byte) { bytes[index] = byte } else { bytes.truncate(index) }
+  texts[Int(input)] = bytes.into_text() else panic("it's all ASCII")
+
+  station = site_file.parse(texts[1], terrain.parse(texts[0])) catch _ { return }
+  chosen = layout_file.parse(texts[2], station) catch _ { return }
+  storms = weather.parse(texts[3]) catch _ { return }
+  expect season.total_digging(chosen, storms) >= 0
+}

@@ -49,6 +49,11 @@ pub fn parse(text: Str) -> Terrain {
   for index, line in text.trim_prefix("\u{feff}").lines() {
     words = line.words().list()
     if values.is_empty() and words is [name, value] and is_setting(name) {
+      // GDAL may say that gaps are marked by nan, which is refused as a height in any case.
+      if name.equals_no_case_ascii("nodata_value") and value.equals_no_case_ascii("nan") {
+        continue
+      }
+
       settings[name.lower_ascii()] = number(value, index + 1)
       if not name.equals_no_case_ascii("nodata_value") { header.add("{name} {value}\n") }
       continue
@@ -70,6 +75,12 @@ pub fn parse(text: Str) -> Terrain {
   if grid.columns.checked_mul(grid.rows) != values.size {
     fail BadInput {
       message: "expected {grid.rows} rows of {grid.columns} heights, but found {values.size} in all",
+    }
+  }
+
+  if max(grid.columns, grid.rows) * grid.cell_mm > geometry.farthest_mm {
+    fail BadInput {
+      message: "the map is over {geometry.format_metres(geometry.farthest_mm)} metres across",
     }
   }
 

@@ -32,6 +32,16 @@ test "a gap is never read as a height" {
     == "line 4: -9999 is a gap, and every cell needs a height"
 }
 
+test "a map that would mark its gaps by nan is read if it has none" {
+  expect parse(two_by_two + "NODATA_value  nan\n1 2 3 4").heights.size == 4
+}
+
+test "every position on a map can be written in a layout" {
+  expect complaint("ncols 10000\nnrows 1\ncellsize 100\n" + "0 ".repeat(10_000)) == "none"
+  expect complaint("ncols 10001\nnrows 1\ncellsize 100\n" + "0 ".repeat(10_001))
+    == "the map is over 1000000 metres across"
+}
+
 type Edge = Int where 0 <= it <= 60
 
 test "a rectangle has the cells whose centres are in it" (
