@@ -27,6 +27,9 @@ pub fn blow(edit snow: Snow, grid: Grid, ground: [F64], wind: Wind, supply: Supp
   // The wind never takes snow that has hardened.
   claim snow.hard == old snow.hard
 
+  // Nor can it balance the books by changing how much has fallen.
+  claim snow.fallen == old snow.fallen
+
   if wind.speed <= drifting_speed { return snow.settle() }
 
   surface = List.filled_by(ground.size, cell => ground[cell] + snow.metres(cell))

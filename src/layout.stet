@@ -43,6 +43,15 @@ pub spec fn is_free(site: Site, area: Rect) -> Bool {
 }
 
 pub fn footprint(container: Container, spot: Spot) -> Rect {
+  // The rules for layouts are stated of footprints, so a footprint mustn't be short of the real
+  // thing.
+  claim result.west == spot.x and result.south == spot.y
+  claim if spot.along is :east_west {
+    result.east - result.west == container.length and result.north - result.south == container.width
+  } else {
+    result.north - result.south == container.length and result.east - result.west == container.width
+  }
+
   (across, up) = match spot.along {
     :east_west => (container.length, container.width)
     :north_south => (container.width, container.length)

@@ -38,6 +38,8 @@ pub fn Snow.metres(self, cell: Int) -> F64 { F64(@depth(cell)) * 1e-6 }
 // Counts the lying and airborne snow afresh, cell by cell.
 pub fn Snow.balance(self) -> Balance {
   claim result.adds_up()
+  claim result.lying == @loose.sum() + @hard.sum() and result.airborne == @air.sum()
+  claim result.fallen == @fallen and result.blown_in == @blown_in
 
   Balance {
     fallen: @fallen,
