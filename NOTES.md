@@ -6,11 +6,41 @@
 - SPEC.md forbids blocking an exit or a route only in a *suggested* position. A layout that the
   technician writes is refused for it too, since a container on a door would otherwise win a
   comparison by leaving nothing to dig. Should such a layout run with a warning instead?
+- The crew digs once after each storm. Where the wind seldom drops to 7 m/s, a storm lasts for weeks
+  and the digging comes out low. Should they also dig during one?
 
 ## Rules that must always hold
 1. No snow appears or vanishes. All that fell or blew in is lying, airborne or carried off the map.
 2. Digging only moves snow elsewhere, and leaves every marked place open.
 3. Every layout places each container exactly once, on the map, and not on another or on a building.
-4. No container blocks an exit or a vehicle route, whether by standing on it or by walling it in.
+4. No container blocks an exit or a vehicle route by standing on it, or walls an exit in.
 5. A suggestion never needs more digging than the layout that it started from.
 6. The wind never takes snow that has hardened, and old drifts give shelter as buildings do.
+
+## Other rules
+- Buildings, containers and places are rectangles along the map's axes, and stand on the ground.
+  Nothing is on stilts or stacked.
+- Things may touch, and overlap is judged to the millimetre. A slanting route is kept clear by a
+  staircase that's a little wider than it, and a route's ends reach half its width past its points.
+- The snow only sees whole cells: a thing has those whose centres it covers. A building or a place
+  that covers none is refused, and so is a container that's narrower than a cell.
+- A place may not overlap a building, and a dump may not overlap a place or a route. Where a route or
+  a dump overlaps a building, the roof isn't part of it.
+- A roof is level, at its height above the highest ground under it. Snow can lie on it.
+- A place that the buildings alone shut in needs no way out.
+- All snow has one density, so hardening doesn't shrink it, and hard snow costs no more to dig. Dug
+  snow is hard at once. A dump never fills up, and snow doesn't slump.
+- The wind wanders up to 10° to each side of the record, in the same way for every layout.
+- A map shows the snow before that storm's digging. The balance is taken in the storm's last hour, and
+  what's airborne then lands where it is. Its figures are each rounded to 0.1 m³.
+- Where two dug places overlap, the first in site.json is charged for the snow, and places come before
+  routes.
+- `suggest` moves containers by whole cells, and only to save at least 0.1 m³. One that it doesn't
+  move may be outside the parking areas. The same seed gives the same answer.
+- Layouts that tie are listed in the order they were given.
+- A time with no zone is taken as UTC, and times are printed in UTC.
+- A weather row lasts whole hours, up to a year. Rows that overlap, a record with no storm, and
+  values that look like codes for missing data (wind over 95 m/s, snowfall over 900 cm, ground 9000 m
+  or more from sea level) are refused.
+- `--out` never replaces an input. `--maps` replaces maps of the same name, and removes no others.
+- A station's three files can't be links that lead out of its folder.
