@@ -18,7 +18,7 @@ pub type Coordinate = Int where -2_000_000_000 <= it <= 2_000_000_000
 // `spots` is in the order of the site's containers.
 pub type Layout { pub readonly site: read Site, pub readonly spots: List<Spot> }
   claim is_legal(@site, @spots)
-  claim walled_in_place(@site, @spots) is none
+  claim walls_nothing_in(@site, @spots)
 
 // Each container has one spot, on free ground, and no two overlap.
 pub spec fn is_legal(site: Site, spots: [Spot]) -> Bool {
@@ -42,6 +42,15 @@ pub spec fn is_free(site: Site, area: Rect) -> Bool {
     and (every dump in site.dumps { not area.overlaps(dump.area) })
 }
 
+// Every place that has a way out past the buildings still has one past them and all the containers.
+spec fn walls_nothing_in(site: Site, spots: [Spot]) -> Bool {
+  every place in site.places {
+    if way_out.exists(place.area, obstacles(site, [])) {
+      way_out.exists(place.area, obstacles(site, spots))
+    }
+  }
+}
+
 pub fn footprint(container: Container, spot: Spot) -> Rect {
   // The rules for layouts are stated of footprints, so a footprint mustn't be short of the real
   // thing.
@@ -62,7 +71,7 @@ pub fn footprint(container: Container, spot: Spot) -> Rect {
 
 pub fn Layout.new(site: Site, take spots: List<Spot>) -> Layout {
   require spots.size == site.containers.size
-  claim succeeds == (is_legal(site, old spots) and walled_in_place(site, old spots) is none)
+  claim succeeds == (is_legal(site, old spots) and walls_nothing_in(site, old spots))
   claim if succeeds { identical(result.site, site) and result.spots == old spots }
 
   for i, container in site.containers {
@@ -90,18 +99,37 @@ pub fn Layout.new(site: Site, take spots: List<Spot>) -> Layout {
   Layout { site, spots }
 }
 
-pub fn Layout.footprints(self) -> List<Rect> { footprints_of(@site, @spots) }
+pub fn Layout.footprints(self) -> List<Rect> {
+  // The wind and the maps get the same rectangles that the rules were checked on.
+  claim result.size == @spots.size
+  claim every i, spot in @spots { result[i] == footprint(@site.containers[i], spot) }
+
+  footprints_of(@site, @spots)
+}
 
 fn footprints_of(site: Site, spots: [Spot]) -> List<Rect> {
   List.filled_by(spots.size, i => footprint(site.containers[i], spots[i]))
 }
 
+// Returns all that a person has to walk round.
+fn obstacles(site: Site, spots: [Spot]) -> List<Rect> {
+  // `walls_nothing_in` is stated through this, so it mustn't leave anything out.
+  claim result.size == site.buildings.size + spots.size
+  claim every i, building in site.buildings { result[i] == building.area }
+  claim every i, spot in spots {
+    result[site.buildings.size + i] == footprint(site.containers[i], spot)
+  }
+
+  site.buildings.map(building => building.area) + footprints_of(site, spots)
+}
+
 // Names a place that the containers shut in. One that the buildings alone shut in doesn't count.
 fn walled_in_place(site: Site, spots: [Spot]) -> Text? {
-  buildings = site.buildings.map(building => building.area)
-  obstacles = buildings + footprints_of(site, spots)
+  claim (result is none) == walls_nothing_in(site, spots)
+
+  (buildings, everything) = (obstacles(site, []), obstacles(site, spots))
   site.places.first_where(place => {
-    not way_out.exists(place.area, obstacles) and way_out.exists(place.area, buildings)
+    not way_out.exists(place.area, everything) and way_out.exists(place.area, buildings)
   })?.name
 }
 

@@ -1,5 +1,11 @@
 import ./fixtures { camp_json, site_of }
 
+const door = `{"name": "door", "corners": [[23, 14], [26, 17]]}`
+
+fn with_third_container() -> Text {
+  camp_json.replace(`"height": 2}`, `"height": 2}, {"name": "green"}`)
+}
+
 // Three containers make a porch round the hut's door, with a gap between two of them.
 fn porch(gap: Int) -> List<Spot> {
   [
@@ -10,7 +16,20 @@ fn porch(gap: Int) -> List<Spot> {
 }
 
 test "containers may not wall a door in" {
-  station = site_of(camp_json.replace(`"height": 2}`, `"height": 2}, {"name": "green"}`))
+  station = site_of(with_third_container())
+  expect Layout(station, porch(1000)).spots == porch(1000)
+  expect Layout(station, porch(999)) fails BadInput {
+    message: `the containers leave no way out from "door"`,
+  }
+}
+
+test "every place needs a way out, wherever it comes in the site's list" {
+  var places: List<Text> = [
+    `{"name": "valve", "corners": [[2, 2], [3, 3]]}`,
+    `{"name": "hatch", "corners": [[28, 9], [30, 11]]}`,
+  ]
+  places.insert(each(0..=2), door)
+  station = site_of(with_third_container().replace(door, places.join(", ")))
   expect Layout(station, porch(1000)).spots == porch(1000)
   expect Layout(station, porch(999)) fails BadInput {
     message: `the containers leave no way out from "door"`,
