@@ -1,6 +1,6 @@
 // What the crew digs out after a storm, and where they put it.
 import ./site { Site }
-import ./snow { Amount, Snow, is_rearranged }
+import ./snow { Amount, Snow, excess_on, is_rearranged }
 import ./terrain { Grid }
 
 // A place or a route that's kept open, and the cells of its dump.
@@ -35,13 +35,76 @@ fn middle(grid: Grid, cells: [Int]) -> (F64, F64) {
 
 // Returns the amount that each job took. Where two overlap, the first is charged for the snow.
 pub fn dig(edit snow: Snow, jobs: [Job]) -> List<Amount> {
+  proved require piles_keep_clear(jobs)
+
   // Digging only moves snow elsewhere.
   claim is_rearranged(old snow, snow)
 
+  // Every job is left open, whatever the others did after it.
+  claim every each in jobs { snow.is_open(each.cells, each.max_depth) }
+
+  // No more is dug than has to be, and only the piles gain.
+  claim every cell: Int {
+    before = (old snow).lying_on(cell)
+    if is_piled_on(jobs, cell) {
+      snow.lying_on(cell) >= before
+    } else {
+      snow.lying_on(cell) == left_after(jobs, cell, before)
+    }
+  }
+
+  claim result.size == jobs.size
+  claim every i in 0..jobs.size { result[i] == charge(old snow, jobs[..i], jobs[i]) }
+
   var amounts = List<Amount>()
-  for each in jobs {
+  for done, each in jobs {
+    invariant is_rearranged(old snow, snow) and amounts.size == done
+    invariant snow.loose.size == (old snow).loose.size
+    invariant every cell: Int {
+      before = (old snow).lying_on(cell)
+      if is_piled_on(jobs, cell) {
+        snow.lying_on(cell) >= before
+      } else {
+        snow.lying_on(cell) == left_after(jobs[..done], cell, before)
+      }
+    }
+
+    invariant every i in 0..done { amounts[i] == charge(old snow, jobs[..i], jobs[i]) }
+
+    prove excess_on(snow, each.cells, each.max_depth) == charge(old snow, jobs[..done], each)
     amounts.push(snow.shovel(each.cells, each.max_depth, each.pile))
   }
 
   amounts
+}
+
+spec fn is_piled_on(jobs: [Job], cell: Int) -> Bool {
+  any each in jobs { each.pile.has(cell) }
+}
+
+// No job's snow is piled on its own cells, or on another job's.
+pub spec fn piles_keep_clear(jobs: [Job]) -> Bool {
+  every each in jobs {
+    every cell in each.cells { not is_piled_on(jobs, cell) }
+  }
+}
+
+// What these jobs leave on a cell that had this depth.
+spec fn left_after(jobs: [Job], cell: Int, depth: Int) -> Int {
+  claim result <= depth
+  claim every each in jobs {
+    if each.cells.has(cell) { result <= each.max_depth }
+  }
+
+  last = jobs.last() else return depth
+  rest = left_after(jobs[..jobs.size - 1], cell, depth)
+  if last.cells.has(cell) { min(rest, last.max_depth) } else { rest }
+}
+
+// A job is charged for the snow above its limit that the earlier jobs have left on its cells.
+spec fn charge(snow: Snow, earlier: [Job], charged: Job) -> Int {
+  range_list(0, snow.loose.size).sum(cell => {
+    rest = left_after(earlier, cell, snow.lying_on(cell))
+    if charged.cells.has(cell) { max(rest - charged.max_depth, 0) } else { 0 }
+  })
 }

@@ -1,3 +1,4 @@
+import random
 import ./fixtures { camp, camp_json, site_of }
 
 fn camp_with_dug_track() -> Site {
@@ -32,4 +33,81 @@ test "digging leaves each place open, and changes nothing else but the dumps" (d
     limit = if door.has(cell) { 100_000 } else if track.has(cell) { 400_000 } else { Int(depth) }
     expect snow.depth(cell) == min(Int(depth), limit)
   }
+}
+
+// The porch overlaps the door, the track runs over both and on through the hut, and the east dump
+// touches the porch along a line of cells' centres.
+const crowded_json = """
+  \{
+    "buildings": [\{"name": "hut", "corners": [[20, 8], [28, 14]], "height": 3}],
+    "places": [
+      \{"name": "door", "corners": [[23, 14], [26, 17]], "max_depth": 0.3},
+      \{"name": "porch", "corners": [[24, 15], [28.5, 18]], "max_depth": 0.1},
+      \{"name": "valve", "corners": [[2, 2], [4, 3]], "max_depth": 0}
+    ],
+    "routes": [\{"name": "track", "points": [[24, 21], [24, 7]], "width": 2, "max_depth": 0.2}],
+    "dumps": [
+      \{"name": "west", "corners": [[0, 5], [3, 6]]},
+      \{"name": "east", "corners": [[28.5, 15], [30, 18]]}
+    ]
+  }
+  """
+
+fn block(west: Int, south: Int, east: Int, north: Int) -> List<Int> {
+  List
+    .filled_by(40 * 30, cell => cell)
+    .filter(cell => { west <= cell % 40 < east and south <= cell / 40 < north })
+}
+
+test "uneven snow is dug from overlapping places as a hand count says" (seed: u64) {
+  var rng = random.new(seed), snow = Snow(40 * 30)
+  for share in [0.7, 0.0] {
+    for cell in 0..40 * 30 { snow.carry(none, cell, rng.below(250_000)) }
+    snow.settle()
+    snow.harden(share)
+  }
+
+  (west, east) = (block(0, 5, 3, 6), block(28, 15, 30, 18))
+  by_hand = [
+    (block(23, 14, 26, 17), 300_000, east),
+    (block(24, 15, 28, 18), 100_000, east),
+    (block(2, 2, 4, 3), 0, west),
+    (block(23, 6, 25, 8) + block(23, 14, 25, 22), 200_000, east),
+  ]
+
+  // The model piles up exact shares. Whole micrometres put each job out by less than one a cell.
+  var depths = List.filled_by(40 * 30, cell => F64(snow.depth(cell))), amounts = List<F64>()
+  for (cells, limit, pile) in by_hand {
+    var dug = 0.0
+    for cell in cells {
+      dug += max(depths[cell] - F64(limit), 0.0)
+      depths[cell] = min(depths[cell], F64(limit))
+    }
+
+    for cell in pile { depths[cell] += dug / F64(pile.size) }
+    amounts.push(dug)
+  }
+
+  expect dig(edit snow, jobs_at(site_of(crowded_json))).map(amount => F64(amount)) == amounts
+  for cell, depth in depths {
+    jobs_piled_here = by_hand.count(((_, _, pile)) => pile.has(cell))
+    expect (F64(snow.depth(cell)) - depth).abs() <= F64(jobs_piled_here)
+  }
+}
+
+test "the nearest dump is measured from middle to middle, both east and north" {
+  // The long dump's end is closest to the door, and the others are level with it one way each.
+  station = site_of(
+    camp_json.replace(
+      `"dumps": [`,
+      """
+        "dumps": [
+          \{"name": "long", "corners": [[0, 17], [23, 18]]},
+          \{"name": "level", "corners": [[38, 14], [40, 17]]},
+          \{"name": "abreast", "corners": [[23, 0], [26, 2]]},
+          \{"name": "nearest", "corners": [[30, 21], [32, 23]]},
+        """,
+    )
+  )
+  expect jobs_at(station)[0].pile == block(30, 21, 32, 23)
 }

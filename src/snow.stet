@@ -31,7 +31,16 @@ pub fn Snow.new(cell_count: Size) -> Snow {
   Snow { loose: bare, hard: bare, air: bare }
 }
 
-pub fn Snow.depth(self, cell: Int) -> Amount { @loose[cell] + @hard[cell] }
+pub fn Snow.depth(self, cell: Int) -> Amount {
+  claim result == @lying_on(cell)
+
+  @loose[cell] + @hard[cell]
+}
+
+// The depth as claims speak of it. Nothing lies on a cell that isn't on the map.
+pub spec fn Snow.lying_on(self, cell: Int) -> Int {
+  if 0 <= cell < @loose.size { @loose[cell] + @hard[cell] } else { 0 }
+}
 
 pub fn Snow.metres(self, cell: Int) -> F64 { F64(@depth(cell)) * 1e-6 }
 
@@ -96,9 +105,21 @@ pub fn Snow.shovel(edit self, cells: [Int], max_depth: Amount, pile: [Int]) -> A
   require pile.size > 0
   claim is_rearranged(old self, self)
 
+  // The cells are dug down to the limit and no further, and only the pile gains.
+  claim every cell: Int {
+    rest = left_after_shovel((old self).lying_on(cell), cell, cells, max_depth)
+    if pile.has(cell) { @lying_on(cell) >= rest } else { @lying_on(cell) == rest }
+  }
+
+  claim result == excess_on(old self, cells, max_depth)
+
   var dug: Amount = 0
-  for cell in cells {
+  for done, cell in cells {
     invariant @loose.sum() + @hard.sum() + dug == (old @loose).sum() + (old @hard).sum()
+    invariant every each: Int {
+      @lying_on(each)
+        == left_after_shovel((old self).lying_on(each), each, cells[..done], max_depth)
+    }
 
     excess = max(@loose[cell] + @hard[cell] - max_depth, 0)
     loose = min(excess, @loose[cell])
@@ -107,6 +128,7 @@ pub fn Snow.shovel(edit self, cells: [Int], max_depth: Amount, pile: [Int]) -> A
     dug += excess
   }
 
+  prove dug == excess_on(old self, cells, max_depth)
   var left = dug
   for done, cell in pile {
     invariant @loose.sum() + @hard.sum() + left == (old @loose).sum() + (old @hard).sum()
@@ -118,6 +140,22 @@ pub fn Snow.shovel(edit self, cells: [Int], max_depth: Amount, pile: [Int]) -> A
   }
 
   dug
+}
+
+// None of the cells has more than this depth on it.
+pub spec fn Snow.is_open(self, cells: [Int], max_depth: Int) -> Bool {
+  every cell in cells { @lying_on(cell) <= max_depth }
+}
+
+spec fn left_after_shovel(depth: Int, cell: Int, cells: [Int], max_depth: Int) -> Int {
+  if cells.has(cell) { min(depth, max_depth) } else { depth }
+}
+
+// All the snow that's above the limit on these cells.
+pub spec fn excess_on(snow: Snow, cells: [Int], max_depth: Int) -> Int {
+  range_list(0, snow.loose.size).sum(cell => {
+    if cells.has(cell) { max(snow.lying_on(cell) - max_depth, 0) } else { 0 }
+  })
 }
 
 // The same amount of snow is lying, and none has come or gone or taken to the air.
