@@ -7,16 +7,55 @@ import ./terrain { Grid }
 pub data Job { name: Text, cells: List<Int>, max_depth: Amount, pile: List<Int> }
 
 pub fn jobs_at(site: Site) -> List<Job> {
+  claim piles_keep_clear(result)
+
+  // Each place has its job, in the site's order, and so has each route that has a limit.
+  claim result.size >= site.places.size and every i, place in site.places {
+    result[i].name == place.name and result[i].digs(place.cells, place.max_depth)
+  }
+
+  claim every route in site.routes {
+    if route.max_depth is some(depth) {
+      any each in result { each.digs(route.cells, depth) }
+    }
+  }
+
+  // Nothing else is dug, and the snow only goes to dumps.
+  claim every each in result { is_asked_for(site, each) }
+
   var jobs = site.places.map(place => job(site, place.name, place.cells, place.max_depth))
   for route in site.routes {
     if route.max_depth is some(depth) { jobs.push(job(site, route.name, route.cells, depth)) }
   }
 
+  prove every each in jobs { is_asked_for(site, each) }
+  prove every each in jobs {
+    every cell in each.cells {
+      every dump in site.dumps { not dump.cells.has(cell) }
+    }
+  }
+
   jobs
+}
+
+spec fn Job.digs(self, cells: [Int], max_depth: Int) -> Bool {
+  @cells == cells and @max_depth == max_depth
+}
+
+spec fn is_asked_for(site: Site, asked: Job) -> Bool {
+  is_place = any place in site.places { asked.digs(place.cells, place.max_depth) }
+  is_route = any route in site.routes {
+    route.max_depth is some(depth) and asked.digs(route.cells, depth)
+  }
+
+  (is_place or is_route) and any dump in site.dumps { asked.pile == dump.cells }
 }
 
 // The snow goes to the nearest dump, measured from middle to middle.
 fn job(site: Site, name: Str, cells: [Int], max_depth: Amount) -> Job {
+  claim result.name == name and result.digs(cells, max_depth)
+  claim any dump in site.dumps { result.pile == dump.cells }
+
   grid = site.terrain.grid
   (x, y) = middle(grid, cells)
   nearest = site.dumps.min_by(dump => {

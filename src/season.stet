@@ -26,6 +26,9 @@ pub fn run<E>(layout: Layout, storms: [Storm], look: fn(Int, Snow) fails E) -> L
   jobs = digging.jobs_at(layout.site)
   var snow = Snow(ground.size), aftermaths = List<Aftermath>(), last_end: Moment? = none
   for index, storm in storms {
+    // Each storm's digging, the last one's too, leaves the station open.
+    invariant is_dug_out(layout.site, snow)
+
     for period in storm.periods {
       if last_end is some(end) and end < period.start {
         snow.settle()
@@ -43,6 +46,14 @@ pub fn run<E>(layout: Layout, storms: [Storm], look: fn(Int, Snow) fails E) -> L
   }
 
   aftermaths
+}
+
+// No marked place, and no route that has a limit, has more snow on it than it may.
+spec fn is_dug_out(site: Site, snow: Snow) -> Bool {
+  (every place in site.places { snow.is_open(place.cells, place.max_depth) })
+    and every route in site.routes {
+      if route.max_depth is some(depth) { snow.is_open(route.cells, depth) }
+    }
 }
 
 // Returns what each job needs over the whole season.

@@ -2,18 +2,21 @@
 import ./drift { Supply }
 import ./geometry { Rect }
 import ./snow { Amount }
-import ./terrain { Terrain }
+import ./terrain { Grid, Terrain }
 
-pub data Site {
-  terrain: Terrain,
-  upwind_supply: Supply,
-  buildings: List<Building>,
-  containers: List<Container>,
-  places: List<Place>,
-  routes: List<Route>,
-  dumps: List<Dump>,
-  parking: List<Rect>,  // Where a container may be moved to.
+pub type Site {
+  pub readonly terrain: Terrain,
+  pub readonly upwind_supply: Supply,
+  pub readonly buildings: List<Building>,
+  pub readonly containers: List<Container>,
+  pub readonly places: List<Place>,
+  pub readonly routes: List<Route>,
+  pub readonly dumps: List<Dump>,
+  pub readonly parking: List<Rect>,  // Where a container may be moved to.
 }
+  claim every place in @places { place.has_its_cells(@terrain.grid) }
+  claim every route in @routes { route.has_its_cells(@terrain.grid, @buildings) }
+  claim every dump in @dumps { dump.keeps_clear_of(@places, @routes) }
 
 pub type Millimetres = Int where 1 <= it <= 1_000_000
 
@@ -27,5 +30,47 @@ pub data Place { name: Text, area: Rect, cells: List<Int>, max_depth: Amount }
 // `max_depth` it's never dug, as tracked vehicles drive over the drifts.
 pub data Route { name: Text, areas: List<Rect>, cells: List<Int>, max_depth: Amount? }
 
-// Where dug snow is piled. Its cells leave out any roof, and no place or route has any of them.
+// Where dug snow is piled. Its cells leave out any roof.
 pub data Dump { name: Text, area: Rect, cells: List<Int> }
+
+pub fn Site.new(
+  take terrain: Terrain,
+  upwind_supply: Supply,
+  take buildings: List<Building>,
+  take containers: List<Container>,
+  take places: List<Place>,
+  take routes: List<Route>,
+  take dumps: List<Dump>,
+  take parking: List<Rect>,
+) -> Site {
+  proved require every place in places { place.has_its_cells(terrain.grid) }
+  proved require every route in routes { route.has_its_cells(terrain.grid, buildings) }
+  proved require every dump in dumps { dump.keeps_clear_of(places, routes) }
+
+  Site { terrain, upwind_supply, buildings, containers, places, routes, dumps, parking }
+}
+
+// The cells that are dug for a place are just those whose centres it covers.
+pub spec fn Place.has_its_cells(self, grid: Grid) -> Bool {
+  every cell: Int { @cells.has(cell) == grid.has_centre_in(cell, @area) }
+}
+
+// The same goes for a route, apart from roofs.
+pub spec fn Route.has_its_cells(self, grid: Grid, buildings: [Building]) -> Bool {
+  every cell: Int {
+    @cells.has(cell)
+      == (grid.has_centre_in_any(cell, @areas) and not is_roof(grid, buildings, cell))
+  }
+}
+
+pub spec fn is_roof(grid: Grid, buildings: [Building], cell: Int) -> Bool {
+  any building in buildings { grid.has_centre_in(cell, building.area) }
+}
+
+// Snow that's piled on the dump lands on no place and no route.
+pub spec fn Dump.keeps_clear_of(self, places: [Place], routes: [Route]) -> Bool {
+  every cell in @cells {
+    (every place in places { not place.cells.has(cell) })
+      and (every route in routes { not route.cells.has(cell) })
+  }
+}

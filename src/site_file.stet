@@ -3,7 +3,7 @@ import json { Json }
 import ./drift { Supply }
 import ./geometry { Metres, Rect }
 import ./input { BadInput }
-import ./site { Building, Container, Dump, Place, Route, Site }
+import ./site { Building, Container, Dump, Place, Route, Site, is_roof }
 import ./snow { Amount }
 import ./terrain { Grid, Terrain }
 
@@ -49,7 +49,8 @@ pub fn parse(text: Str, take terrain: Terrain) -> Site {
   )
 
   buildings = file.buildings.map(entry => building(grid, entry))
-  roofs = Set.of(buildings.flat_map(each => grid.cells_in(each.area)))
+  roofs = grid.cells_in_any(buildings.map(each => each.area))
+  prove every cell: Int { roofs.has(cell) == is_roof(grid, buildings, cell) }
   containers = file.containers.map(entry => container(grid, entry))
   places = file.places.map(entry => place(grid, buildings, entry))
   routes = file.routes.map(entry => route(grid, roofs, entry))
@@ -61,16 +62,7 @@ pub fn parse(text: Str, take terrain: Terrain) -> Site {
   var parking = file.parking.map(entry => area_on(grid, entry.name, entry.corners))
   if parking.is_empty() { parking.push(grid.bounds()) }
 
-  Site {
-    terrain,
-    upwind_supply: file.upwind_supply,
-    buildings,
-    containers,
-    places,
-    routes,
-    dumps,
-    parking,
-  }
+  Site(terrain, file.upwind_supply, buildings, containers, places, routes, dumps, parking)
 }
 
 fn refuse_repeats(what: Str, names: [Name]) {
@@ -122,7 +114,9 @@ fn container(grid: Grid, entry: ContainerEntry) -> Container {
 }
 
 fn open_cells(grid: Grid, roofs: Set<Int>, name: Str, areas: [Rect]) -> List<Int> {
-  cells = Set.of(areas.flat_map(area => grid.cells_in(area))).difference(roofs).keys()
+  claim if succeeds { are_open_cells(result, grid, roofs, areas) }
+
+  cells = grid.cells_in_any(areas).difference(roofs).keys()
   if cells.is_empty() {
     fail BadInput { message: "\"{name}\" must cover the centre of a cell that's outdoors" }
   }
@@ -130,7 +124,15 @@ fn open_cells(grid: Grid, roofs: Set<Int>, name: Str, areas: [Rect]) -> List<Int
   cells
 }
 
+spec fn are_open_cells(cells: [Int], grid: Grid, roofs: Set<Int>, areas: [Rect]) -> Bool {
+  every cell: Int {
+    cells.has(cell) == (grid.has_centre_in_any(cell, areas) and not roofs.has(cell))
+  }
+}
+
 fn place(grid: Grid, buildings: [Building], entry: PlaceEntry) -> Place {
+  claim if succeeds { result.has_its_cells(grid) }
+
   area = area_on(grid, entry.name, entry.corners)
   if buildings.first_where(each => each.area.overlaps(area)) is some(cover) {
     fail BadInput { message: "\"{entry.name}\" must be outside \"{cover.name}\"" }
@@ -144,6 +146,8 @@ fn place(grid: Grid, buildings: [Building], entry: PlaceEntry) -> Place {
 fn amount_of(depth: Depth) -> Amount { depth.units * 1000 }
 
 fn route(grid: Grid, roofs: Set<Int>, entry: RouteEntry) -> Route {
+  claim if succeeds { are_open_cells(result.cells, grid, roofs, result.areas) }
+
   var areas = List<Rect>()
   for i in 1..entry.points.size {
     (from, to) = (entry.points[i - 1], entry.points[i])
@@ -162,6 +166,10 @@ fn route(grid: Grid, roofs: Set<Int>, entry: RouteEntry) -> Route {
 }
 
 fn dump(grid: Grid, roofs: Set<Int>, places: [Place], routes: [Route], entry: AreaEntry) -> Dump {
+  proved require every each in places { each.has_its_cells(grid) }
+  proved require every each in routes { are_open_cells(each.cells, grid, roofs, each.areas) }
+  claim if succeeds { result.keeps_clear_of(places, routes) }
+
   area = area_on(grid, entry.name, entry.corners)
   buried = places.first_where(each => each.area.overlaps(area))?.name
     else routes.first_where(each => each.areas.any(piece => piece.overlaps(area)))?.name

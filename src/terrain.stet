@@ -1,5 +1,5 @@
 // The height map, which is an Esri ASCII grid, as any GIS exports it.
-import ./geometry { Rect }
+import ./geometry { Rect, covers }
 import ./input { BadInput }
 
 // Cells are numbered a row at a time from the south-west corner, so the file's last row comes
@@ -28,10 +28,19 @@ pub fn Grid.bounds(self) -> Rect {
 // share no cell.
 pub fn Grid.cells_in(self, rect: Rect) -> List<Int> {
   require @bounds().contains(rect)
+  claim every cell: Int { result.has(cell) == @has_centre_in(cell, rect) }
 
   var cells = List<Int>()
   for row in @centres_before(rect.south)..@centres_before(rect.north) {
+    invariant every cell: Int {
+      cells.has(cell) == (@has_centre_in(cell, rect) and cell < row * @columns)
+    }
+
     for column in @centres_before(rect.west)..@centres_before(rect.east) {
+      invariant every cell: Int {
+        cells.has(cell) == (@has_centre_in(cell, rect) and cell < row * @columns + column)
+      }
+
       cells.push(row * @columns + column)
     }
   }
@@ -39,8 +48,39 @@ pub fn Grid.cells_in(self, rect: Rect) -> List<Int> {
   cells
 }
 
+// Returns the cells whose centres are in any of the rectangles.
+pub fn Grid.cells_in_any(self, rects: [Rect]) -> Set<Int> {
+  claim every cell: Int { result.has(cell) == @has_centre_in_any(cell, rects) }
+
+  var cells = Set<Int>()
+  for done, rect in rects {
+    invariant every cell: Int { cells.has(cell) == @has_centre_in_any(cell, rects[..done]) }
+
+    cells.extend(@cells_in(rect))
+  }
+
+  cells
+}
+
+pub spec fn Grid.has_centre_in_any(self, cell: Int, rects: [Rect]) -> Bool {
+  any rect in rects { @has_centre_in(cell, rect) }
+}
+
+// The cell is on the map, and the rectangle covers its centre.
+pub spec fn Grid.has_centre_in(self, cell: Int, rect: Rect) -> Bool {
+  0 <= cell < @columns * @rows
+    and covers(rect, @centre_of(cell % @columns), @centre_of(cell / @columns))
+}
+
+// How far the centre of a row or a column is from the map's edge, rounded down to the millimetre.
+spec fn Grid.centre_of(self, index: Int) -> Int { index * @cell_mm + @cell_mm / 2 }
+
 // Counts the rows or columns whose centres come before this distance from the map's edge.
 fn Grid.centres_before(self, distance: Int) -> Int {
+  claim if distance >= 0 {
+    result >= 0 and every index: Int { (index < result) == (@centre_of(index) < distance) }
+  }
+
   (2 * distance + @cell_mm - 1) / (2 * @cell_mm)
 }
 
