@@ -1,5 +1,6 @@
-import ./fixtures { bad_layout, camp, good_layout, weather_header, westerlies }
+import ./fixtures { bad_layout, camp, camp_json, good_layout, site_of, weather_header, westerlies }
 import ./layout_file
+import ./site_file
 
 fn aftermaths_of(layout_text: Str, record: Str) -> List<Aftermath> {
   run(layout_file.parse(layout_text, camp()), weather.parse(record), (_, _) => {})
@@ -50,6 +51,96 @@ test "a roof is level on sloping ground" {
   var ground = copy terrain.heights
   raise(edit ground, terrain, Rect { west: 0, south: 0, east: 2000, north: 1000 }, 2500)
   expect ground == [4.5, 4.5, 3.0]
+}
+
+test "each building and container stands at its own height, on the highest ground under it" {
+  // The ground rises by 1 m to each cell east, and by 100 m to each cell north.
+  var heights = "ncols 6\nnrows 4\ncellsize 1\n"
+  for row in reverse 0..4 {
+    for column in 0..6 { heights.add("{100 * row + column} ") }
+  }
+
+  station = site_file.parse(
+    """
+      \{
+        "buildings": [
+          \{"name": "tower", "corners": [[1, 3], [2, 4]], "height": 9},
+          \{"name": "hall", "corners": [[0, 3], [3, 4]], "height": 4}
+        ],
+        "containers": [
+          \{"name": "low", "length": 2, "width": 1, "height": 0.5},
+          \{"name": "tall", "length": 3, "width": 1, "height": 2.25}
+        ],
+        "dumps": [\{"name": "tip", "corners": [[5, 3], [6, 4]]}]
+      }
+      """,
+    terrain.parse(heights),
+  )
+  parked =
+    layout_file.parse("container,x,y,along\ntall,4,0,north-south\nlow,1,1,east-west", station)
+  expect ground_of(parked).chunks(6).map(row => row.map(height => "{height}").join(" ")) == [
+    "0 1 2 3 206.25 5",
+    "100 102.5 102.5 103 206.25 105",
+    "200 201 202 203 206.25 205",
+    "306 310 306 303 304 305",
+  ]
+}
+
+test "snow hardens at one pace during a storm, in a lull and between storms" {
+  // Each record ends 48 hours after it starts. A trace of snow keeps a row from counting as calm.
+  later = each(
+    "2026-05-01 01:00,47,0,0,0.0001",
+    "2026-05-01 11:00,37,0,0,0.0001",
+    "2026-05-02 23:00,1,0,0,0.0001",
+  )
+  storms = weather.parse(weather_header + "2026-05-01 00:00,1,0,0,10\n" + later)
+  var hard = 0
+  _ = run(layout_file.parse(good_layout, camp()), storms, (_, snow) => { hard = snow.hard[0] })
+
+  // That's 1 - 1/e of the 10 cm, less up to a micrometre of rounding in each hour.
+  expect 63_212 - 48 <= hard <= 63_212
+}
+
+test "the wind brings in the share of its load that the site says" {
+  supply = each(0.0, 0.2, 0.5, 1.0)
+  station = site_of(camp_json.replace(`"dumps"`, "\"upwind_supply\": {supply}, \"dumps\""))
+  storms = weather.parse(weather_header + "2026-05-01 00:00,1,270,20,0")
+  blown_in = run(layout_file.parse(good_layout, station), storms, (_, _) => {})[0].balance.blown_in
+
+  // A full load is 1.3 m³ for each metre of the map's breadth, which is 30 m from due west and up
+  // to 36.5 m as the wind wanders. Eddies along the sides add up to 8 m.
+  expect supply * 1.3 * 30.0 <= F64(blown_in) * 1e-6 <= supply * 1.3 * 44.5
+}
+
+// Lets a cloud of snow go at the west edge of open ground, in a wind that's recorded as due west.
+// Returns how many degrees to the north of due east its trail leaves the map.
+fn trail_bearing(station: Site, start: Moment) -> F64 {
+  var snow = Snow(40 * 30)
+  snow.carry(none, 15 * 40, 1_000_000_000_000)
+  period = Period { start, hours: 1, wind: Wind { from: 270.0, speed: 20.0 }, snowfall: 0 }
+  weather_through(edit snow, station, station.terrain.heights, period)
+
+  trail = List.filled_by(30, row => snow.air[row * 40 + 39])
+  north = F64(List.filled_by(30, row => (row - 15) * trail[row]).sum()) / F64(trail.sum())
+  north.atan2(39.0).to_degrees()
+}
+
+test "the wind wanders evenly, up to 10° to each side of the record" {
+  station = camp()
+  start = Moment.from_seconds(each(1_777_593_600, -86_400))
+  bearings = List.filled_by(100, hour => trail_bearing(station, start + 1h * hour))
+
+  // The trail keeps to whole cells, and one of those is 1.5° at the far edge.
+  expect bearings.all(bearing => bearing.abs() < 11.5)
+  for low in [-10.0, -5.0, 0.0, 5.0] {
+    expect 15 <= bearings.count(bearing => low <= bearing < low + 5.0) <= 35
+  }
+}
+
+test "every layout meets the same wind" {
+  // How much blows in depends on the wind's direction in each hour.
+  expect aftermaths_of(bad_layout, westerlies).map(each => each.balance.blown_in)
+    == aftermaths_of(good_layout, westerlies).map(each => each.balance.blown_in)
 }
 
 type Bearing = Int where 0 <= it <= 360
