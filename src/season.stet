@@ -22,14 +22,31 @@ pub fn run<E>(layout: Layout, storms: [Storm], look: fn(Int, Snow) fails E) -> L
     result.size == storms.size and every each in result { each.balance.adds_up() }
   }
 
+  // The snow that's counted as fallen is the record's so far, on every cell of the height map.
+  claim if succeeds {
+    every i, each in result {
+      each.balance.fallen == snowfall_of(storms[..i + 1]) * layout.site.terrain.heights.size
+    }
+  }
+
   ground = ground_of(layout)
   jobs = digging.jobs_at(layout.site)
   var snow = Snow(ground.size), aftermaths = List<Aftermath>(), last_end: Moment? = none
   for index, storm in storms {
     // Each storm's digging, the last one's too, leaves the station open.
     invariant is_dug_out(layout.site, snow)
+    invariant snow.loose.size == ground.size and aftermaths.size == index
+    invariant snow.fallen == snowfall_of(storms[..index]) * ground.size
+    invariant every i, each in aftermaths {
+      each.balance.fallen == snowfall_of(storms[..i + 1]) * ground.size
+    }
 
-    for period in storm.periods {
+    for done, period in storm.periods {
+      invariant snow.loose.size == ground.size
+      invariant snow.fallen
+        == (snowfall_of(storms[..index]) + storm.periods[..done].sum(each => each.snowfall))
+          * ground.size
+
       if last_end is some(end) and end < period.start {
         snow.settle()
         drift.harden(edit snow, (period.start - end).float_seconds() / 3600.0)
@@ -46,6 +63,10 @@ pub fn run<E>(layout: Layout, storms: [Storm], look: fn(Int, Snow) fails E) -> L
   }
 
   aftermaths
+}
+
+spec fn snowfall_of(storms: [Storm]) -> Int {
+  storms.sum(storm => storm.periods.sum(period => period.snowfall))
 }
 
 // No marked place, and no route that has a limit, has more snow on it than it may.
@@ -67,7 +88,18 @@ pub fn total_digging(layout: Layout, storms: [Storm]) -> Int {
 }
 
 fn weather_through(edit snow: Snow, site: Site, ground: [F64], period: Period) {
+  claim snow.loose.size == (old snow).loose.size
+  claim snow.fallen == old snow.fallen + period.snowfall * snow.loose.size
+
+  // No weather takes snow that has hardened.
+  claim every cell, before in (old snow).hard { snow.hard[cell] >= before }
+
   for hour in 0..period.hours {
+    invariant snow.loose.size == (old snow).loose.size
+    invariant snow.fallen
+      == old snow.fallen + period.snowfall * hour / period.hours * snow.loose.size
+    invariant every cell, before in (old snow).hard { snow.hard[cell] >= before }
+
     // These depend on the time alone, so every layout meets the same weather.
     clock_hour = (period.start + 1h * hour).seconds().floor_div(3600)
     veer = wander * (2.0 * scattered(clock_hour, 0.7548776662) - 1.0)
@@ -88,6 +120,8 @@ fn scattered(n: Int, stride: F64) -> F64 {
 
 // To the wind, buildings and containers are raised ground, so snow can lie on them and bury them.
 fn ground_of(layout: Layout) -> List<F64> {
+  claim result.size == layout.site.terrain.heights.size
+
   terrain = layout.site.terrain
   var ground = copy terrain.heights
   for building in layout.site.buildings {
