@@ -27,7 +27,8 @@
 - A place may not overlap a building, and a dump may not overlap a place or a route. Where a route or
   a dump overlaps a building, the roof isn't part of it.
 - A roof is level, at its height above the highest ground under it. Snow can lie on it.
-- A place that the buildings alone shut in needs no way out.
+- Containers leave a way out a metre wide from each place. Where the buildings alone leave less, they
+  leave that much, rounded down to 10 cm. A place with under half a metre is shut in, and needs none.
 - All snow has one density, so hardening doesn't shrink it, and hard snow costs no more to dig. Dug
   snow is hard at once. A dump never fills up, and snow doesn't slump.
 - The wind wanders up to 10° to each side of the record, in the same way for every layout.

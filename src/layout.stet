@@ -42,11 +42,11 @@ pub spec fn is_free(site: Site, area: Rect) -> Bool {
     and (every dump in site.dumps { not area.overlaps(dump.area) })
 }
 
-// Every place that has a way out past the buildings still has one past them and all the containers.
+// Every place that has a way out past the buildings has one as wide past all the containers too.
 spec fn walls_nothing_in(site: Site, spots: [Spot]) -> Bool {
   every place in site.places {
-    if way_out.exists(place.area, obstacles(site, [])) {
-      way_out.exists(place.area, obstacles(site, spots))
+    if way_out.width(place.area, obstacles(site, [])) is some(width) {
+      way_out.exists(place.area, obstacles(site, spots), width)
     }
   }
 }
@@ -129,7 +129,8 @@ fn walled_in_place(site: Site, spots: [Spot]) -> Text? {
 
   (buildings, everything) = (obstacles(site, []), obstacles(site, spots))
   site.places.first_where(place => {
-    not way_out.exists(place.area, everything) and way_out.exists(place.area, buildings)
+    way_out.width(place.area, buildings) is some(width)
+      and not way_out.exists(place.area, everything, width)
   })?.name
 }
 

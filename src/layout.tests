@@ -51,3 +51,26 @@ test "a door in a courtyard isn't blamed on the containers" {
   spots = [Spot { x: 0, y: 0, along: :east_west }, Spot { x: 0, y: 5000, along: :east_west }]
   expect Layout(station, copy spots[..]).spots == spots
 }
+
+test "a door down a passage that's under a metre wide can't be walled in either" {
+  // The passage runs north between two wings of the hut, and is 0.9 m wide.
+  station = site_of(
+    camp_json
+      .replace("[[23, 14], [26, 17]]", "[[23, 14], [23.9, 15]]")
+      .replace(
+        `"height": 3}`,
+        """
+          "height": 3},
+          \{"name": "west wing", "corners": [[20, 14], [23, 16]], "height": 3},
+          \{"name": "east wing", "corners": [[23.9, 14], [28, 16]], "height": 3}
+          """,
+      )
+  )
+
+  red = Spot { x: 0, y: 0, along: :east_west }
+  expect Layout(station, [red, Spot { x: 22_000, y: 16_900, along: :east_west }]) succeeds
+  expect Layout(station, [
+    red,
+    Spot { x: 22_000, y: each(16_000, 16_899), along: :east_west },
+  ]) fails BadInput { message: `the containers leave no way out from "door"` }
+}

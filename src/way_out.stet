@@ -3,21 +3,29 @@
 // build one.
 import ./geometry { Rect }
 
-// A person is a square this many millimetres wide.
-const walker = 1000
+// A way out should be a metre wide. Buildings may leave less, and nobody fits through less than the
+// last of these.
+const widths = [1000, 900, 800, 700, 600, 500]
 
-pub fn exists(place: Rect, obstacles: [Rect]) -> Bool {
+// Returns how wide the way out is, up to a metre, or none if the place is shut in.
+pub fn width(place: Rect, obstacles: [Rect]) -> Int? {
+  widths.first_where(walker => exists(place, obstacles, walker))
+}
+
+// The person is a square that's `walker` millimetres wide.
+pub fn exists(place: Rect, obstacles: [Rect], walker: Int) -> Bool {
   // The walker's south-west corner only needs to travel on these lines. On each, it brushes an
   // obstacle or a side of the place. The outermost lines are beyond every obstacle.
   rects = obstacles + [place]
-  xs = lines(rects.flat_map(each => [each.west, each.east]))
-  ys = lines(rects.flat_map(each => [each.south, each.north]))
+  xs = lines(rects.flat_map(each => [each.west, each.east]), walker)
+  ys = lines(rects.flat_map(each => [each.south, each.north]), walker)
 
   var pending = List<(Int, Int)>(), seen = Set<(Int, Int)>()
   for i, x in xs {
-    if not starts_within(x, place.west, place.east) { continue }
+    if not starts_within(x, place.west, place.east, walker) { continue }
     for j, y in ys {
-      if starts_within(y, place.south, place.north) and is_clear(swept(x, y, x, y), obstacles) {
+      if starts_within(y, place.south, place.north, walker)
+          and is_clear(swept(x, y, x, y, walker), obstacles) {
         pending.push((i, j))
       }
     }
@@ -27,7 +35,7 @@ pub fn exists(place: Rect, obstacles: [Rect]) -> Bool {
     if i == 0 or j == 0 or i == xs.size - 1 or j == ys.size - 1 { return true }
     for (next_i, next_j) in [(i - 1, j), (i + 1, j), (i, j - 1), (i, j + 1)] {
       if seen.has((next_i, next_j)) { continue }
-      if is_clear(swept(xs[i], ys[j], xs[next_i], ys[next_j]), obstacles) {
+      if is_clear(swept(xs[i], ys[j], xs[next_i], ys[next_j], walker), obstacles) {
         seen.add((next_i, next_j))
         pending.push((next_i, next_j))
       }
@@ -37,7 +45,7 @@ pub fn exists(place: Rect, obstacles: [Rect]) -> Bool {
   false
 }
 
-fn lines(sides: [Int]) -> List<Int> {
+fn lines(sides: [Int], walker: Int) -> List<Int> {
   var positions = sides.flat_map(side => [side - walker, side])
   positions.sort()
   positions.dedup()
@@ -46,12 +54,12 @@ fn lines(sides: [Int]) -> List<Int> {
 
 // The walker starts wholly inside the place, or astride it if it's narrower. Merely touching it
 // wouldn't do, since a shoulder fits through a gap that a body doesn't.
-fn starts_within(position: Int, start: Int, end: Int) -> Bool {
+fn starts_within(position: Int, start: Int, end: Int, walker: Int) -> Bool {
   min(start, end - walker) <= position <= max(start, end - walker)
 }
 
 // Returns the ground that the walker covers in one straight step.
-fn swept(x1: Int, y1: Int, x2: Int, y2: Int) -> Rect {
+fn swept(x1: Int, y1: Int, x2: Int, y2: Int, walker: Int) -> Rect {
   Rect {
     west: min(x1, x2),
     south: min(y1, y2),

@@ -16,9 +16,14 @@ fn yard(gap: Int) -> List<Rect> {
 }
 
 test "a way out is at least a metre wide" {
-  expect exists(door, [])
-  expect exists(door, yard(1000))
-  expect not exists(door, yard(999))
+  expect exists(door, [], 1000)
+  expect exists(door, yard(1000), 1000)
+  expect not exists(door, yard(999), 1000)
+}
+
+test "a narrower way out is measured to 10 cm, down to half a metre" {
+  expect [3000, 1000, 999, 900, 850, 700, 699, 500, 499].map(gap => width(door, yard(gap)) else 0)
+    == [1000, 1000, 900, 900, 800, 700, 600, 500, 0]
 }
 
 test "a slanting gap at the door's corner has to be wide enough too" {
@@ -28,21 +33,21 @@ test "a slanting gap at the door's corner has to be wide enough too" {
     rect(3000, 6000, 5500, 7000),
     rect(6000, 3000, 7000, 5500),
   ]
-  expect not exists(door, walls)
+  expect not exists(door, walls, 1000)
 }
 
 test "a place that's narrower than a person can still be left" {
-  expect exists(rect(4000, 1000, 4500, 1500), yard(1000))
-  expect not exists(rect(4000, 1000, 4500, 1500), yard(999))
+  expect exists(rect(4000, 1000, 4500, 1500), yard(1000), 1000)
+  expect not exists(rect(4000, 1000, 4500, 1500), yard(999), 1000)
 }
 
-// Floods a lattice of half metres, on which the walker is two squares wide.
-fn can_flood_out(obstacles: [Rect]) -> Bool {
-  var reached = Set.of([(9, 9)]), pending: List<(Int, Int)> = [(9, 9)]
+// Floods a lattice of half metres, from the walker's south-west corner at these points of it.
+fn can_flood_out(starts: [(Int, Int)], obstacles: [Rect], walker: Int) -> Bool {
+  var reached = Set.of(starts), pending = copy starts
   while pending.pop() is some((x, y)) {
     if not (-3 < x < 40 and -3 < y < 40) { return true }
     for (a, b) in [(x + 1, y), (x - 1, y), (x, y + 1), (x, y - 1)] {
-      body = rect(a * 500, b * 500, a * 500 + 1000, b * 500 + 1000)
+      body = rect(a * 500, b * 500, a * 500 + walker, b * 500 + walker)
       if not reached.has((a, b)) and obstacles.all(each => not each.overlaps(body)) {
         reached.add((a, b))
         pending.push((a, b))
@@ -53,18 +58,50 @@ fn can_flood_out(obstacles: [Rect]) -> Bool {
   false
 }
 
+fn walls_round(place: Rect, edit rng: random.Rng) -> List<Rect> {
+  walls = List.filled_by(24, _ => {
+    (x, y) = (rng.below(18) * 500, rng.below(18) * 500)
+    if rng.chance(0.5) { rect(x, y, x + 4500, y + 500) } else { rect(x, y, x + 500, y + 4500) }
+  })
+
+  walls.filter(each => not each.overlaps(place))
+}
+
 test "it agrees with a plain flood fill among scattered walls" {
   var rng = random.new(1), open_count = 0
   for _ in 0..300 {
-    obstacles = List
-      .filled_by(24, _ => {
-        (x, y) = (rng.below(18) * 500, rng.below(18) * 500)
-        if rng.chance(0.5) { rect(x, y, x + 4500, y + 500) } else { rect(x, y, x + 500, y + 4500) }
-      })
-      .filter(each => not each.overlaps(door))
-    expect exists(door, obstacles) == can_flood_out(obstacles)
-    if exists(door, obstacles) { open_count += 1 }
+    obstacles = walls_round(door, edit rng)
+    expect exists(door, obstacles, 1000) == can_flood_out([(9, 9)], obstacles, 1000)
+    if exists(door, obstacles, 1000) { open_count += 1 }
   }
 
   expect 30 < open_count < 270  // Both answers are tried.
+}
+
+test "it agrees with the flood fill for narrow places and narrow walkers" {
+  var rng = random.new(2), open_count = 0
+  for _ in 0..600 {
+    walker = 500 * rng.between(1, 2)
+    place = rect(4000, 4500, 4000 + 500 * rng.between(1, 4), 4500 + 500 * rng.between(1, 4))
+    obstacles = walls_round(place, edit rng)
+
+    // The walker starts with as much of their body on the place as will go.
+    fullest = (min(walker, place.east - place.west), min(walker, place.north - place.south))
+    var starts = List<(Int, Int)>()
+    for x in 0..16 {
+      for y in 0..16 {
+        body = rect(x * 500, y * 500, x * 500 + walker, y * 500 + walker)
+        on = body.clipped_to(place)
+        if (on.east - on.west, on.north - on.south) == fullest
+            and obstacles.all(each => not each.overlaps(body)) {
+          starts.push((x, y))
+        }
+      }
+    }
+
+    expect exists(place, obstacles, walker) == can_flood_out(starts, obstacles, walker)
+    if exists(place, obstacles, walker) { open_count += 1 }
+  }
+
+  expect 60 < open_count < 540  // Both answers are tried.
 }
