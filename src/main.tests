@@ -58,7 +58,11 @@ test "--maps saves each storm's depths, as they were before digging" with scenar
     // The first storm's 1.8 m³ has gone from the door to the 36 m² of the dump.
     second = terrain.parse(read_file("out/maps/storm-02.asc") else "").heights
     expect [second[0], second[15 * 40 + 24], second[29 * 40 + 39]] == [0.4, 0.2, 0.45]
-    expect (read_file("out/maps/storm-02.svg") else "").contains(">&lt;hut &amp; co&gt;</text>")
+    drawing = read_file("out/maps/storm-02.svg") else ""
+    expect drawing.contains(">&lt;hut &amp; co&gt;</text>")
+    expect drawing.contains(
+      ">After storm 2, 2026-06-01 14:00, before digging. Peak wind 3 m/s from 45°.<"
+    )
   })
 }
 

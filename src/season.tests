@@ -157,3 +157,45 @@ test "in any weather, the snow that's counted as fallen is what the record says"
   last = aftermaths_of(bad_layout, record).last() else panic("there's a storm")
   expect last.balance.fallen == centimetres * 10_000 * 40 * 30
 }
+
+test "each place is charged for its own digging, and the total is of them all" {
+  station = site_of(
+    camp_json
+      .replace(`"places": [`, `"places": [{"name": "valve", "corners": [[2, 2], [4, 3]]}, `)
+      .replace(`[[0, 27], [12, 27], [18, 21]]`, `[[3, 26], [5, 26]]`)
+      .replace(`"width": 3`, `"width": 2, "max_depth": 0.27`)
+  )
+  parked = layout_file.parse(good_layout, station)
+  storms = weather.parse(weather_header + "2026-05-01 00:00,7,0,0,25\n2026-06-01 00:00,1,0,0,5")
+
+  // The valve has 2 cells, the door 9 and the track 8.
+  expect run(parked, storms, (_, _) => {}).map(each => each.dug)
+    == [[2 * 150_000, 9 * 150_000, 0], [2 * 50_000, 9 * 50_000, 8 * 30_000]]
+  expect digging_by_job(parked, storms) == [400_000, 1_800_000, 240_000]
+  expect total_digging(parked, storms) == 2_440_000
+}
+
+test "the balance is taken with snow still in the air, which lands before the map is drawn" {
+  var mapped = Snow(0).balance()
+  storms = weather.parse(weather_header + "2026-05-01 00:00,2,270,20,0")
+  [gale] = run(layout_file.parse(good_layout, camp()), storms, (_, snow) => {
+    mapped = snow.balance()
+  }) else panic("there's one storm")
+
+  books = gale.balance
+  expect books.airborne > 0
+  expect mapped == Balance { ..books, lying: books.lying + books.airborne, airborne: 0 }
+}
+
+test "a calm hour is the same, whether it's recorded or left out" {
+  // A trace of snow keeps the calm hour in the storm. It adds a micrometre to each of 1200 cells.
+  (before, after) = ("2026-05-01 00:00,2,270,20,0\n", "2026-05-01 03:00,1,0,0,0.0001\n")
+  left_out = aftermaths_of(good_layout, weather_header + before + after)[0].balance
+  recorded = aftermaths_of(
+    good_layout,
+    weather_header + before + "2026-05-01 02:00,1,0,7,0.0001\n" + after,
+  )[0].balance
+  expect recorded
+    == Balance { ..left_out, fallen: left_out.fallen + 1200, lying: left_out.lying + 1200 }
+  expect recorded.airborne == 0
+}
