@@ -1,3 +1,6 @@
+import ./geometry { Rect }
+import ./terrain { CellSize }
+
 const grid = Grid { columns: 41, rows: 41, cell_mm: 1000 }
 const flat: List<F64> = List.filled(41 * 41, 0.0)
 const westerly = Wind { from: 270.0, speed: 20.0 }
@@ -78,4 +81,32 @@ test "snow hardens over days" {
   snow.fall(1000)
   harden(edit snow, 48.0)
   expect snow.hard == [632]
+}
+
+// Returns the cubic metres that a day of westerly wind leaves behind a block 4 m square.
+fn drift_with_cells_of(cell_mm: CellSize) -> F64 {
+  side = 48_000 / cell_mm
+  map = Grid { columns: side, rows: side, cell_mm }
+  var ground = List.filled(side * side, 0.0), snow = Snow(side * side)
+  for cell in map.cells_in(Rect { west: 12_000, south: 22_000, east: 16_000, north: 26_000 }) {
+    ground[cell] = 2.5
+  }
+
+  for _ in 0..24 { blow(edit snow, map, ground, westerly, 0.5, 0.5) }
+  lee = map.cells_in(Rect { ..map.bounds(), west: 16_000 })
+  lee.map(cell => snow.metres(cell)).sum() * map.cell_metres().powi(2)
+}
+
+test "halving or doubling the cells changes a drift's volume by less than 15%" {
+  expect 0.85 < drift_with_cells_of(each(500, 2000)) / drift_with_cells_of(1000) < 1.15
+}
+
+test "the wind takes about 20 m of loose snow to pick up most of its load" {
+  var snow = Snow(41 * 41)
+  snow.fall(1_000_000)
+  blow(edit snow, grid, flat, westerly, 0.0, 0.5)
+
+  // A full load is 1.3 m³ for each metre of breadth, and "most" is 1 - 1/e of it.
+  lifted = List.filled_by(20, x => 1_000_000 - snow.depth(at(x - 20, 0))).sum()
+  expect 0.62 < F64(lifted) * 1e-6 / 1.3 < 0.64
 }

@@ -44,3 +44,12 @@ test "a long wall's shadow is ten times its height" {
   shares = exposure(strip, List.filled_by(40, x => if x == 0 { 2.05 } else { 0.0 }), 270.0, 0.5)
   expect shares[20] < 1.0 and shares[21] == 1.0
 }
+
+test "a shadow's length in metres doesn't depend on the size of the cells" {
+  cell_mm = each(500, 1000, 2000)
+  (columns, wall) = (60_000 / cell_mm, 20_000 / cell_mm)
+  surface = List.filled_by(columns, x => if x == wall { 2.02 } else { 0.0 })
+  shares = exposure(Grid { columns, rows: 1, cell_mm }, surface, 270.0, 0.5)
+  expect shares[wall..].count(share => share < 1.0) == 20_200 / cell_mm
+  expect shares[..wall].count(share => share < 1.0) == 3366 / cell_mm
+}
