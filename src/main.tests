@@ -114,6 +114,15 @@ test "suggest saves a layout that needs the digging that it promised" with scena
   })
 }
 
+test "a seed repeats its suggestion, and another seed tries other moves" with scenarios {
+  with_camp(() => {
+    first = run_command("suggest camp bad.csv --tries 8")
+    expect run_command("suggest camp bad.csv --tries 8 --seed 1") == first
+    expect row(run_command("suggest camp bad.csv --tries 8 --seed 2").stdout, "red")
+      != row(first.stdout, "red")
+  })
+}
+
 test "suggest says so when it finds nothing better" with scenarios {
   with_camp(() => {
     write_file("camp/weather.csv", still_snow)

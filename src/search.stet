@@ -36,11 +36,15 @@ pub fn improve(
   claim identical(result.layout.site, start.site)
   claim total_digging(result.layout, storms) <= total_digging(start, storms)
 
+  // Each container stays where it was, or goes wholly inside a parking area.
+  claim moves_only_to_parking(start.site, start.spots, result.layout.spots)
+
   cell_metres = start.site.terrain.grid.cell_metres()
   worthwhile = worthwhile_saving * 1e6 / (cell_metres * cell_metres)
   var best = start, least = total_digging(start, storms), tried = 0, rng = random.new(seed)
   for done in 0..tries by round_size {
     invariant least == total_digging(best, storms) and least <= total_digging(start, storms)
+    invariant moves_only_to_parking(start.site, start.spots, best.spots)
 
     candidates = moves_from(start.site, best.spots, min(round_size, tries - done), edit rng)
     tried += candidates.size
@@ -57,10 +61,18 @@ pub fn improve(
   Found { layout: best, tried }
 }
 
+spec fn moves_only_to_parking(site: Site, before: [Spot], after: [Spot]) -> Bool {
+  after.size == before.size and after.size == site.containers.size and every i, spot in after {
+    spot == before[i]
+      or any lot in site.parking { lot.contains(footprint(site.containers[i], spot)) }
+  }
+}
+
 // Returns up to `count` layouts, each with one container moved to somewhere in a parking area.
 fn moves_from(site: Site, current: [Spot], count: Int, edit rng: Rng) -> List<Layout> {
   from site
   claim every each in result { identical(each.site, site) }
+  claim every each in result { moves_only_to_parking(site, current, each.spots) }
 
   var moves = List<Layout>()
   if current.is_empty() { return moves }

@@ -1,5 +1,7 @@
 import ./fixtures { bad_layout, camp, camp_json, site_of, weather_header, westerlies }
 import ./layout_file
+import ./site_file
+import ./terrain
 
 fn search(start: Layout, record: Str, tries: Size, seed: u64) -> Found {
   from start
@@ -45,4 +47,67 @@ test "with nowhere to go, the start is the answer" {
   start = layout_file.parse(bad_layout, station)
   found = search(start, westerlies, 16, 1)
   expect found.tried == 0 and found.layout.spots == start.spots
+}
+
+test "every container and every parking area is tried, and one move builds on another" {
+  // Each container shelters a door of its own, and each lot only has room for one of them.
+  station = site_of(
+    camp_json
+      .replace(`"places": [`, `"places": [{"name": "valve", "corners": [[4, 10], [6, 13]]}, `)
+      .replace(
+        `"dumps"`,
+        """
+          "parking": [
+            \{"name": "long", "corners": [[31, 4], [33.5, 10.5]]},
+            \{"name": "short", "corners": [[30, 1], [34, 3]]}
+          ],
+          "dumps"
+          """,
+      )
+  )
+  start = layout_file.parse(bad_layout.replace("30,1,east-west", "2,10,north-south"), station)
+  expect search(start, westerlies, 32, 1).layout.spots == [
+    Spot { x: 31_000, y: 4000, along: :north_south },
+    Spot { x: 30_000, y: 1000, along: :east_west },
+  ]
+}
+
+test "a container is only moved to save 0.1 m³, whatever the size of the cells" {
+  cell_metres = each(0.5, 2.0)
+  (columns, rows) = ((40.0 / cell_metres).to_int_clamped(), (30.0 / cell_metres).to_int_clamped())
+
+  // The only move that there's room for is the red container's, to one spot.
+  station = site_file.parse(
+    camp_json
+      .replace(`"width": 2`, `"width": 3`)
+      .replace("[26, 17]]", `[26, 17]], "max_depth": 0`)
+      .replace(
+        `"dumps"`,
+        `"parking": [{"name": "lot", "corners": [[31, 4], [33.438, 10.058]]}], "dumps"`,
+      ),
+    terrain.parse(
+      "ncols {columns}\nnrows {rows}\ncellsize {cell_metres}\n" + "0 ".repeat(columns * rows)
+    ),
+  )
+  start = layout_file.parse(bad_layout, station)
+  moved = layout_file.parse(bad_layout.replace("20,14", "31,4"), station)
+
+  var savings = List<F64>()
+  for speed in 10..=20 by 2 {
+    record = weather_header + "2026-05-01 00:00,1,270,{speed},0"
+    storms = weather.parse(record)
+    saved = total_digging(start, storms) - total_digging(moved, storms)
+    saving = F64(saved) * 1e-6 * cell_metres * cell_metres
+    expect search(start, record, 24, 1).layout.spots
+      == if saving >= 0.1 { moved.spots } else { start.spots }
+    savings.push(saving)
+  }
+
+  // The savings come within a factor of two of the limit, from both sides.
+  expect savings.any(saving => 0.05 < saving < 0.1) and savings.any(saving => 0.1 < saving < 0.2)
+}
+
+test "a site with no containers has nothing to try" {
+  station = site_of(`{"dumps": [{"name": "tip", "corners": [[34, 24], [40, 30]]}]}`)
+  expect search(Layout(station, []), westerlies, 16, 1).tried == 0
 }
