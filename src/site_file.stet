@@ -41,6 +41,19 @@ data ContainerEntry {
 
 pub fn parse(text: Str, take terrain: Terrain) -> Site {
   file = json.decode_strict<SiteFile>(text) catch e { fail BadInput { message: "{e}" } }
+  site_from(file, terrain)
+}
+
+fn site_from(file: SiteFile, take terrain: Terrain) -> Site {
+  // The rules for layouts and digging only cover what's in the Site, so no entry may be left out.
+  claim if succeeds {
+    result.buildings.size == file.buildings.size
+      and result.containers.size == file.containers.size
+      and result.places.size == file.places.size
+      and result.routes.size == file.routes.size
+      and result.dumps.size == file.dumps.size
+  }
+
   grid = terrain.grid
   refuse_repeats("containers", file.containers.map(entry => entry.name))
   refuse_repeats(

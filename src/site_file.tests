@@ -15,6 +15,89 @@ test "a site is read in millimetres, with its defaults" {
   expect found.parking == [found.terrain.grid.bounds()]
 }
 
+// Returns five entries, 5 m apart from west to east. In `fields`, # is each one's number.
+fn row_of(kind: Str, south: Int, fields: Str) -> Text {
+  entries = List.filled_by(5, i => {
+    corners = "[[{5 * i}, {south}], [{5 * i + 2}, {south + 3}]]"
+    "\{\"name\": \"{kind} {i}\", \"corners\": {corners}{fields.replace("#", "{i + 1}")}}"
+  })
+
+  "\"{kind}\": [{entries.join(", ")}]"
+}
+
+fn areas_in_row(south: Int) -> List<Rect> {
+  List.filled_by(5, i => {
+    Rect { west: 5000 * i, south: 1000 * south, east: 5000 * i + 2000, north: 1000 * south + 3000 }
+  })
+}
+
+fn rows_json() -> Text {
+  lists = [
+    row_of("buildings", 0, `, "height": #`),
+    row_of("places", 5, `, "max_depth": 0.#`),
+    row_of("dumps", 10, ""),
+    row_of("parking", 15, ""),
+  ]
+  "\{{lists.join(", ")}}"
+}
+
+test "every entry of each list is read, with its own figures" {
+  found = site_of(rows_json())
+  expect found.buildings.map(each => each.area) == areas_in_row(0)
+  expect found.buildings.map(each => each.height) == [1000, 2000, 3000, 4000, 5000]
+  expect found.places.map(each => each.area) == areas_in_row(5)
+  expect found.places.map(each => each.max_depth) == [100_000, 200_000, 300_000, 400_000, 500_000]
+  expect found.dumps.map(each => each.area) == areas_in_row(10)
+  expect found.parking == areas_in_row(15)
+  expect found.upwind_supply == 0.5
+}
+
+test "a place is checked against every building, and a dump against every place" {
+  expect site_of(rows_json().replace("[[0, 5], [2, 8]]", "[[21, 2], [23, 4]]")) fails BadInput {
+    message: `"places 0" must be outside "buildings 4"`,
+  }
+
+  expect site_of(rows_json().replace("[[0, 10], [2, 13]]", "[[21, 7], [23, 9]]")) fails BadInput {
+    message: `the dump "dumps 0" would bury "places 4"`,
+  }
+}
+
+type Waypoint { x: Tenths, y: Tenths }
+type Tenths = Int where 0 <= it <= 200
+type Waypoints = List<Waypoint> where 2 <= it.size <= 6
+
+test "a route covers every leg to its full width, but not beyond the map" (points: Waypoints) {
+  listed = points.map(point => "[{F64(point.x) / 10.0}, {F64(point.y) / 10.0}]").join(", ")
+  station = site_of(
+    camp_json.replace(
+      `"routes": [`,
+      `"routes": [{"name": "road", "width": 3, "points": [` + listed + "]}, ",
+    )
+  )
+  expect station.routes.map(each => each.name) == ["road", "track"]
+
+  (areas, bounds) = (station.routes[0].areas, station.terrain.grid.bounds())
+  expect areas.all(area => bounds.contains(area))
+  for leg in 1..points.size {
+    (from, to) = (points[leg - 1], points[leg])
+    for tenth in 0..=10 {
+      for (east, north) in [
+        (-1499, 0),
+        (1499, 0),
+        (0, -1499),
+        (0, 1499),
+        (1000, 1000),
+        (1000, -1000),
+      ] {
+        x = 100 * from.x + 10 * tenth * (to.x - from.x) + east
+        y = 100 * from.y + 10 * tenth * (to.y - from.y) + north
+        speck = Rect { west: x, south: y, east: x + 1, north: y + 1 }
+        expect areas.any(area => area.contains(speck)) == bounds.contains(speck)
+      }
+    }
+  }
+}
+
 test "any two opposite corners will do" {
   expect site_of(camp_json.replace("[20, 8], [28, 14]", "[28, 8], [20, 14]")) == camp()
 }
@@ -29,6 +112,8 @@ test "a site that can't be simulated is refused" {
     == `"hut" is off the map, which runs from 0, 0 to 40, 30`
   expect complaint(`"blue"`, `"red"`) == `two containers are named "red"`
   expect complaint(`"width": 2`, `"width": 0.9`)
+    == `"blue" is narrower than a cell, so the height map needs smaller ones`
+  expect complaint(`"length": 4`, `"length": 0.9`)
     == `"blue" is narrower than a cell, so the height map needs smaller ones`
   expect complaint("[28, 14]", "[20.4, 14]")
     == `"hut" is narrower than a cell, so the height map needs smaller ones`
