@@ -28,14 +28,31 @@ sed -n '/^All snow/,/^$/p' out | awk '
   /^[0-9]/ { rows++; gap = $2 + $3 - $4 - $5 - $6; if (gap > 0.25 || gap < -0.25) bad = 1 }
   END { exit bad || rows != 9 }'
 
+# Old maps of the same name are replaced, and other files are left alone.
+mkdir maps
+echo old | tee maps/storm-09.svg > maps/storm-10.svg
 expect_exit 0 "$PROGRAM" run example example/as-unloaded.csv --maps maps
-[ "$(ls maps | wc -l)" -eq 18 ]
+[ "$(ls maps | wc -l)" -eq 19 ]
+expect_text maps/storm-10.svg old
 expect_text maps/storm-09.svg '>Workshop door</text>'
 
 # What's suggested can be read back, and beats both of the example's layouts.
 expect_exit 0 "$PROGRAM" suggest example example/as-unloaded.csv --out better.csv
 expect_exit 0 "$PROGRAM" compare example example/as-unloaded.csv example/cargo-line.csv better.csv
 grep -q '^place  *better.csv  *example/cargo-line.csv  *example/as-unloaded.csv$' out
+
+# README.md quotes these totals. They also show up any change to the wind's constants, so if one is
+# meant, update both.
+grep -q '^all  *333\.2  *358\.8  *759\.5$' out
+
+# A station's file can't be a link that leads out of its folder.
+for file in heights.asc site.json weather.csv; do
+  cp -R example linked
+  ln -sf "../example/$file" "linked/$file"
+  expect_exit 2 "$PROGRAM" run linked example/as-unloaded.csv
+  expect_text err "linked/$file"
+  rm -r linked
+done
 
 expect_exit 2 "$PROGRAM" run example missing
 expect_text err 'no such file or folder'
