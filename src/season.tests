@@ -199,3 +199,15 @@ test "a calm hour is the same, whether it's recorded or left out" {
     == Balance { ..left_out, fallen: left_out.fallen + 1200, lying: left_out.lying + 1200 }
   expect recorded.airborne == 0
 }
+
+test "what's airborne lands in a lull, and begins to harden" {
+  // The north-west corner is open ground, where no snow is dropped while the wind blows.
+  storms =
+    weather.parse(weather_header + "2026-05-01 00:00,1,270,25,0\n2026-05-01 12:00,1,270,25,0")
+  var hard = 0
+  _ = run(layout_file.parse(good_layout, camp()), storms, (_, snow) => {
+    hard = snow.hard[25 * 40 + 5]
+  })
+
+  expect storms.size == 1 and hard > 0
+}
