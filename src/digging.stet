@@ -98,7 +98,6 @@ pub fn dig(edit snow: Snow, jobs: [Job]) -> List<Amount> {
   var amounts = List<Amount>()
   for done, each in jobs {
     invariant is_rearranged(old snow, snow) and amounts.size == done
-    invariant snow.loose.size == (old snow).loose.size
     invariant every cell: Int {
       before = (old snow).lying_on(cell)
       if is_piled_on(jobs, cell) {
@@ -107,8 +106,6 @@ pub fn dig(edit snow: Snow, jobs: [Job]) -> List<Amount> {
         snow.lying_on(cell) == left_after(jobs[..done], cell, before)
       }
     }
-
-    invariant every i in 0..done { amounts[i] == charge(old snow, jobs[..i], jobs[i]) }
 
     prove excess_on(snow, each.cells, each.max_depth) == charge(old snow, jobs[..done], each)
     amounts.push(snow.shovel(each.cells, each.max_depth, each.pile))

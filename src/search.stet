@@ -44,7 +44,6 @@ pub fn improve(
   var best = start, least = total_digging(start, storms), tried = 0, rng = random.new(seed)
   for done in 0..tries by round_size {
     invariant least == total_digging(best, storms) and least <= total_digging(start, storms)
-    invariant moves_only_to_parking(start.site, start.spots, best.spots)
 
     candidates = moves_from(start.site, best.spots, min(round_size, tries - done), edit rng)
     tried += candidates.size

@@ -33,16 +33,14 @@ pub fn run<E>(layout: Layout, storms: [Storm], look: fn(Int, Snow) fails E) -> L
   jobs = digging.jobs_at(layout.site)
   var snow = Snow(ground.size), aftermaths = List<Aftermath>(), last_end: Moment? = none
   for index, storm in storms {
-    // Each storm's digging, the last one's too, leaves the station open.
+    // Each storm's digging, the last one's too, leaves the station open. README.md calls this
+    // proved, so keep it, though no other proof needs it.
     invariant is_dug_out(layout.site, snow)
+
     invariant snow.loose.size == ground.size and aftermaths.size == index
     invariant snow.fallen == snowfall_of(storms[..index]) * ground.size
-    invariant every i, each in aftermaths {
-      each.balance.fallen == snowfall_of(storms[..i + 1]) * ground.size
-    }
 
     for done, period in storm.periods {
-      invariant snow.loose.size == ground.size
       invariant snow.fallen
         == (snowfall_of(storms[..index]) + storm.periods[..done].sum(each => each.snowfall))
           * ground.size

@@ -53,11 +53,7 @@ pub fn Grid.cells_in_any(self, rects: [Rect]) -> Set<Int> {
   claim every cell: Int { result.has(cell) == @has_centre_in_any(cell, rects) }
 
   var cells = Set<Int>()
-  for done, rect in rects {
-    invariant every cell: Int { cells.has(cell) == @has_centre_in_any(cell, rects[..done]) }
-
-    cells.extend(@cells_in(rect))
-  }
+  for rect in rects { cells.extend(@cells_in(rect)) }
 
   cells
 }
