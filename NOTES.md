@@ -8,6 +8,9 @@
   comparison by leaving nothing to dig. Should such a layout run with a warning instead?
 - The crew digs once after each storm. Where the wind seldom drops to 7 m/s, a storm lasts for weeks
   and the digging comes out low. Should they also dig during one?
+- SPEC.md doesn't say how wide a way out has to be. It's a metre, or as little as half a metre where
+  the buildings leave no more. Containers may close a gap that's narrower still. Should a site with
+  such a place be refused instead?
 
 ## Rules that must always hold
 1. No snow appears or vanishes. All that fell or blew in is lying, airborne or carried off the map.
@@ -36,8 +39,11 @@
   what's airborne then lands where it is. Its figures are each rounded to 0.1 m³.
 - Where two dug places overlap, the first in site.json is charged for the snow, and places come before
   routes.
-- `suggest` moves containers by whole cells, and only to save at least 0.1 m³. One that it doesn't
-  move may be outside the parking areas. The same seed gives the same answer.
+- "Blown in" and "carried off" both count snow that eddies in and out along the map's sides. There's
+  more of that with smaller cells.
+- `suggest` puts a container a whole number of cells from where it was, or from a parking area's
+  south-west corner, and only to save at least 0.1 m³. One that it doesn't move may be outside the
+  parking areas. The same seed gives the same answer.
 - Layouts that tie are listed in the order they were given.
 - A time with no zone is taken as UTC, and times are printed in UTC.
 - A weather row lasts whole hours, up to a year. Rows that overlap, a record with no storm, and

@@ -68,22 +68,34 @@ left out is calm. `wind_from` is in degrees, and `snowfall_cm` is the row's tota
 
 ## What's proved, and what's only tested
 
+The proofs start from the files as they've been read, and stop at the figures, before any table or
+map is made of them. They cover the runs that finish, and don't rule out a crash.
+
 Proved for every input:
 - All snow that fell or blew in is lying, airborne or carried off the map, exactly, after every
-  movement and in each storm's balance.
-- Digging leaves the same amount lying, and touches no other part of the balance.
-- The wind never takes hardened snow.
+  movement and in each storm's balance. What has fallen is the record's snowfall, on every cell.
+- After each storm's digging, no marked place, and no route with a `max_depth`, has more snow than
+  that on any cell whose centre it covers. A roof isn't part of a route.
+- Digging takes just the snow that's over those limits, and all of it goes onto dumps. Each place is
+  charged exactly what was taken from it, and where two overlap, no snow is charged twice. Choosing
+  the nearest dump, spreading the snow evenly and adding up the season's charges are only tested.
+- The wind never takes hardened snow. That snow hardens at all is only tested.
 - Every layout, read or suggested, has one position for each container, on the map, and overlapping
   no other container, building, marked place, route or dump. A layout file is only accepted if it
-  names each container exactly once.
-- A suggestion needs no more digging than its starting layout, as the program simulates them.
+  names each container exactly once. Turning a route's line into rectangles is only tested.
+- A suggestion needs no more digging than its starting layout, as the program simulates them, and
+  each container that it moves ends up wholly inside a parking area.
 
-Checked whenever a layout is made: the containers leave a way out, a metre wide, from each marked
-place. It's proved that no layout skips that check. The check itself is tested against a flood fill.
+Checked whenever a layout is made: the containers leave a way out from each marked place, a metre
+wide, or narrower only where the buildings make it so. It's proved that this is asked of every layout
+and every place, with every building and container in the way, and that a layout which passes it and
+stands on free ground is accepted. The search for a way out is only tested, against a flood fill.
 
 Only tested:
-- The shapes and sizes of drifts, including the shelter from old ones, and that the snowfall is the
-  record's.
-- That digging leaves each place open, is counted rightly and ends up on the dump.
-- That the search finds improvements and keeps to the parking areas. It may miss the best layout.
-- Reading and writing the files, turning a route's line into rectangles, and the tables and maps.
+- The shapes and sizes of drifts, with the shelter from old ones and the heights of buildings and
+  containers, and the wind's wandering and its `upwind_supply`. These are tested against the rules
+  above, and not against real snow.
+- That the search finds improvements, and only moves a container to save 0.1 m³. It may miss the best
+  layout.
+- Reading and writing the files, dividing the record into storms, and the tables and their ranking.
+- The maps. A picture's shapes are read back by its own axes and key, but no test renders one.
