@@ -77,8 +77,9 @@ Proved for every input:
 - After each storm's digging, no marked place, and no route with a `max_depth`, has more snow than
   that on any cell whose centre it covers. A roof isn't part of a route.
 - Digging takes just the snow that's over those limits, and all of it goes onto dumps. Each place is
-  charged exactly what was taken from it, and where two overlap, no snow is charged twice. Choosing
-  the nearest dump, spreading the snow evenly and adding up the season's charges are only tested.
+  charged exactly what was taken from it, and where two overlap, no snow is charged twice. Finding a
+  dump's cells, choosing the nearest dump, spreading the snow evenly, and carrying those charges into
+  the season's figures are only tested.
 - The wind never takes hardened snow. That snow hardens at all is only tested.
 - Every layout, read or suggested, has one position for each container, on the map, and overlapping
   no other container, building, marked place, route or dump. A layout file is only accepted if it
