@@ -74,3 +74,26 @@ test "a door down a passage that's under a metre wide can't be walled in either"
     Spot { x: 22_000, y: each(16_000, 16_899), along: :east_west },
   ]) fails BadInput { message: `the containers leave no way out from "door"` }
 }
+
+test "a door down a passage that's under half a metre wide can't be walled in" {
+  // The passage is 0.45 m wide.
+  station = site_of(
+    camp_json
+      .replace("[[23, 14], [26, 17]]", "[[23.2, 14], [23.65, 15]]")
+      .replace(
+        `"height": 3}`,
+        """
+          "height": 3},
+          \{"name": "west wing", "corners": [[20, 14], [23.2, 16]], "height": 3},
+          \{"name": "east wing", "corners": [[23.65, 14], [28, 16]], "height": 3}
+          """,
+      )
+  )
+
+  red = Spot { x: 0, y: 0, along: :east_west }
+  expect Layout(station, [red, Spot { x: 22_000, y: 16_400, along: :east_west }]) succeeds
+  expect Layout(station, [
+    red,
+    Spot { x: 22_000, y: each(16_000, 16_399), along: :east_west },
+  ]) fails BadInput { message: `the containers leave no way out from "door"` }
+}
