@@ -19,6 +19,7 @@ pub type Coordinate = Int where -2_000_000_000 <= it <= 2_000_000_000
 pub type Layout { pub readonly site: read Site, pub readonly spots: List<Spot> }
   claim is_legal(@site, @spots)
   claim walls_nothing_in(@site, @spots)
+  claim seals_nothing(@site, @spots)
 
 // Each container has one spot, on free ground, and no two overlap.
 pub spec fn is_legal(site: Site, spots: [Spot]) -> Bool {
@@ -47,6 +48,15 @@ spec fn walls_nothing_in(site: Site, spots: [Spot]) -> Bool {
   every place in site.places {
     if way_out.width(place.area, obstacles(site, [])) is some(width) {
       way_out.exists(place.area, obstacles(site, spots), width)
+    }
+  }
+}
+
+// Whatever widths are asked for, the containers never close the last gap that leads from a place.
+spec fn seals_nothing(site: Site, spots: [Spot]) -> Bool {
+  every place in site.places {
+    if way_out.exists(place.area, obstacles(site, []), 1) {
+      any width in 1..=1000 { way_out.exists(place.area, obstacles(site, spots), width) }
     }
   }
 }

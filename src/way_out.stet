@@ -9,6 +9,16 @@ const widths = [1000, 900, 800, 700, 600, 500]
 
 // Returns how wide the way out is, up to a metre, or none if the place is shut in.
 pub fn width(place: Rect, obstacles: [Rect]) -> Int? {
+  // The rule for layouts is stated through this, so it mustn't ask for less than the buildings
+  // leave.
+  claim if result is some(found) { 1 <= found <= 1000 and exists(place, obstacles, found) }
+
+  claim every tenths in 1..=10 {
+    if exists(place, obstacles, 100 * tenths) { result is some(found) and found >= 100 * tenths }
+  }
+
+  claim if exists(place, obstacles, 1) { result is not none }
+
   widths.first_where(walker => exists(place, obstacles, walker))
 }
 
