@@ -8,9 +8,8 @@
   comparison by leaving nothing to dig. Should such a layout run with a warning instead?
 - The crew digs once after each storm. Where the wind seldom drops to 7 m/s, a storm lasts for weeks
   and the digging comes out low. Should they also dig during one?
-- SPEC.md doesn't say how wide a way out has to be. It's a metre, or as little as half a metre where
-  the buildings leave no more. Containers may close a gap that's narrower still. Should a site with
-  such a place be refused instead?
+- SPEC.md doesn't say how wide a way out has to be. It's a metre, or as much as the buildings leave,
+  however little that is. Should a site be refused if they leave a place too little to walk through?
 
 ## Rules that must always hold
 1. No snow appears or vanishes. All that fell or blew in is lying, airborne or carried off the map.
@@ -31,7 +30,7 @@
   a dump overlaps a building, the roof isn't part of it.
 - A roof is level, at its height above the highest ground under it. Snow can lie on it.
 - Containers leave a way out a metre wide from each place. Where the buildings alone leave less, they
-  leave that much, rounded down to 10 cm. A place with under half a metre is shut in, and needs none.
+  leave that much, rounded down to 10 cm, and never close the gap. A place with no gap needs none.
 - All snow has one density, so hardening doesn't shrink it, and hard snow costs no more to dig. Dug
   snow is hard at once. A dump never fills up, and snow doesn't slump.
 - The wind wanders up to 10° to each side of the record, in the same way for every layout.

@@ -3,9 +3,8 @@
 // build one.
 import ./geometry { Rect }
 
-// A way out should be a metre wide. Buildings may leave less, and nobody fits through less than the
-// last of these.
-const widths = [1000, 900, 800, 700, 600, 500]
+// A way out should be a metre wide, but buildings may leave less.
+const widths = [1000, 900, 800, 700, 600, 500, 400, 300, 200, 100, 1]
 
 // Returns how wide the way out is, up to a metre, or none if the place is shut in.
 pub fn width(place: Rect, obstacles: [Rect]) -> Int? {

@@ -21,9 +21,10 @@ test "a way out is at least a metre wide" {
   expect not exists(door, yard(999), 1000)
 }
 
-test "a narrower way out is measured to 10 cm, down to half a metre" {
-  expect [3000, 1000, 999, 900, 850, 700, 699, 500, 499].map(gap => width(door, yard(gap)) else 0)
-    == [1000, 1000, 900, 900, 800, 700, 600, 500, 0]
+test "a narrower way out is measured to 10 cm, and any gap at all counts" {
+  gaps = [3000, 1000, 999, 900, 850, 700, 699, 500, 499, 100, 99, 1, 0]
+  expect gaps.map(gap => width(door, yard(gap)) else 0)
+    == [1000, 1000, 900, 900, 800, 700, 600, 500, 400, 100, 1, 1, 0]
 }
 
 test "a slanting gap at the door's corner has to be wide enough too" {
