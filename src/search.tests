@@ -111,3 +111,29 @@ test "a site with no containers has nothing to try" {
   station = site_of(`{"dumps": [{"name": "tip", "corners": [[34, 24], [40, 30]]}]}`)
   expect search(Layout(station, []), westerlies, 16, 1).tried == 0
 }
+
+test "a door into a closed courtyard isn't blocked" {
+  // The door is in a recess, and the only lot lies right across its mouth. Moving the container
+  // there would save digging at the valve.
+  station = site_of("""
+    \{
+      "buildings": [
+        \{"name": "hut", "corners": [[18, 8], [32, 14]], "height": 3},
+        \{"name": "west porch", "corners": [[18, 14], [23, 17]], "height": 3},
+        \{"name": "east porch", "corners": [[26, 14], [32, 17]], "height": 3},
+        \{"name": "west wing", "corners": [[18, 17], [19, 28]], "height": 3},
+        \{"name": "east wing", "corners": [[31, 17], [32, 28]], "height": 3},
+        \{"name": "north wing", "corners": [[19, 27], [31, 28]], "height": 3}
+      ],
+      "containers": [\{"name": "red"}],
+      "places": [
+        \{"name": "door", "corners": [[23, 14], [26, 17]]},
+        \{"name": "valve", "corners": [[5, 5], [7, 8]]}
+      ],
+      "parking": [\{"name": "lot", "corners": [[21, 17], [27.1, 19.5]]}],
+      "dumps": [\{"name": "tip", "corners": [[34, 24], [40, 30]]}]
+    }
+    """)
+  start = layout_file.parse("container,x,y,along\nred,2,4,north-south", station)
+  expect search(start, westerlies, 16, 1).layout.spots == start.spots
+}
