@@ -1,7 +1,9 @@
 import ./fixtures { bad_layout, camp, camp_json, site_of, weather_header, westerlies }
+import ./geometry
 import ./layout_file
 import ./site_file
 import ./terrain
+import ./way_out
 
 fn search(start: Layout, record: Str, tries: Size, seed: u64) -> Found {
   from start
@@ -136,4 +138,46 @@ test "a door into a closed courtyard isn't blocked" {
     """)
   start = layout_file.parse("container,x,y,along\nred,2,4,north-south", station)
   expect search(start, westerlies, 16, 1).layout.spots == start.spots
+}
+
+type Crack = Int where 0 <= it <= 1200
+type Recess = Int where 1 <= it <= 4
+
+// The yard's north wing stops short of its east wing by the crack. The walker may pass under that
+// wing, as if it were on stilts, so only a container can stop them.
+test "no move keeps a person from crossing a courtyard, whatever way there is out of it" (
+  crack: Crack,
+  recess: Recess,
+  seed: u64,
+) {
+  station = site_of("""
+    \{
+      "buildings": [
+        \{"name": "north wing", "corners": [[11, 27], [{geometry.format_metres(31_000 - crack)}, 28]], "height": 3},
+        \{"name": "hut", "corners": [[10, 8], [32, 14]], "height": 3},
+        \{"name": "west porch", "corners": [[10, 14], [20, 17]], "height": 3},
+        \{"name": "east porch", "corners": [[{20 + recess}, 14], [32, 17]], "height": 3},
+        \{"name": "west wing", "corners": [[10, 17], [11, 28]], "height": 3},
+        \{"name": "east wing", "corners": [[31, 17], [32, 28]], "height": 3}
+      ],
+      "containers": [\{"name": "red"}],
+      "places": [\{"name": "door", "corners": [[20, 14], [{20 + recess}, 17]]}],
+      "parking": [
+        \{"name": "yard", "corners": [[16, 17.2], [28, 23]]},
+        \{"name": "outside", "corners": [[0, 0], [9, 9]]}
+      ],
+      "dumps": [\{"name": "tip", "corners": [[34, 24], [40, 30]]}]
+    }
+    """)
+
+  var rng = random.new(seed)
+  moves = moves_from(station, [Spot { x: 0, y: 0, along: :east_west }], 200, edit rng)
+  walls = station.buildings[1..].map(each => each.area)
+  for move in moves {
+    expect way_out.exists(station.places[0].area, walls + move.footprints(), 500)
+  }
+
+  // Open ground is always used, and so is a yard that a person can walk into.
+  expect moves.any(move => move.spots[0].y < 9000)
+  expect crack < 500 or moves.any(move => move.spots[0].y > 17_000)
 }
