@@ -10,6 +10,9 @@
   and the digging comes out low. Should they also dig during one?
 - SPEC.md doesn't say how wide a way out has to be. It's a metre, or as much as the buildings leave,
   however little that is. Should a site be refused if they leave a place too little to walk through?
+- Where does a door into a closed courtyard have to lead? The program can't tell, so `suggest` parks
+  nothing in such a yard, even in a parking area, and a written layout is only kept off the place itself.
+  If cargo belongs there, the site would need to mark the ways across the yard.
 
 ## Rules that must always hold
 1. No snow appears or vanishes. All that fell or blew in is lying, airborne or carried off the map.
@@ -43,6 +46,7 @@
 - `suggest` puts a container a whole number of cells from where it was, or from a parking area's
   south-west corner, and only to save at least 0.1 m³. One that it doesn't move may be outside the
   parking areas. The same seed gives the same answer.
+- `suggest` never moves a container into or within a courtyard with no entrance half a metre wide.
 - Layouts that tie are listed in the order they were given.
 - A time with no zone is taken as UTC, and times are printed in UTC.
 - A weather row lasts whole hours, up to a year. Rows that overlap, a record with no storm, and

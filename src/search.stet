@@ -5,6 +5,7 @@ import random { Rng }
 import ./layout { Axis, Layout, Spot, footprint }
 import ./season { total_digging }
 import ./site { Site }
+import ./way_out
 import ./weather { Storm }
 
 // This doesn't depend on the number of cores, so that a seed gives one answer on any of them.
@@ -15,6 +16,9 @@ const attempts_per_try = 200
 
 // How far a nudge may move a container each way, in millimetres.
 const nudge_reach = 5000
+
+// Nobody can walk into a courtyard through less than this, in millimetres.
+const narrowest_entrance = 500
 
 // Nobody would start the crane to save less than this, in cubic metres.
 const worthwhile_saving = 0.1
@@ -75,11 +79,16 @@ fn moves_from(site: Site, current: [Spot], count: Int, edit rng: Rng) -> List<La
 
   var moves = List<Layout>()
   if current.is_empty() { return moves }
+
+  buildings = site.buildings.map(building => building.area)
   for _ in 0..count * attempts_per_try {
     index = rng.below(current.size)
     spot = propose(site, current[index], edit rng)
     area = footprint(site.containers[index], spot)
     if spot == current[index] or not site.parking.any(lot => lot.contains(area)) { continue }
+
+    // A layout's rules can't tell whether a door into a closed courtyard is blocked, so stay out.
+    if not way_out.exists(area, buildings, narrowest_entrance) { continue }
 
     var spots = copy current
     spots[index] = spot
