@@ -45,6 +45,19 @@ grep -q '^place  *better.csv  *example/cargo-line.csv  *example/as-unloaded.csv$
 # meant, update both.
 grep -q '^all  *333\.2  *358\.8  *759\.5$' out
 
+# A suggestion is saved even if it can't be printed, and printed even if it can't be saved.
+suggest() { "$PROGRAM" suggest example example/as-unloaded.csv --tries 8 --out "$1"; }
+suggest_to_full_disk() { suggest "$1" > /dev/full; }
+expect_exit 0 suggest saved.csv
+mv out answer
+expect_exit 2 suggest_to_full_disk unprinted.csv
+cmp saved.csv unprinted.csv
+suggest unread.csv 2>&1 | true
+cmp saved.csv unread.csv
+expect_exit 2 suggest missing/unsaved.csv
+expect_text err 'missing/unsaved.csv'
+cmp answer out
+
 # A station's file can't be a link that leads out of its folder.
 for file in heights.asc site.json weather.csv; do
   cp -R example linked
