@@ -102,6 +102,12 @@ fn compare(folder: Path, files: [cli.File]) {
 }
 
 fn suggest(folder: Path, layout_path: Path, out: Path?, tries: Size, seed: u64) {
+  // Printing can end the program, so it mustn't come between a long search and saving its answer.
+  claim before print(_) { out is none or io.save called }
+
+  // If the answer can't be saved, it's still printed.
+  claim after io.save(_, _) failed { print called }
+
   if out is some(destination) { refuse_to_replace_input(destination, folder, layout_path) }
   Station { site, storms } = read_station(folder)
   start = read_layout(layout_path, site)
