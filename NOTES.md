@@ -52,5 +52,6 @@
 - A weather row lasts whole hours, up to a year. Rows that overlap, a record with no storm, and
   values that look like codes for missing data (wind over 95 m/s, snowfall over 900 cm, ground 9000 m
   or more from sea level) are refused.
+- A suggestion is saved even if it can't be printed, and printed even if it can't be saved.
 - `--out` never replaces an input. `--maps` replaces maps of the same name, and removes no others.
 - A station's three files can't be links that lead out of its folder.

@@ -120,12 +120,20 @@ fn suggest(folder: Path, layout_path: Path, out: Path?, tries: Size, seed: u64) 
     Score { name: "{layout_path}", by_job: season.digging_by_job(start, storms) },
     Score { name: "suggested", by_job: season.digging_by_job(found.layout, storms) },
   ]
-  print("Tried {found.tried.with_noun("other layout", "other layouts")}.\n\n")
-  print(report.moves(start, found.layout) + "\n")
-  print(report.comparison(grid, digging.jobs_at(site), scores))
+  answer = [
+    "Tried {found.tried.with_noun("other layout", "other layouts")}.\n",
+    report.moves(start, found.layout),
+    report.comparison(grid, digging.jobs_at(site), scores),
+  ].join("\n")
 
-  // This comes last, so that a long search's answer is on the screen even if it can't be saved.
-  if out is some(destination) { io.save(destination, layout_file.format(found.layout)) }
+  if out is some(destination) {
+    io.save(destination, layout_file.format(found.layout)) catch e {
+      print(answer)
+      fail e
+    }
+  }
+
+  print(answer)
 }
 
 fn refuse_to_replace_input(destination: Path, folder: Path, layout_path: Path) {
