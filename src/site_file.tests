@@ -1,4 +1,5 @@
 import ./fixtures { camp, camp_json, site_of }
+import ./terrain
 
 // Returns the message for the camp's file after one change.
 fn complaint(text: Str, replacement: Str) -> Text {
@@ -96,6 +97,34 @@ test "a route covers every leg to its full width, but not beyond the map" (point
       }
     }
   }
+}
+
+// Returns a map 24 m square with one route, which has these fields.
+fn site_with_road(cell_mm: Int, fields: Str) -> Site {
+  side = 24_000 / cell_mm
+  parse(
+    `{"routes": [{"name": "road", `
+      + fields
+      + `}], `
+      + `"dumps": [{"name": "tip", "corners": [[23, 23], [24, 24]]}]}`,
+    terrain.parse(
+      "ncols {side}\nnrows {side}\ncellsize {F64(cell_mm) / 1000.0}\n" + "0 ".repeat(side * side)
+    ),
+  )
+}
+
+test "a route that's dug can't run between the cells' centres" {
+  // The centres are at odd metres, so the long leg has none, and the short one has.
+  unseen = each(
+    `"points": [[2, 10], [19, 10], [19, 13]], "width": 1.5`,
+    `"points": [[2, 0], [19, 0], [19, 3]], "width": 2`,
+  )
+  expect site_with_road(2000, unseen + `, "max_depth": 0`) fails BadInput {
+    message: `"road" is narrower than a cell, so the height map needs smaller ones`,
+  }
+
+  expect site_with_road(2000, unseen) succeeds
+  expect site_with_road(2000, `"points": [[2, 10], [19, 10]], "width": 2, "max_depth": 0`) succeeds
 }
 
 test "any two opposite corners will do" {
