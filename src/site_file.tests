@@ -127,6 +127,33 @@ test "a route that's dug can't run between the cells' centres" {
   expect site_with_road(2000, `"points": [[2, 10], [19, 10]], "width": 2, "max_depth": 0`) succeeds
 }
 
+type RoadWidth = Int where 1 <= it <= 50  // In tenths of a metre.
+
+test "a route is dug along its whole length, or refused as too narrow for the cells" (
+  points: Waypoints,
+  width: RoadWidth,
+) {
+  cell_mm = each(500, 1000, 2000)
+  listed = points.map(point => "[{F64(point.x) / 10.0}, {F64(point.y) / 10.0}]").join(", ")
+  fields = "\"points\": [{listed}], \"width\": {F64(width) / 10.0}, \"max_depth\": 0"
+  station = site_with_road(cell_mm, fields) catch _ {
+    expect 100 * width < cell_mm * 3 / 2  // A circle this wide always has a centre in it.
+    return
+  }
+
+  columns = station.terrain.grid.columns
+  for leg in 1..points.size {
+    (from, to) = (points[leg - 1], points[leg])
+    for twentieth in 0..=20 {
+      column = (100 * from.x + 5 * twentieth * (to.x - from.x)) / cell_mm
+      row = (100 * from.y + 5 * twentieth * (to.y - from.y)) / cell_mm
+      expect station.routes[0].cells.any(cell => {
+        (cell % columns - column).abs() <= 1 and (cell / columns - row).abs() <= 1
+      })
+    }
+  }
+}
+
 test "any two opposite corners will do" {
   expect site_of(camp_json.replace("[20, 8], [28, 14]", "[28, 8], [20, 14]")) == camp()
 }
