@@ -28,7 +28,8 @@
 - Things may touch, and overlap is judged to the millimetre. A slanting route is kept clear by a
   staircase that's a little wider than it, and a route's ends reach half its width past its points.
 - The snow only sees whole cells: a thing has those whose centres it covers. A building or a place
-  that covers none is refused, and so is a container that's narrower than a cell.
+  that covers none is refused, as is a route. So is a container that's narrower than a cell, and a dug
+  route that is, or that has a leg along the map's edge with no cells.
 - A place may not overlap a building, and a dump may not overlap a place or a route. Where a route or
   a dump overlaps a building, the roof isn't part of it.
 - A roof is level, at its height above the highest ground under it. Snow can lie on it.

@@ -166,7 +166,14 @@ fn route(grid: Grid, roofs: Set<Int>, entry: RouteEntry) -> Route {
     (from, to) = (entry.points[i - 1], entry.points[i])
     _ = area_on(grid, entry.name, (from, to))
     leg = geometry.strip((from.0.units, from.1.units), (to.0.units, to.1.units), entry.width.units)
-    areas.append(leg.map(area => area.clipped_to(grid.bounds())))
+    on_map = leg.map(area => area.clipped_to(grid.bounds()))
+
+    // A stretch between the cells' centres would never be dug. A leg that's wide enough can still
+    // be one, if it runs along the map's edge.
+    is_unseen =
+      entry.width.units < grid.cell_mm or (on_map is [only] and grid.cells_in(only).is_empty())
+    if entry.max_depth is not none and is_unseen { fail too_small(entry.name) }
+    areas.append(on_map)
   }
 
   cells = open_cells(grid, roofs, entry.name, areas)
