@@ -175,6 +175,20 @@ test "each place is charged for its own digging, and the total is of them all" {
   expect total_digging(parked, storms) == 2_440_000
 }
 
+test "a slanting road needs as much digging as a straight one of its size" {
+  // Each is 4 m wide, and 25 m long between its points. Its ends add at most 4 m to that.
+  end = each("[30, 5]", "[29, 12]", "[25, 20]", "[20, 25]")
+  station = site_of("""
+    \{
+      "routes": [\{"name": "road", "points": [[5, 5], {end}], "width": 4, "max_depth": 0}],
+      "dumps": [\{"name": "tip", "corners": [[34, 24], [40, 30]]}]
+    }
+    """)
+  storms = weather.parse(weather_header + "2026-05-01 00:00,1,0,0,100")
+  cubic_metres = total_digging(Layout(station, []), storms) / 1_000_000
+  expect (cubic_metres - 4 * 29).abs() <= 6
+}
+
 test "the balance is taken with snow still in the air, which lands before the map is drawn" {
   var mapped = Snow(0).balance()
   storms = weather.parse(weather_header + "2026-05-01 00:00,2,270,20,0")
