@@ -21,3 +21,22 @@ test "a strip along an axis is one rectangle" {
   expect strip((9000, 0), (1000, 0), 4000)
     == [Rect { west: -1000, south: -2000, east: 11_000, north: 2000 }]
 }
+
+test "a strip is no wider or longer than asked, but for a step at its edge" (
+  from: (Position, Position),
+  to: (Position, Position),
+  width: Width,
+) {
+  (east, north) = (F64(to.0 - from.0), F64(to.1 - from.1))
+  heading = north.atan2(east)
+  reach = F64(width / 2 + max(width / 40, 25) + 4)
+  for rect in strip(from, to, width) {
+    for x in [rect.west, rect.east] {
+      for y in [rect.south, rect.north] {
+        along = F64(x - from.0) * heading.cos() + F64(y - from.1) * heading.sin()
+        aside = F64(y - from.1) * heading.cos() - F64(x - from.0) * heading.sin()
+        expect aside.abs() <= reach and -reach <= along <= east.hypot(north) + reach
+      }
+    }
+  }
+}
