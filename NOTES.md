@@ -25,8 +25,9 @@
 ## Other rules
 - Buildings, containers and places are rectangles along the map's axes, and stand on the ground.
   Nothing is on stilts or stacked.
-- Things may touch, and overlap is judged to the millimetre. A slanting route is kept clear by a
-  staircase that's a little wider than it, and a route's ends reach half its width past its points.
+- Things may touch, and overlap is judged to the millimetre. A slanting route is kept clear and dug
+  as a staircase, whose steps stick out by up to a fortieth of its width, or 3 cm if that's more. A
+  route's ends reach half its width past its points, and a slanting leg's are round.
 - The snow only sees whole cells: a thing has those whose centres it covers. A building or a place
   that covers none is refused, as is a route. So is a container that's narrower than a cell, and a dug
   route that is, or that has a leg along the map's edge with no cells.

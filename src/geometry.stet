@@ -35,25 +35,53 @@ pub fn Rect.clipped_to(self, frame: Rect) -> Rect {
 }
 
 // Returns rectangles that cover all ground within half the width of a straight line. A slanting
-// line gets a staircase, which errs on the wide side.
+// line gets a staircase of thin slices, which errs on the wide side by at most one slice.
 pub fn strip(from: (Int, Int), to: (Int, Int), width: Int) -> List<Rect> {
   require width > 0
 
-  (east, north) = (to.0 - from.0, to.1 - from.1)
-  steps = 1 + min(east.abs(), north.abs()) / max(width / 8, 100)
+  reach = width.ceil_div(2)
+  if from.0 == to.0 or from.1 == to.1 {
+    return [
+      Rect {
+        west: min(from.0, to.0) - reach,
+        south: min(from.1, to.1) - reach,
+        east: max(from.0, to.0) + reach,
+        north: max(from.1, to.1) + reach,
+      },
+    ]
+  }
 
-  // Rounding a slanting line's points can move them by a millimetre.
-  margin = width.ceil_div(2) + if steps > 1 { 1 } else { 0 }
-  List.filled_by(steps, step => {
-    (x1, y1) = (from.0 + east * step / steps, from.1 + north * step / steps)
-    (x2, y2) = (from.0 + east * (step + 1) / steps, from.1 + north * (step + 1) / steps)
-    Rect {
-      west: min(x1, x2) - margin,
-      south: min(y1, y2) - margin,
-      east: max(x1, x2) + margin,
-      north: max(y1, y2) + margin,
-    }
-  })
+  ((x, y), northern) = if from.1 < to.1 { (from, to) } else { (to, from) }
+  (east, north) = (northern.0 - x, northern.1 - y)
+  radius = reach + 1  // The millimetre is for rounding.
+  thickness = max(width / 40, 25)
+  var slices = List<Rect>()
+  for low in -radius..north + radius by thickness {
+    high = min(low + thickness, north + radius)
+    slices.push(Rect {
+      west: x - farthest_east(-east, north, radius, low, high),
+      south: y + low,
+      east: x + farthest_east(east, north, radius, low, high),
+      north: y + high,
+    })
+  }
+
+  slices
+}
+
+// A circle slides from 0, 0 to `east`, `north`. Returns how far east it reaches between the
+// parallels at `low` and `high`.
+fn farthest_east(east: Int, north: Int, radius: Int, low: Int, high: Int) -> Int {
+  require north > 0 and low <= high
+
+  // That's on the parallel that's nearest to the line's eastern end.
+  parallel = F64((if east > 0 { north } else { 0 }).clamp(low, high))
+
+  // The circle gets there with its radius square to the line, unless that's beyond an end.
+  (dx, dy, r) = (F64(east), F64(north), F64(radius))
+  centre = (parallel + r * dx / dx.hypot(dy)).clamp(0.0, dy)
+  half_chord = max(r * r - (parallel - centre).powi(2), 0.0).sqrt()
+  (centre * dx / dy + half_chord).ceil().to_int() else panic("a position has a range")
 }
 
 // Whether the square millimetre to the north-east of this point is in the rectangle.

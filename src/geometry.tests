@@ -40,3 +40,14 @@ test "a strip is no wider or longer than asked, but for a step at its edge" (
     }
   }
 }
+
+test "a strip covers its edges on the longest line, however slight its slant" {
+  rise = each(1, -1, 1000, -70_000)
+  rects = strip((0, 0), (farthest_mm, rise), 4000)
+  for tenth in 0..=10 {
+    for aside in [-1999, 1999] {
+      (x, y) = (farthest_mm / 10 * tenth, rise * tenth / 10 + aside)
+      expect rects.any(rect => rect.contains(Rect { west: x, south: y, east: x + 1, north: y + 1 }))
+    }
+  }
+}

@@ -106,7 +106,7 @@ fn things(view: View, layout: Layout) -> List<Html> {
   var taken = site.places.map(place => view.in_pixels(place.area))
   for route in site.routes {
     shapes.push(route_outline(view, site.terrain.grid, route.cells))
-    labels.push(label(view, edit taken, route.areas[route.areas.size - 1], route.name, route_color))
+    labels.push(label(view, edit taken, route.end, route.name, route_color))
   }
 
   for dump in site.dumps {

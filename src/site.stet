@@ -28,7 +28,13 @@ pub data Place { name: Text, area: Rect, cells: List<Int>, max_depth: Amount }
 
 // A vehicle route. Its areas cover it between them, and its cells leave out any roof. With no
 // `max_depth` it's never dug, as tracked vehicles drive over the drifts.
-pub data Route { name: Text, areas: List<Rect>, cells: List<Int>, max_depth: Amount? }
+pub data Route {
+  name: Text,
+  areas: List<Rect>,
+  cells: List<Int>,
+  max_depth: Amount?,
+  end: Rect,  // The ground round its last point, where a map names it.
+}
 
 // Where dug snow is piled. Its cells leave out any roof.
 pub data Dump { name: Text, area: Rect, cells: List<Int> }

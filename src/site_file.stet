@@ -165,24 +165,32 @@ fn route(grid: Grid, roofs: Set<Int>, entry: RouteEntry) -> Route {
   for i in 1..entry.points.size {
     (from, to) = (entry.points[i - 1], entry.points[i])
     _ = area_on(grid, entry.name, (from, to))
-    leg = geometry.strip((from.0.units, from.1.units), (to.0.units, to.1.units), entry.width.units)
-    on_map = leg.map(area => area.clipped_to(grid.bounds()))
+    leg = strip_on(grid, from, to, entry.width)
 
     // A stretch between the cells' centres would never be dug. A leg that's wide enough can still
     // be one, if it runs along the map's edge.
     is_unseen =
-      entry.width.units < grid.cell_mm or (on_map is [only] and grid.cells_in(only).is_empty())
+      entry.width.units < grid.cell_mm or (leg is [only] and grid.cells_in(only).is_empty())
     if entry.max_depth is not none and is_unseen { fail too_small(entry.name) }
-    areas.append(on_map)
+    areas.append(leg)
   }
 
   cells = open_cells(grid, roofs, entry.name, areas)
+  last = entry.points[entry.points.size - 1]
   Route {
     name: entry.name,
     areas,
     cells,
     max_depth: entry.max_depth.map(depth => amount_of(depth)),
+    end: strip_on(grid, last, last, entry.width)[0],
   }
+}
+
+// Leaves out what's beyond the map.
+fn strip_on(grid: Grid, from: Point, to: Point, width: Length) -> List<Rect> {
+  geometry.strip((from.0.units, from.1.units), (to.0.units, to.1.units), width.units)
+    .filter(area => area.overlaps(grid.bounds()))
+    .map(area => area.clipped_to(grid.bounds()))
 }
 
 fn dump(grid: Grid, roofs: Set<Int>, places: [Place], routes: [Route], entry: AreaEntry) -> Dump {

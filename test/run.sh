@@ -43,7 +43,7 @@ grep -q '^place  *better.csv  *example/cargo-line.csv  *example/as-unloaded.csv$
 
 # README.md quotes these totals. They also show up any change to the wind's constants, so if one is
 # meant, update both.
-grep -q '^all  *333\.2  *358\.8  *759\.5$' out
+grep -q '^all  *334\.1  *358\.8  *759\.5$' out
 
 # A suggestion is saved even if it can't be printed, and printed even if it can't be saved.
 suggest() { "$PROGRAM" suggest example example/as-unloaded.csv --tries 8 --out "$1"; }
