@@ -110,3 +110,22 @@ test "the wind takes about 20 m of loose snow to pick up most of its load" {
   lifted = List.filled_by(20, x => 1_000_000 - snow.depth(at(x - 20, 0))).sum()
   expect 0.62 < F64(lifted) * 1e-6 / 1.3 < 0.64
 }
+
+type Tilt = Int where -10 <= it <= 10
+
+// The books would balance all the same if snow in mid-map were counted as carried off or blown in.
+test "snow only leaves or joins the map at its edges" (tilt: Tilt) {
+  wind = Wind { from: F64(each(0, 90, 180, 270) + tilt), speed: 20.0 }
+  sweep = Sweep(grid, wind.from, 0.5)
+  var snow = Snow(41 * 41)
+  snow.carry(none, sweep.cell(0, 20), 1_000_000_000_000)
+  blow(edit snow, grid, flat, wind, 0.0, 0.5)
+  expect snow.blown_in == 1_000_000_000_000
+
+  // A small, fixed share stays over each line that the cloud crosses, so that shows its size there.
+  trail = List.filled_by(41, line => {
+    F64(List.filled_by(41, lane => snow.air[sweep.cell(line, lane)]).sum())
+  })
+
+  expect trail.all(amount => 0.999 < amount / trail[0] <= 1.0)
+}
