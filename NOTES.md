@@ -7,12 +7,20 @@
   technician writes is refused for it too, since a container on a door would otherwise win a
   comparison by leaving nothing to dig. Should such a layout run with a warning instead?
 - The crew digs once after each storm. Where the wind seldom drops to 7 m/s, a storm lasts for weeks
-  and the digging comes out low. Should they also dig during one?
+  and the digging comes out low: with 7.1 m/s in all of the example's lulls, 760 m³ becomes 224.
+  Should they also dig during one?
 - SPEC.md doesn't say how wide a way out has to be. It's a metre, or as much as the buildings leave,
   however little that is. Should a site be refused if they leave a place too little to walk through?
 - Where does a door into a closed courtyard have to lead? The program can't tell, so `suggest` parks
-  nothing in such a yard, even in a parking area, and a written layout is only kept off the place itself.
-  If cargo belongs there, the site would need to mark the ways across the yard.
+  nothing in such a yard, even in a parking area, and a written layout is only kept off the place
+  itself. If cargo belongs there, the site would need to mark the ways across the yard.
+- A way out only has to get past buildings and containers. It isn't dug, and it may cross a dump or
+  leave the map. Should a dump count as a wall?
+- A dump never fills up, so one that's 4 m square grows 40 m high in the example, and shelters the
+  station as a tower would. Should a dump have a greatest height, and where would the rest go?
+- "Blown in" and "carried off" both count snow that eddies in and out along the map's sides. That
+  doesn't affect the depths or the digging, but on an empty strip of 200 by 40 m both are 75% higher
+  with 0.5 m cells than with 2 m. Should they count only the net flow across each side?
 
 ## Rules that must always hold
 1. No snow appears or vanishes. All that fell or blew in is lying, airborne or carried off the map.
@@ -29,8 +37,9 @@
   as a staircase, whose steps stick out by up to a fortieth of its width, or 3 cm if that's more. A
   route's ends reach half its width past its points, and a slanting leg's are round.
 - The snow only sees whole cells: a thing has those whose centres it covers. A building or a place
-  that covers none is refused, as is a route. So is a container that's narrower than a cell, and a dug
-  route that is, or that has a leg along the map's edge with no cells.
+  that covers none is refused, and so is a route or a dump. A container or a dug route can't be
+  narrower than a cell, and a dug route's leg along the map's edge has to cover some.
+- Positions and sizes have at most three decimal places, and `cellsize` is rounded to the millimetre.
 - A place may not overlap a building, and a dump may not overlap a place or a route. Where a route or
   a dump overlaps a building, the roof isn't part of it.
 - A roof is level, at its height above the highest ground under it. Snow can lie on it.
@@ -43,8 +52,6 @@
   what's airborne then lands where it is. Its figures are each rounded to 0.1 m³.
 - Where two dug places overlap, the first in site.json is charged for the snow, and places come before
   routes.
-- "Blown in" and "carried off" both count snow that eddies in and out along the map's sides. There's
-  more of that with smaller cells.
 - `suggest` puts a container a whole number of cells from where it was, or from a parking area's
   south-west corner, and only to save at least 0.1 m³. One that it doesn't move may be outside the
   parking areas. The same seed gives the same answer.

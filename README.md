@@ -73,7 +73,8 @@ map is made of them. They cover the runs that finish, and don't rule out a crash
 
 Proved for every input:
 - All snow that fell or blew in is lying, airborne or carried off the map, exactly, after every
-  movement and in each storm's balance. What has fallen is the record's snowfall, on every cell.
+  movement and in each storm's balance. What has fallen is the record's snowfall, on every cell. That
+  snow only blows in and is carried off at the map's edges is only tested.
 - After each storm's digging, no marked place, and no route with a `max_depth`, has more snow than
   that on any cell whose centre it covers. A roof isn't part of a route.
 - Digging takes just the snow that's over those limits, and all of it goes onto dumps. Each place is
@@ -83,20 +84,23 @@ Proved for every input:
 - The wind never takes hardened snow. That snow hardens at all is only tested.
 - Every layout, read or suggested, has one position for each container, on the map, and overlapping
   no other container, building, marked place, route or dump. A layout file is only accepted if it
-  names each container exactly once. Turning a route's line into rectangles is only tested.
+  names each container exactly once. Turning a route's line into rectangles, which also
+  decides where it's dug, is only tested.
 - A suggestion needs no more digging than its starting layout, as the program simulates them, and
   each container that it moves ends up wholly inside a parking area.
+- `suggest` tries to save `--out` before it prints its answer, and tries to print if that fails.
 
-Checked whenever a layout is made: the containers leave a way out from each marked place, a metre
-wide, or narrower only where the buildings make it so. It's proved that this is asked of every layout
-and every place, with every building and container in the way, and that a layout which passes it and
-stands on free ground is accepted. The search for a way out is only tested, against a flood fill.
+Checked whenever a layout is made: the containers leave a way out from each marked place that the
+buildings leave one from. It's a metre wide, or narrower only where the buildings make it so. It's
+proved that this is asked of every layout and every place, with every building and container in the
+way, however narrow the gap, and that a layout which passes it and stands on free ground is accepted.
+The search for a way out is only tested, against a flood fill.
 
 Only tested:
 - The shapes and sizes of drifts, with the shelter from old ones and the heights of buildings and
   containers, and the wind's wandering and its `upwind_supply`. These are tested against the rules
   above, and not against real snow.
-- That the search finds improvements, and only moves a container to save 0.1 m³. It may miss the best
-  layout.
+- That the search finds improvements, only moves a container to save 0.1 m³, and parks none in a
+  closed courtyard, where it could block a door. It may miss the best layout.
 - Reading and writing the files, dividing the record into storms, and the tables and their ranking.
 - The maps. A picture's shapes are read back by its own axes and key, but no test renders one.
