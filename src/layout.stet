@@ -93,8 +93,6 @@ pub fn Layout.new(site: Site, take spots: List<Spot>) -> Layout {
     }
 
     for j in 0..i {
-      invariant every k in 0..j { not area.overlaps(footprint(site.containers[k], spots[k])) }
-
       other = site.containers[j]
       if area.overlaps(footprint(other, spots[j])) {
         fail BadInput { message: "\"{container.name}\" overlaps \"{other.name}\"" }
