@@ -159,6 +159,108 @@ test "a mistake is reported with its file" with scenarios {
   })
 }
 
+// The station s is flat, with cells of 1 m, and its layout is l.csv.
+fn with_station(size: (Int, Int), site_json: Str, record: Str, spots: Str, scene: fn()) {
+  (columns, rows) = size
+  header = "ncols {columns}\nnrows {rows}\nxllcorner 0\nyllcorner 0\ncellsize 1\n"
+  scenarios.run(main, autostart: false, scene: () => {
+    write_file("s/heights.asc", header + ("0 ".repeat(columns) + "\n").repeat(rows))
+    write_file("s/site.json", site_json)
+    write_file("s/weather.csv", weather_header + record)
+    write_file("l.csv", "container,x,y,along\n" + spots)
+    scene()
+  })
+}
+
+// The door is 10 m², so each centimetre that's dug from it is 0.1 m³.
+fn door_and_dump(more_fields: Str) -> Text {
+  """
+    \{
+      {more_fields}
+      "places": [\{"name": "Door", "corners": [[0, 0], [5, 2]]}],
+      "dumps": [\{"name": "Dump", "corners": [[0, 6], [10, 10]]}]
+    }
+    """
+}
+
+test "the crew digs each day of a long storm, which still has one map" with scenarios {
+  with_station((10, 10), door_and_dump(""), "2026-05-01 00:00,60,90,3,60", "", () => {
+    expect run_command("run s l.csv --maps m") == CommandResult {
+      stdout: """
+        Storms
+        storm             start  hours  peak m/s  from  snowfall cm  dug m³
+        1      2026-05-01 00:00     60       3.0   90°         60.0     5.0
+
+        All snow so far, as each storm ends, in m³
+        storm  fallen  + blown in  = lying  + airborne  + carried off
+        1        60.0         0.0     60.0         0.0            0.0
+
+        Digging
+        place  times  most m³  total m³
+        Door       3      2.4       5.0
+        all        3      2.4       5.0
+
+        """,
+    }
+
+    // The door has the 10 cm that was left after 48 hours, and the 12 cm that fell since.
+    expect terrain.parse(read_file("m/storm-01.asc") else "").heights[0] == 0.22
+    expect read_file("m/storm-02.asc") is none
+  })
+}
+
+test "a lull counts towards the next digging, which waits for the storm to resume" with scenarios {
+  record = "2026-05-01 00:00,6,90,3,18\n2026-05-01 17:00,12,90,2,24"
+  with_station((10, 10), door_and_dump(`"dig_every_hours": 10,`), record, "", () => {
+    expect run_command("run s l.csv --maps m") == CommandResult {
+      stdout: """
+        Storms
+        storm             start  hours  peak m/s  from  snowfall cm  dug m³
+        1      2026-05-01 00:00     29       3.0   90°         42.0     3.2
+
+        All snow so far, as each storm ends, in m³
+        storm  fallen  + blown in  = lying  + airborne  + carried off
+        1        42.0         0.0     42.0         0.0            0.0
+
+        Digging
+        place  times  most m³  total m³
+        Door       3      2.0       3.2
+        all        3      2.0       3.2
+
+        """,
+    }
+  })
+}
+
+test "a door in a hut's lee fills again after each digging in a gale" with scenarios {
+  station = """
+    \{
+      "buildings": [\{"name": "Hut", "corners": [[12, 2], [16, 10]], "height": 3}],
+      "places": [\{"name": "Door", "corners": [[9, 5], [12, 7]]}],
+      "dumps": [\{"name": "Dump", "corners": [[0, 0], [5, 12]]}]
+    }
+    """
+  with_station((20, 12), station, "2026-05-01 00:00,96,90,18,8", "", () => {
+    expect run_command("run s l.csv --maps m") == CommandResult {
+      stdout: """
+        Storms
+        storm             start  hours  peak m/s  from  snowfall cm  dug m³
+        1      2026-05-01 00:00     96      18.0   90°          8.0    23.9
+
+        All snow so far, as each storm ends, in m³
+        storm  fallen  + blown in  = lying  + airborne  + carried off
+        1        19.2       730.4    213.8         0.0          535.7
+
+        Digging
+        place  times  most m³  total m³
+        Door       4      7.0      23.9
+        all        4      7.0      23.9
+
+        """,
+    }
+  })
+}
+
 type Input = heights | site | layout | weather
 type Typo = u8 where it < 128
 
