@@ -261,6 +261,16 @@ test "a door in a hut's lee fills again after each digging in a gale" with scena
   })
 }
 
+test "a crew can't dig every 0 hours" with scenarios {
+  record = "2026-05-01 00:00,10,90,3,60"
+  with_station((10, 10), door_and_dump(`"dig_every_hours": 0,`), record, "", () => {
+    expect run_command("compare s l.csv") == CommandResult {
+      exit_code: 1,
+      stderr: "snowdrift: s/site.json: \"dig_every_hours\": must be from 1 to 8784, which is a year\n",
+    }
+  })
+}
+
 type Input = heights | site | layout | weather
 type Typo = u8 where it < 128
 

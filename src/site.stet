@@ -3,10 +3,12 @@ import ./drift { Supply }
 import ./geometry { Rect }
 import ./snow { Amount }
 import ./terrain { Grid, Terrain }
+import ./weather { Hours }
 
 pub type Site {
   pub readonly terrain: Terrain,
   pub readonly upwind_supply: Supply,
+  pub readonly dig_every_hours: Hours,  // While a storm lasts.
   pub readonly buildings: List<Building>,
   pub readonly containers: List<Container>,
   pub readonly places: List<Place>,
@@ -42,6 +44,7 @@ pub data Dump { name: Text, area: Rect, cells: List<Int> }
 pub fn Site.new(
   take terrain: Terrain,
   upwind_supply: Supply,
+  dig_every_hours: Hours,
   take buildings: List<Building>,
   take containers: List<Container>,
   take places: List<Place>,
@@ -53,7 +56,17 @@ pub fn Site.new(
   proved require every route in routes { route.has_its_cells(terrain.grid, buildings) }
   proved require every dump in dumps { dump.keeps_clear_of(places, routes) }
 
-  Site { terrain, upwind_supply, buildings, containers, places, routes, dumps, parking }
+  Site {
+    terrain,
+    upwind_supply,
+    dig_every_hours,
+    buildings,
+    containers,
+    places,
+    routes,
+    dumps,
+    parking,
+  }
 }
 
 // The cells that are dug for a place are just those whose centres it covers.

@@ -6,6 +6,7 @@ import ./input { BadInput }
 import ./site { Building, Container, Dump, Place, Route, Site, is_roof }
 import ./snow { Amount }
 import ./terrain { Grid, Terrain }
+import ./weather { Hours }
 
 type Length = Metres where 0 < it <= 1000, "must be over 0 and at most 1000 metres"
 type Depth = Metres where 0 <= it <= 1000, "must be from 0 to 1000 metres"
@@ -18,6 +19,7 @@ type Points = List<Point> where it.size >= 2, "needs at least two points"
 
 data SiteFile is Json {
   upwind_supply: Supply = 0.5,
+  dig_every_hours: Hours = 24,
   buildings: List<BuildingEntry> = [],
   containers: List<ContainerEntry> = [],
   places: List<PlaceEntry> = [],
@@ -75,7 +77,10 @@ fn site_from(file: SiteFile, take terrain: Terrain) -> Site {
   var parking = file.parking.map(entry => area_on(grid, entry.name, entry.corners))
   if parking.is_empty() { parking.push(grid.bounds()) }
 
-  Site(terrain, file.upwind_supply, buildings, containers, places, routes, dumps, parking)
+  Site(
+    terrain, file.upwind_supply, file.dig_every_hours, buildings, containers, places, routes, dumps,
+    parking,
+  )
 }
 
 fn refuse_repeats(what: Str, names: [Name]) {

@@ -192,3 +192,17 @@ test "a misspelled or impossible value is refused, and not skipped" {
   expect complaint(`"height": 3`, `"height": 0`)
     == `"buildings[0].height": must be over 0 and at most 1000 metres`
 }
+
+test "dig_every_hours is a whole number from 1 to 8784, and a day if it's left out" {
+  expect camp().dig_every_hours == 24
+  hours = each(1, 8784)
+  expect site_of(
+    camp_json.replace(`"dumps"`, "\"dig_every_hours\": {hours}, \"dumps\"")
+  ).dig_every_hours == hours
+}
+
+test "any other dig_every_hours is refused by name" {
+  value = each("0", "-1", "8785", "1.5", "24.0", "99999999999999999999", `"24"`, "null", "[]")
+  expect complaint(`"dumps"`, "\"dig_every_hours\": {value}, \"dumps\"")
+    .starts_with(`"dig_every_hours": `)
+}
