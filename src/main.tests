@@ -1,4 +1,5 @@
 // These tests run the real main on a simulated machine.
+import time
 import server/scenarios { CommandResult, read_file, run_command, write_file }
 import ./fixtures { bad_layout, camp_json, flat_heights, good_layout, weather_header, westerlies }
 
@@ -258,6 +259,56 @@ test "a door in a hut's lee fills again after each digging in a gale" with scena
 
         """,
     }
+  })
+}
+
+// Steady snow in still air, after a pause. With no snow, it's a calm that's in the record.
+type Spell { pause_half_hours: Few, hours: Few, cm_each_hour: Rate } where hours > 0
+type Few = Int where 0 <= it <= 30
+type Rate = Int where 0 <= it <= 3
+type Spells = List<Spell> where it.size <= 6
+
+// Follows the crew from one snowy hour to the next, given the minute at which each ends and its
+// snowfall. Returns the centimetres that each digging takes from the door.
+fn diggings_by_hand(snowy_hours: [(Int, Int)], every_hours: Int) -> List<Int> {
+  var depth = 0, waiting_since = snowy_hours[0].0 - 60, taken = List<Int>()
+  for i, (end, centimetres) in snowy_hours {
+    depth += centimetres
+    next_start = snowy_hours.get(i + 1).map(next => next.0 - 60)
+    is_over = next_start is not some(start) or start - end >= 12 * 60
+    if is_over or end - waiting_since >= 60 * every_hours {
+      taken.push(max(depth - 10, 0))
+      depth = min(depth, 10)
+      waiting_since = if is_over { next_start else end } else { end }
+    }
+  }
+
+  taken
+}
+
+test "however storms and lulls fall, the crew digs when it's due, and all of it is counted" (
+  spells: Spells,
+  wait: Few,
+) with scenarios {
+  var record = "", snowy_hours = List<(Int, Int)>(), minute = 0
+  for spell in [Spell { pause_half_hours: 0, hours: 4, cm_each_hour: 3 }] + spells[..] {
+    minute += 30 * spell.pause_half_hours
+    start = time.format(Moment.from_seconds(60 * minute))
+    record.add("{start},{spell.hours},90,7,{spell.hours * spell.cm_each_hour}\n")
+    for _ in 0..spell.hours {
+      minute += 60
+      if spell.cm_each_hour > 0 { snowy_hours.push((minute, spell.cm_each_hour)) }
+    }
+  }
+
+  taken = diggings_by_hand(snowy_hours, wait + 1)
+  times = "{taken.count(centimetres => centimetres > 0)}"
+  most = (F64(taken.max() else 0) / 10.0).to_fixed(1)
+  total = (F64(taken.sum()) / 10.0).to_fixed(1)
+  with_station((10, 10), door_and_dump("\"dig_every_hours\": {wait + 1},"), record, "", () => {
+    expect row(run_command("run s l.csv").stdout, "Door") == ["Door", times, most, total]
+    expect row(run_command("compare s l.csv").stdout, "Door") == ["Door", total]
+    expect row(run_command("suggest s l.csv").stdout, "Door") == ["Door", total, total]
   })
 }
 
