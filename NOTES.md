@@ -6,9 +6,6 @@
 - SPEC.md forbids blocking an exit or a route only in a *suggested* position. A layout that the
   technician writes is refused for it too, since a container on a door would otherwise win a
   comparison by leaving nothing to dig. Should such a layout run with a warning instead?
-- The crew digs once after each storm. Where the wind seldom drops to 7 m/s, a storm lasts for weeks
-  and the digging comes out low: with 7.1 m/s in all of the example's lulls, 760 m³ becomes 224.
-  Should they also dig during one?
 - SPEC.md doesn't say how wide a way out has to be. It's a metre, or as much as the buildings leave,
   however little that is. Should a site be refused if they leave a place too little to walk through?
 - Where does a door into a closed courtyard have to lead? The program can't tell, so `suggest` parks
@@ -24,7 +21,7 @@
 
 ## Rules that must always hold
 1. No snow appears or vanishes. All that fell or blew in is lying, airborne or carried off the map.
-2. Digging only moves snow elsewhere, and leaves every marked place open.
+2. Every digging, during a storm or after it, only moves snow, and leaves every marked place open.
 3. Every layout places each container exactly once, on the map, and not on another or on a building.
 4. No container blocks an exit or a vehicle route by standing on it, or walls an exit in.
 5. A suggestion never needs more digging than the layout that it started from.
@@ -48,8 +45,11 @@
 - All snow has one density, so hardening doesn't shrink it, and hard snow costs no more to dig. Dug
   snow is hard at once. A dump never fills up, and snow doesn't slump.
 - The wind wanders up to 10° to each side of the record, in the same way for every layout.
-- A map shows the snow before that storm's digging. The balance is taken in the storm's last hour, and
+- A storm's map shows the snow before its last digging. The balance is taken in its last hour, and
   what's airborne then lands where it is. Its figures are each rounded to 0.1 m³.
+- A digging during a storm leaves airborne snow in the air, and the wait for the next starts again
+  even if it took no snow. Snow counts as falling in every hour of a row that has any.
+- `dig_every_hours` is written without a point, so `24.0` is refused.
 - Where two dug places overlap, the first in site.json is charged for the snow, and places come before
   routes.
 - `suggest` puts a container a whole number of cells from where it was, or from a parking area's

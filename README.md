@@ -17,7 +17,7 @@ and uncalibrated, so don't take its cubic metres as a forecast.
   place. With `--maps`, it saves each map as an SVG picture and as a grid for a GIS instead.
 - `compare` ranks layouts by the digging that they need.
 - `suggest` starts from a layout and looks for a better one. Each of its `--tries` (400) is a whole
-  season, and another `--seed` tries other moves. In the example it cuts 760 m³ of digging to 334.
+  season, and another `--seed` tries other moves. In the example it cuts 961 m³ of digging to 390.
 
 A season takes about 20 ms for each million cells in each hour of storm. The exit code is 1 for a
 mistake in a file, and 2 for a wrong command line or a file that can't be read or saved.
@@ -42,7 +42,8 @@ rectangle, as in `[[40, 20], [56, 30]]`. Only `dumps` is required.
 | `dumps` | `corners` | Where dug snow is piled |
 | `parking` | `corners` | Where `suggest` may move containers to. With none, it may use the whole map |
 
-It may also set `upwind_supply` (0.5), the share of its full load that the wind brings onto the map.
+It may also set `upwind_supply` (0.5), the share of its full load that the wind brings onto the map,
+and `dig_every_hours` (24), a whole number from 1 to 8784, for how often the crew digs in a storm.
 
 **weather.csv** has rows in order of time, which may be hourly readings or whole spells. Time that's
 left out is calm. `wind_from` is in degrees, and `snowfall_cm` is the row's total, as settled snow.
@@ -65,6 +66,10 @@ left out is calm. `wind_from` is in degrees, and `snowfall_cm` is the row's tota
 - Loose snow hardens over a few days, and after that no wind lifts it.
 - A storm ends when no snow has fallen or moved for 12 hours. Each place is then dug down to its
   `max_depth`, and that snow is spread over the nearest dump.
+- The crew also digs during a storm, after any hour of snowfall or of wind over 7 m/s, once
+  `dig_every_hours` have passed since it began or they last dug in it. Lulls count towards that.
+  Every total counts every digging. In the Digging table, `times` counts those that took snow, and
+  `most` is the largest of them.
 
 ## What's proved, and what's only tested
 
@@ -75,8 +80,9 @@ Proved for every input:
 - All snow that fell or blew in is lying, airborne or carried off the map, exactly, after every
   movement and in each storm's balance. What has fallen is the record's snowfall, on every cell. That
   snow only blows in and is carried off at the map's edges is only tested.
-- After each storm's digging, no marked place, and no route with a `max_depth`, has more snow than
-  that on any cell whose centre it covers. A roof isn't part of a route.
+- After each digging, during a storm or after it, no marked place, and no route with a `max_depth`,
+  has more snow than that on any cell whose centre it covers. A roof isn't part of a route. That the
+  crew digs when it's due during a storm is only tested, against a count by hand.
 - Digging takes just the snow that's over those limits, and all of it goes onto dumps. Each place is
   charged exactly what was taken from it, and where two overlap, no snow is charged twice. Finding a
   dump's cells, choosing the nearest dump, spreading the snow evenly, and carrying those charges into

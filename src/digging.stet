@@ -1,4 +1,4 @@
-// What the crew digs out after a storm, and where they put it.
+// What the crew digs out, and where they put it.
 import ./site { Site }
 import ./snow { Amount, Snow, excess_on, is_rearranged }
 import ./terrain { Grid }

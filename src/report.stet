@@ -44,7 +44,7 @@ fn storm_table(grid: Grid, storms: [Storm], aftermaths: [Aftermath]) -> Text {
       wind.speed.to_fixed(1),
       "{wind.from.to_fixed(0)}°",
       (F64(storm.snowfall()) / 10_000.0).to_fixed(1),
-      cubic_metres(grid, aftermaths[index].dug.sum()),
+      cubic_metres(grid, aftermaths[index].diggings.sum(dug => dug.sum())),
     ])
   }
 
@@ -65,21 +65,22 @@ fn balance_table(grid: Grid, aftermaths: [Aftermath]) -> Text {
 }
 
 fn digging_table(grid: Grid, jobs: [Job], aftermaths: [Aftermath]) -> Text {
+  diggings = aftermaths.flat_map(each => each.diggings)
   var rows: List<List<Text>> = [["place", "times", "most m³", "total m³"]]
   for index, job in jobs {
-    rows.push(digging_row(grid, job.name, aftermaths.map(each => each.dug[index])))
+    rows.push(digging_row(grid, job.name, diggings.map(dug => dug[index])))
   }
 
-  rows.push(digging_row(grid, "all", aftermaths.map(each => each.dug.sum())))
+  rows.push(digging_row(grid, "all", diggings.map(dug => dug.sum())))
   tabulate("Digging", rows)
 }
 
-fn digging_row(grid: Grid, name: Str, by_storm: [Int]) -> List<Text> {
+fn digging_row(grid: Grid, name: Str, by_digging: [Int]) -> List<Text> {
   [
     name,
-    "{by_storm.count(amount => amount > 0)}",
-    cubic_metres(grid, by_storm.max() else 0),
-    cubic_metres(grid, by_storm.sum()),
+    "{by_digging.count(amount => amount > 0)}",
+    cubic_metres(grid, by_digging.max() else 0),
+    cubic_metres(grid, by_digging.sum()),
   ]
 }
 

@@ -27,8 +27,8 @@ test "each of a season's figures is in its own row and column, in cubic metres" 
       """
   )
   aftermaths = [
-    Aftermath { balance: balance([14, 30, 25, 1, 18]), dug: amounts([3, 0, 7]) },
-    Aftermath { balance: balance([14, 50, 33, 2, 29]), dug: amounts([5, 0, 0]) },
+    Aftermath { balance: balance([14, 30, 25, 1, 18]), diggings: [amounts([3, 0, 7])] },
+    Aftermath { balance: balance([14, 50, 33, 2, 29]), diggings: [amounts([5, 0, 0])] },
   ]
   expect season_tables(grid, jobs(), storms, aftermaths) == """
     Storms
@@ -47,6 +47,22 @@ test "each of a season's figures is in its own row and column, in cubic metres" 
     valve      0      0.0       0.0
     road       1      7.0       7.0
     all        2     10.0      15.0
+
+    """
+}
+
+test "a storm's total is of all its diggings, and `times` and `most` are of single ones" {
+  storms = weather.parse(weather_header + "2026-05-01 00:00,96,80,12,1")
+  diggings = [amounts([3, 0, 1]), amounts([0, 0, 0]), amounts([2, 0, 4]), amounts([0, 1, 0])]
+  aftermaths = [Aftermath { balance: balance([4, 0, 4, 0, 0]), diggings }]
+  expect storm_table(grid, storms, aftermaths).ends_with(" 11.0\n")
+  expect digging_table(grid, jobs(), aftermaths) == """
+    Digging
+    place  times  most m³  total m³
+    door       2      3.0       5.0
+    valve      1      1.0       1.0
+    road       2      4.0       5.0
+    all        3      6.0      11.0
 
     """
 }

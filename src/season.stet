@@ -1,4 +1,4 @@
-// Takes one layout through all of the storms, an hour at a time, digging after each.
+// Takes one layout through all of the storms, an hour at a time, digging during and after each.
 import ./digging
 import ./drift
 import ./geometry { Rect }
@@ -13,10 +13,11 @@ import ./weather { Period, Storm, Wind }
 const wander = 10.0
 
 // What one storm left. The balance counts from the start of the season to the storm's last hour.
-// `dug` is in the order of `digging.jobs_at`.
-pub data Aftermath { balance: Balance, dug: List<Amount> }
+// `diggings` ends with the one after the storm, and each is in the order of `digging.jobs_at`.
+pub data Aftermath { balance: Balance, diggings: List<List<Amount>> }
 
-// `look` is shown the snow as each storm leaves it, before it's dug, with the storm's index.
+// `look` is shown the snow as each storm leaves it, before its last digging, with the storm's
+// index.
 pub fn run<E>(layout: Layout, storms: [Storm], look: fn(Int, Snow) fails E) -> List<Aftermath> {
   claim if succeeds {
     result.size == storms.size and every each in result { each.balance.adds_up() }
@@ -40,6 +41,7 @@ pub fn run<E>(layout: Layout, storms: [Storm], look: fn(Int, Snow) fails E) -> L
     invariant snow.loose.size == ground.size and aftermaths.size == index
     invariant snow.fallen == snowfall_of(storms[..index]) * ground.size
 
+    var diggings = List<List<Amount>>(), waiting_since = storm.start()
     for done, period in storm.periods {
       invariant snow.fallen
         == (snowfall_of(storms[..index]) + storm.periods[..done].sum(each => each.snowfall))
@@ -50,14 +52,30 @@ pub fn run<E>(layout: Layout, storms: [Storm], look: fn(Int, Snow) fails E) -> L
         drift.harden(edit snow, (period.start - end).float_seconds() / 3600.0)
       }
 
-      weather_through(edit snow, layout.site, ground, period)
+      spec fallen_before = snow.fallen
+      for hour in 0..period.hours {
+        invariant snow.loose.size == ground.size
+        invariant snow.fallen == fallen_before + period.snowfall * hour / period.hours * ground.size
+
+        weather_through(edit snow, layout.site, ground, period, hour)
+        now = period.start + 1h * (hour + 1)
+        if now < storm.end() and now - waiting_since >= 1h * layout.site.dig_every_hours {
+          diggings.push(digging.dig(edit snow, jobs))
+          waiting_since = now
+
+          // README.md calls this proved too.
+          prove is_dug_out(layout.site, snow)
+        }
+      }
+
       last_end = period.end()
     }
 
     balance = snow.balance()
     snow.settle()
     look(index, snow)
-    aftermaths.push(Aftermath { balance, dug: digging.dig(edit snow, jobs) })
+    diggings.push(digging.dig(edit snow, jobs))
+    aftermaths.push(Aftermath { balance, diggings })
   }
 
   aftermaths
@@ -77,37 +95,31 @@ spec fn is_dug_out(site: Site, snow: Snow) -> Bool {
 
 // Returns what each job needs over the whole season.
 pub fn digging_by_job(layout: Layout, storms: [Storm]) -> List<Amount> {
-  aftermaths = run(layout, storms, (_, _) => {})
-  List.filled_by(digging.jobs_at(layout.site).size, job => aftermaths.sum(each => each.dug[job]))
+  diggings = run(layout, storms, (_, _) => {}).flat_map(each => each.diggings)
+  List.filled_by(digging.jobs_at(layout.site).size, job => diggings.sum(dug => dug[job]))
 }
 
 pub fn total_digging(layout: Layout, storms: [Storm]) -> Int {
   digging_by_job(layout, storms).sum()
 }
 
-fn weather_through(edit snow: Snow, site: Site, ground: [F64], period: Period) {
+// Takes the snow through one hour of the period.
+fn weather_through(edit snow: Snow, site: Site, ground: [F64], period: Period, hour: Size) {
   claim snow.loose.size == (old snow).loose.size
-  claim snow.fallen == old snow.fallen + period.snowfall * snow.loose.size
+  claim snow.fallen == old snow.fallen + period.snowfall_in(hour) * snow.loose.size
 
   // No weather takes snow that has hardened.
   claim every cell, before in (old snow).hard { snow.hard[cell] >= before }
 
-  for hour in 0..period.hours {
-    invariant snow.loose.size == (old snow).loose.size
-    invariant snow.fallen
-      == old snow.fallen + period.snowfall * hour / period.hours * snow.loose.size
-    invariant every cell, before in (old snow).hard { snow.hard[cell] >= before }
+  // These depend on the time alone, so every layout meets the same weather.
+  clock_hour = (period.start + 1h * hour).seconds().floor_div(3600)
+  veer = wander * (2.0 * scattered(clock_hour, 0.7548776662) - 1.0)
+  phase = scattered(clock_hour, 0.5698402910)
 
-    // These depend on the time alone, so every layout meets the same weather.
-    clock_hour = (period.start + 1h * hour).seconds().floor_div(3600)
-    veer = wander * (2.0 * scattered(clock_hour, 0.7548776662) - 1.0)
-    phase = scattered(clock_hour, 0.5698402910)
-
-    wind = Wind { ..period.wind, from: period.wind.from + veer }
-    snow.fall(period.snowfall_in(hour))
-    drift.blow(edit snow, site.terrain.grid, ground, wind, site.upwind_supply, phase)
-    drift.harden(edit snow, 1.0)
-  }
+  wind = Wind { ..period.wind, from: period.wind.from + veer }
+  snow.fall(period.snowfall_in(hour))
+  drift.blow(edit snow, site.terrain.grid, ground, wind, site.upwind_supply, phase)
+  drift.harden(edit snow, 1.0)
 }
 
 // For an irrational stride, consecutive values of n cover 0 to 1 evenly.

@@ -22,7 +22,7 @@ test "snow that falls in still air lies where it fell, and is dug by the depth" 
     good_layout,
     weather_header + "2026-05-01 00:00,7,0,0,25\n2026-06-01 00:00,1,0,0,5",
   ) else panic("there are two storms")
-  expect first.dug == [9 * 150_000] and second.dug == [9 * 50_000]
+  expect first.diggings == [[9 * 150_000]] and second.diggings == [[9 * 50_000]]
   expect second.balance
     == Balance { fallen: 360_000_000, blown_in: 0, lying: 360_000_000, airborne: 0, carried_off: 0 }
 }
@@ -118,7 +118,7 @@ fn trail_bearing(station: Site, start: Moment) -> F64 {
   var snow = Snow(40 * 30)
   snow.carry(none, 15 * 40, 1_000_000_000_000)
   period = Period { start, hours: 1, wind: Wind { from: 270.0, speed: 20.0 }, snowfall: 0 }
-  weather_through(edit snow, station, station.terrain.heights, period)
+  weather_through(edit snow, station, station.terrain.heights, period, 0)
 
   trail = List.filled_by(30, row => snow.air[row * 40 + 39])
   north = F64(List.filled_by(30, row => (row - 15) * trail[row]).sum()) / F64(trail.sum())
@@ -169,8 +169,8 @@ test "each place is charged for its own digging, and the total is of them all" {
   storms = weather.parse(weather_header + "2026-05-01 00:00,7,0,0,25\n2026-06-01 00:00,1,0,0,5")
 
   // The valve has 2 cells, the door 9 and the track 8.
-  expect run(parked, storms, (_, _) => {}).map(each => each.dug)
-    == [[2 * 150_000, 9 * 150_000, 0], [2 * 50_000, 9 * 50_000, 8 * 30_000]]
+  expect run(parked, storms, (_, _) => {}).map(each => each.diggings)
+    == [[[2 * 150_000, 9 * 150_000, 0]], [[2 * 50_000, 9 * 50_000, 8 * 30_000]]]
   expect digging_by_job(parked, storms) == [400_000, 1_800_000, 240_000]
   expect total_digging(parked, storms) == 2_440_000
 }
@@ -224,4 +224,24 @@ test "what's airborne lands in a lull, and begins to harden" {
   })
 
   expect storms.size == 1 and hard > 0
+}
+
+test "a digging during a storm leaves the airborne snow in the air" {
+  // There's nothing to dig, so the crew's rounds make no difference at all.
+  storms = weather.parse(weather_header + "2026-05-01 00:00,4,270,20,0")
+  [hourly, daily] = [1, 24].map(hours => {
+    station = site_of("""
+      \{"dig_every_hours": {hours}, "dumps": [\{"name": "tip", "corners": [[0, 0], [1, 1]]}]}
+      """)
+    run(Layout(station, []), storms, (_, _) => {})[0]
+  }) else panic("there are two")
+
+  expect hourly.diggings.size == 4 and daily.diggings.size == 1
+  expect hourly.balance == daily.balance
+}
+
+test "the wait for a digging starts again at one that finds nothing to dig" {
+  // The door is first over its 10 cm in the 25th hour, and then waits until the 48th.
+  record = weather_header + "2026-05-01 00:00,24,0,0,10\n2026-05-02 00:00,30,0,0,30"
+  expect aftermaths_of(good_layout, record)[0].diggings == [[0], [9 * 240_000], [9 * 60_000]]
 }

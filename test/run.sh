@@ -43,7 +43,25 @@ grep -q '^place  *better.csv  *example/cargo-line.csv  *example/as-unloaded.csv$
 
 # README.md quotes these totals. They also show up any change to the wind's constants, so if one is
 # meant, update both.
-grep -q '^all  *334\.1  *358\.8  *759\.5$' out
+grep -q '^all  *389\.7  *426\.7  *960\.6$' out
+
+# A wind that never drops makes the season one storm, and no less digging. Each lull blows from the
+# direction of the row before it.
+cp -R example windy
+sed 1d example/weather.csv | {
+  head -n 1 example/weather.csv
+  lull_start=
+  while IFS=, read -r start hours from rest; do
+    seconds=$(date -u -d "$start" +%s)
+    if [ "${lull_start:-$seconds}" -lt "$seconds" ]; then
+      echo "$(date -u -d "@$lull_start" '+%F %R'),$(((seconds - lull_start) / 3600)),$lull_from,7.1,0"
+    fi
+    echo "$start,$hours,$from,$rest"
+    lull_start=$((seconds + 3600 * hours)) lull_from=$from
+  done
+} > windy/weather.csv
+expect_exit 0 "$PROGRAM" compare windy example/as-unloaded.csv
+grep -q '^all  *1012\.5$' out
 
 # A suggestion is saved even if it can't be printed, and printed even if it can't be saved.
 suggest() { "$PROGRAM" suggest example example/as-unloaded.csv --tries 8 --out "$1"; }
