@@ -38,8 +38,8 @@ pub data Route {
   end: Rect,  // The ground round its last point, where a map names it.
 }
 
-// Where dug snow is piled. Its cells leave out any roof.
-pub data Dump { name: Text, area: Rect, cells: List<Int> }
+// Where dug snow is piled. Its cells leave out any roof, and `max_depth` is an average over them.
+pub data Dump { name: Text, area: Rect, cells: List<Int>, max_depth: Amount }
 
 pub fn Site.new(
   take terrain: Terrain,

@@ -24,7 +24,7 @@ data SiteFile is Json {
   containers: List<ContainerEntry> = [],
   places: List<PlaceEntry> = [],
   routes: List<RouteEntry> = [],
-  dumps: List<AreaEntry>,
+  dumps: List<DumpEntry>,
   parking: List<AreaEntry> = [],
 }
 
@@ -32,6 +32,7 @@ data AreaEntry { name: Name, corners: (Point, Point) }
 data BuildingEntry { name: Name, corners: (Point, Point), height: Length }
 data PlaceEntry { name: Name, corners: (Point, Point), max_depth: Depth = 0.1 }
 data RouteEntry { name: Name, points: Points, width: Length, max_depth: Depth? }
+data DumpEntry { name: Name, corners: (Point, Point), max_depth: Depth = 5 }
 
 // The defaults are those of a 20-foot shipping container.
 data ContainerEntry {
@@ -198,7 +199,7 @@ fn strip_on(grid: Grid, from: Point, to: Point, width: Length) -> List<Rect> {
     .map(area => area.clipped_to(grid.bounds()))
 }
 
-fn dump(grid: Grid, roofs: Set<Int>, places: [Place], routes: [Route], entry: AreaEntry) -> Dump {
+fn dump(grid: Grid, roofs: Set<Int>, places: [Place], routes: [Route], entry: DumpEntry) -> Dump {
   proved require every each in places { each.has_its_cells(grid) }
   proved require every each in routes { are_open_cells(each.cells, grid, roofs, each.areas) }
   claim if succeeds { result.keeps_clear_of(places, routes) }
@@ -210,5 +211,6 @@ fn dump(grid: Grid, roofs: Set<Int>, places: [Place], routes: [Route], entry: Ar
     fail BadInput { message: "the dump \"{entry.name}\" would bury \"{name}\"" }
   }
 
-  Dump { name: entry.name, area, cells: open_cells(grid, roofs, entry.name, [area]) }
+  cells = open_cells(grid, roofs, entry.name, [area])
+  Dump { name: entry.name, area, cells, max_depth: amount_of(entry.max_depth) }
 }

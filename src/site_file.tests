@@ -206,3 +206,17 @@ test "any other dig_every_hours is refused by name" {
   expect complaint(`"dumps"`, "\"dig_every_hours\": {value}, \"dumps\"")
     .starts_with(`"dig_every_hours": `)
 }
+
+test "a dump's max_depth is from 0 to 1000 m, and 5 m if it's left out" {
+  expect camp().dumps[0].max_depth == 5_000_000
+  metres = each(0, 1000)
+  expect site_of(camp_json.replace(`"tip"`, "\"tip\", \"max_depth\": {metres}")).dumps[0].max_depth
+    == metres * 1_000_000
+  expect complaint(`"tip"`, `"tip", "max_depth": ` + each("-0.001", "1000.001"))
+    == `"dumps[0].max_depth": must be from 0 to 1000 metres`
+}
+
+test "a parking area has no max_depth" {
+  lot = `{"name": "lot", "corners": [[0, 0], [9, 9]], "max_depth": 5}`
+  expect complaint(`"dumps"`, "\"parking\": [{lot}], \"dumps\"").starts_with(`"parking[0]": `)
+}
