@@ -111,3 +111,91 @@ test "the nearest dump is measured from middle to middle, both east and north" {
   )
   expect jobs_at(station)[0].pile == block(30, 21, 32, 23)
 }
+
+// A dump in the west of the camp. Dumps may overlap each other and the shed.
+type Tip { west: Offset, south: Offset, width: Side, length: Side, depth_cm: Centimetres }
+type Offset = Int where 0 <= it <= 6
+type Side = Int where 2 <= it <= 4
+type Centimetres = Int where 0 <= it <= 150
+type Tips = List<Tip> where 1 <= it.size <= 4
+
+fn site_with_tips(tips: [Tip]) -> Site {
+  dumps = tips.map(tip => {
+    corners = "[[{tip.west}, {tip.south}], [{tip.west + tip.width}, {tip.south + tip.length}]]"
+    "\{\"name\": \"tip\", \"corners\": {corners}, \"max_depth\": {F64(tip.depth_cm) / 100.0}}"
+  })
+
+  site_of("""
+    \{
+      "buildings": [\{"name": "shed", "corners": [[4, 4], [5, 5]], "height": 3}],
+      "places": [
+        \{"name": "door", "corners": [[3, 11], [6, 14]], "max_depth": 0.1},
+        \{"name": "valve", "corners": [[11, 4], [13, 6]], "max_depth": 0}
+      ],
+      "routes": [\{"name": "track", "points": [[4, 13], [13, 13], [13, 9]], "width": 2, "max_depth": 0.2}],
+      "dumps": [{dumps.join(", ")}]
+    }
+    """)
+}
+
+// Returns the square of the distance between two sets of cells' middles, as a fraction.
+fn squared_distance(a: [Int], b: [Int]) -> (Int, Int) {
+  east = a.sum(cell => cell % 40) * b.size - b.sum(cell => cell % 40) * a.size
+  north = a.sum(cell => cell / 40) * b.size - b.sum(cell => cell / 40) * a.size
+  (east * east + north * north, (a.size * b.size).pow(2))
+}
+
+// Digs one place or route in a plain list of depths. Returns what's dug, and what's hauled away.
+fn dig_by_hand(edit depths: [Int], station: Site, cells: [Int], limit: Int) -> (Int, Int) {
+  dug = cells.sum(cell => max(depths[cell] - limit, 0))
+  for cell in cells { depths[cell] = min(depths[cell], limit) }
+
+  var left = dug, unvisited = copy station.dumps
+  while not unvisited.is_empty() {
+    var nearest = 0
+    for i, dump in unvisited {
+      (over, under) = squared_distance(cells, dump.cells)
+      (least_over, least_under) = squared_distance(cells, unvisited[nearest].cells)
+      if over * least_under < least_over * under { nearest = i }
+    }
+
+    // The odd micrometres go on the last cells.
+    dump = unvisited.remove(nearest)
+    count = dump.cells.size
+    load = min(left, max(dump.max_depth * count - dump.cells.sum(cell => depths[cell]), 0))
+    for i, cell in dump.cells { depths[cell] += (load + i) / count }
+    left -= load
+  }
+
+  (dug, left)
+}
+
+test "dumps fill from the nearest to the farthest, and only the rest is hauled away" (
+  tips: Tips,
+  seed: u64,
+) {
+  station = site_with_tips(tips)
+  var rng = random.new(seed), snow = Snow(40 * 30), hauled = 0
+  for _ in 0..3 {
+    // Loose snow, hard snow and airborne snow are all about, and only the last takes no room.
+    snow.settle()
+    snow.harden(0.5)
+    snow.fall(rng.below(200_000))
+    for cell in 0..40 * 30 { snow.carry(none, cell, rng.below(200_000)) }
+
+    var depths = List.filled_by(40 * 30, cell => Int(snow.depth(cell))), charges = List<Int>()
+    for (cells, limit) in [
+      (station.places[0].cells, 100_000),
+      (station.places[1].cells, 0),
+      (station.routes[0].cells, 200_000),
+    ] {
+      (dug, left) = dig_by_hand(edit depths, station, cells, limit)
+      charges.push(dug)
+      hauled += left
+    }
+
+    expect dig(edit snow, jobs_at(station)).map(amount => Int(amount)) == charges
+    expect snow.carried_off == hauled
+    expect List.filled_by(40 * 30, cell => Int(snow.depth(cell))) == depths
+  }
+}
