@@ -1,6 +1,9 @@
 # Notes
 
 ## Open questions
+- Dumps may overlap, as they always could. Each takes no more than its own room, and the snow on
+  shared cells uses the room of both. But snow that's spread evenly over one also lands on the cells
+  that it shares, even if the other is full. Should overlapping dumps be refused?
 - SPEC.md gives no numbers for the wind. The ones in use are rules of thumb, and nobody has
   calibrated them against a real station. Are there surveyed drifts to fit them to?
 - SPEC.md forbids blocking an exit or a route only in a *suggested* position. A layout that the
@@ -13,8 +16,6 @@
   itself. If cargo belongs there, the site would need to mark the ways across the yard.
 - A way out only has to get past buildings and containers. It isn't dug, and it may cross a dump or
   leave the map. Should a dump count as a wall?
-- A dump never fills up, so one that's 4 m square grows 40 m high in the example, and shelters the
-  station as a tower would. Should a dump have a greatest height, and where would the rest go?
 - "Blown in" and "carried off" both count snow that eddies in and out along the map's sides. That
   doesn't affect the depths or the digging, but on an empty strip of 200 by 40 m both are 75% higher
   with 0.5 m cells than with 2 m. Should they count only the net flow across each side?
@@ -22,6 +23,7 @@
 ## Rules that must always hold
 1. No snow appears or vanishes. All that fell or blew in is lying, airborne or carried off the map.
 2. Every digging, during a storm or after it, only moves snow, and leaves every marked place open.
+   It puts no more on a dump than it has room for, and hauls snow off the map only if none has room.
 3. Every layout places each container exactly once, on the map, and not on another or on a building.
 4. No container blocks an exit or a vehicle route by standing on it, or walls an exit in.
 5. A suggestion never needs more digging than the layout that it started from.
@@ -43,7 +45,11 @@
 - Containers leave a way out a metre wide from each place. Where the buildings alone leave less, they
   leave that much, rounded down to 10 cm, and never close the gap. A place with no gap needs none.
 - All snow has one density, so hardening doesn't shrink it, and hard snow costs no more to dig. Dug
-  snow is hard at once. A dump never fills up, and snow doesn't slump.
+  snow is hard at once. Snow doesn't slump.
+- Distances to dumps are from the middle of a place's or a route's cells to the middle of the dump's.
+- A dump's `max_depth` only limits digging, so snowfall and drifts can take it higher.
+- The line about hauling is printed for any amount, even one that rounds to 0.0 m³. What the last
+  digging of a storm hauls is first in the next storm's balance.
 - The wind wanders up to 10° to each side of the record, in the same way for every layout.
 - A storm's map shows the snow before its last digging. The balance is taken in its last hour, and
   what's airborne then lands where it is. Its figures are each rounded to 0.1 m³.

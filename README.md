@@ -39,7 +39,7 @@ rectangle, as in `[[40, 20], [56, 30]]`. Only `dumps` is required.
 | `containers` | `length`, `width`, `height` | Any that's left out is a 20-foot container's |
 | `places` | `corners`, `max_depth` (0.1) | The ground outside an exit, a valve or anything else to keep open |
 | `routes` | `points`, `width`, `max_depth` | A vehicle route, which is only dug if it has a `max_depth` |
-| `dumps` | `corners` | Where dug snow is piled |
+| `dumps` | `corners`, `max_depth` (5) | Where dug snow is piled, to an average depth of 0 to 1000 m |
 | `parking` | `corners` | Where `suggest` may move containers to. With none, it may use the whole map |
 
 It may also set `upwind_supply` (0.5), the share of its full load that the wind brings onto the map,
@@ -65,11 +65,15 @@ left out is calm. `wind_from` is in degrees, and `snowfall_cm` is the row's tota
   slows it.
 - Loose snow hardens over a few days, and after that no wind lifts it.
 - A storm ends when no snow has fallen or moved for 12 hours. Each place is then dug down to its
-  `max_depth`, and that snow is spread over the nearest dump.
+  `max_depth`.
 - The crew also digs during a storm, after any hour of snowfall or of wind over 7 m/s, once
   `dig_every_hours` have passed since it began or they last dug in it. Lulls count towards that.
   Every total counts every digging. In the Digging table, `times` counts those that took snow, and
   `most` is the largest of them.
+- Dug snow is spread evenly over the nearest dump until its room is used, then over the next nearest,
+  with ties going to the first in site.json. A dump's room is its `max_depth` over all its cells, less
+  the snow lying on them. The rest is hauled off the map. It still counts as digging, and as carried
+  off from then on, and `run` ends with the season's total if there was any.
 
 ## What's proved, and what's only tested
 
@@ -79,14 +83,16 @@ map is made of them. They cover the runs that finish, and don't rule out a crash
 Proved for every input:
 - All snow that fell or blew in is lying, airborne or carried off the map, exactly, after every
   movement and in each storm's balance. What has fallen is the record's snowfall, on every cell. That
-  snow only blows in and is carried off at the map's edges is only tested.
+  the wind only brings snow in and carries it off at the map's edges is only tested.
 - After each digging, during a storm or after it, no marked place, and no route with a `max_depth`,
   has more snow than that on any cell whose centre it covers. A roof isn't part of a route. That the
   crew digs when it's due during a storm is only tested, against a count by hand.
-- Digging takes just the snow that's over those limits, and all of it goes onto dumps. Each place is
-  charged exactly what was taken from it, and where two overlap, no snow is charged twice. Finding a
-  dump's cells, choosing the nearest dump, spreading the snow evenly, and carrying those charges into
-  the season's figures are only tested.
+- Digging takes just the snow that's over those limits. Each place is charged exactly what was taken
+  from it, and where two overlap, no snow is charged twice. Carrying those charges and the hauled
+  total into the season's figures is only tested.
+- Dug snow goes onto dumps, and only leaves the map when no dump has room. No digging puts more on a
+  dump than it has room for, if it overlaps no other. The room of dumps that overlap, finding a dump's
+  cells, taking the nearest first and spreading the snow evenly are only tested.
 - The wind never takes hardened snow. That snow hardens at all is only tested.
 - Every layout, read or suggested, has one position for each container, on the map, and overlapping
   no other container, building, marked place, route or dump. A layout file is only accepted if it

@@ -1,27 +1,16 @@
 // What the crew digs out, and where they put it.
+import big { Integer }
 import ./site { Site }
-import ./snow { Amount, Snow, excess_on, is_rearranged }
+import ./snow {
+  Amount, Pile, Snow, excess_on, is_on_any, is_rearranged, more_snow_leaves_less_room, stands_apart,
+}
 import ./terrain { Grid }
 
-// A place or a route that's kept open, and the cells of its dump.
-pub data Job { name: Text, cells: List<Int>, max_depth: Amount, pile: List<Int> }
+// A place or a route that's kept open, and every dump, with the nearest first.
+pub data Job { name: Text, cells: List<Int>, max_depth: Amount, piles: List<Frozen<Pile>> }
 
 pub fn jobs_at(site: Site) -> List<Job> {
-  claim piles_keep_clear(result)
-
-  // Each place has its job, in the site's order, and so has each route that has a limit.
-  claim result.size >= site.places.size and every i, place in site.places {
-    result[i].name == place.name and result[i].digs(place.cells, place.max_depth)
-  }
-
-  claim every route in site.routes {
-    if route.max_depth is some(depth) {
-      any each in result { each.digs(route.cells, depth) }
-    }
-  }
-
-  // Nothing else is dug, and the snow only goes to dumps.
-  claim every each in result { is_asked_for(site, each) }
+  claim are_jobs_at(site, result)
 
   var jobs = site.places.map(place => job(site, place.name, place.cells, place.max_depth))
   for route in site.routes {
@@ -31,11 +20,35 @@ pub fn jobs_at(site: Site) -> List<Job> {
   prove every each in jobs { is_asked_for(site, each) }
   prove every each in jobs {
     every cell in each.cells {
-      every dump in site.dumps { not dump.cells.has(cell) }
+      every dump in site.dumps { not dump.pile.cells.has(cell) }
     }
   }
 
+  prove every each in jobs {
+    every pile in each.piles {
+      any dump in site.dumps { identical(pile, dump.pile) }
+    }
+  }
+
+  prove piles_keep_clear(jobs)
   jobs
+}
+
+pub spec fn are_jobs_at(site: Site, jobs: [Job]) -> Bool {
+  // Each place has its job, in the site's order, and so has each route that has a limit.
+  has_places = jobs.size >= site.places.size and every i, place in site.places {
+    jobs[i].name == place.name and jobs[i].digs(place.cells, place.max_depth)
+  }
+
+  has_routes = every route in site.routes {
+    if route.max_depth is some(depth) {
+      any each in jobs { each.digs(route.cells, depth) }
+    }
+  }
+
+  // Nothing else is dug, and each job's snow may go to every dump, and nowhere else.
+  has_no_others = every each in jobs { is_asked_for(site, each) }
+  has_places and has_routes and has_no_others and piles_keep_clear(jobs)
 }
 
 spec fn Job.digs(self, cells: [Int], max_depth: Int) -> Bool {
@@ -48,29 +61,44 @@ spec fn is_asked_for(site: Site, asked: Job) -> Bool {
     route.max_depth is some(depth) and asked.digs(route.cells, depth)
   }
 
-  (is_place or is_route) and any dump in site.dumps { asked.pile == dump.cells }
+  (is_place or is_route) and is_permutation(asked.piles, site.piles())
 }
 
-// The snow goes to the nearest dump, measured from middle to middle.
+// Dumps are measured from middle to middle, and those that tie keep their order.
 fn job(site: Site, name: Str, cells: [Int], max_depth: Amount) -> Job {
   claim result.name == name and result.digs(cells, max_depth)
-  claim any dump in site.dumps { result.pile == dump.cells }
+  claim is_permutation(result.piles, site.piles())
 
   grid = site.terrain.grid
-  (x, y) = middle(grid, cells)
-  nearest = site.dumps.min_by(dump => {
-    (dump_x, dump_y) = middle(grid, dump.cells)
-    (dump_x - x).powi(2) + (dump_y - y).powi(2)
-  }) else panic("a site has a dump")
-
-  Job { name, cells, max_depth, pile: nearest.cells }
+  here = middle(grid, cells)
+  var ranked = site.dumps.map(dump => (middle(grid, dump.pile.cells), dump.pile))
+  ranked.sort_with((a, b) => is_nearer(a.0, b.0, here))
+  Job { name, cells, max_depth, piles: ranked.map(each => each.1) }
 }
 
-fn middle(grid: Grid, cells: [Int]) -> (F64, F64) {
-  columns = cells.sum(cell => cell % grid.columns)
-  rows = cells.sum(cell => cell / grid.columns)
-  (F64(columns) / F64(cells.size), F64(rows) / F64(cells.size))
+// The point at `columns / count` and `rows / count`. Dividing would round some ties apart.
+data Middle { columns: Int, rows: Int, count: Int }
+
+fn middle(grid: Grid, cells: [Int]) -> Middle {
+  Middle {
+    columns: cells.sum(cell => cell % grid.columns),
+    rows: cells.sum(cell => cell / grid.columns),
+    count: cells.size,
+  }
 }
+
+fn is_nearer(a: Middle, b: Middle, to: Middle) -> Bool {
+  scaled_square(a, to, b.count).compare(scaled_square(b, to, a.count)) < 0
+}
+
+// Returns the square of the distance, once that's been multiplied by both counts and the scale.
+fn scaled_square(from: Middle, to: Middle, scale: Int) -> Integer {
+  east = product(to.columns, from.count).sub(product(from.columns, to.count)).mul_int(scale)
+  north = product(to.rows, from.count).sub(product(from.rows, to.count)).mul_int(scale)
+  east.mul(east).add(north.mul(north))
+}
+
+fn product(a: Int, b: Int) -> Integer { Integer.from_int(a).mul_int(b) }
 
 // Returns the amount that each job took. Where two overlap, the first is charged for the snow.
 pub fn dig(edit snow: Snow, jobs: [Job]) -> List<Amount> {
@@ -92,6 +120,14 @@ pub fn dig(edit snow: Snow, jobs: [Job]) -> List<Amount> {
     }
   }
 
+  claim snow.hauled == old snow.hauled or any each in jobs {
+    every pile in each.piles { snow.room_on(pile) == 0 }
+  }
+
+  claim every pile: Pile {
+    if (every each in jobs { stands_apart(pile, each.piles) }) { snow.fits_on(pile, old snow) }
+  }
+
   claim result.size == jobs.size
   claim every i in 0..jobs.size { result[i] == charge(old snow, jobs[..i], jobs[i]) }
 
@@ -107,15 +143,25 @@ pub fn dig(edit snow: Snow, jobs: [Job]) -> List<Amount> {
       }
     }
 
+    invariant snow.hauled == old snow.hauled or any earlier in jobs[..done] {
+      every pile in earlier.piles { snow.room_on(pile) == 0 }
+    }
+
     prove excess_on(snow, each.cells, each.max_depth) == charge(old snow, jobs[..done], each)
-    amounts.push(snow.shovel(each.cells, each.max_depth, each.pile))
+    spec earlier_snow = snow
+    amounts.push(snow.shovel(each.cells, each.max_depth, each.piles))
+    prove every other in jobs {
+      every pile in other.piles { snow.room_on(pile) <= earlier_snow.room_on(pile) }
+    } by {
+      more_snow_leaves_less_room(earlier_snow, snow, pile)
+    }
   }
 
   amounts
 }
 
 spec fn is_piled_on(jobs: [Job], cell: Int) -> Bool {
-  any each in jobs { each.pile.has(cell) }
+  any each in jobs { is_on_any(each.piles, cell) }
 }
 
 // No job's snow is piled on its own cells, or on another job's.

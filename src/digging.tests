@@ -14,9 +14,12 @@ test "a route is only dug if it has a depth" {
   expect jobs_at(camp_with_dug_track()).map(each => each.name) == ["door", "track"]
 }
 
-test "each job uses its nearest dump" {
+fn cells_of_piles(job: Job) -> List<List<Int>> { job.piles.map(pile => pile.cells) }
+
+test "each job uses its nearest dump first" {
   station = camp_with_dug_track()
-  expect jobs_at(station).map(each => each.pile) == [station.dumps[1].cells, station.dumps[0].cells]
+  (west, east) = (station.dumps[0].pile.cells, station.dumps[1].pile.cells)
+  expect jobs_at(station).map(each => cells_of_piles(each)) == [[east, west], [west, east]]
 }
 
 test "digging leaves each place open, and changes nothing else but the dumps" (depth: u32) {
@@ -29,7 +32,7 @@ test "digging leaves each place open, and changes nothing else but the dumps" (d
   expect dig(edit snow, jobs_at(station))
     == [9 * max(Int(depth) - 100_000, 0), track.size * max(Int(depth) - 400_000, 0)]
   for cell in 0..40 * 30 {
-    if station.dumps.any(dump => dump.cells.has(cell)) { continue }
+    if station.dumps.any(dump => dump.pile.cells.has(cell)) { continue }
     limit = if door.has(cell) { 100_000 } else if track.has(cell) { 400_000 } else { Int(depth) }
     expect snow.depth(cell) == min(Int(depth), limit)
   }
@@ -109,7 +112,18 @@ test "the nearest dump is measured from middle to middle, both east and north" {
         """,
     )
   )
-  expect jobs_at(station)[0].pile == block(30, 21, 32, 23)
+  expect jobs_at(station)[0].piles[0].cells == block(30, 21, 32, 23)
+}
+
+test "dumps that tie keep their order, even if a roof puts one's middle between the cells" {
+  // Each is the root of 29 metres from the door. Floats would put the notched one a little nearer.
+  var dumps: List<Text> = [
+    `{"name": "whole", "corners": [[29, 17], [30, 18]]}`,
+    `{"name": "notched", "corners": [[18, 13], [21, 15]]}`,
+  ]
+  if each(false, true) { dumps.reverse() }
+  station = site_of(camp_json.replace(`"dumps": [`, "\"dumps\": [{dumps.join(", ")}, "))
+  expect cells_of_piles(jobs_at(station)[0]) == station.dumps.map(dump => dump.pile.cells)
 }
 
 // A dump in the west of the camp. Dumps may overlap each other and the shed.
@@ -154,16 +168,17 @@ fn dig_by_hand(edit depths: [Int], station: Site, cells: [Int], limit: Int) -> (
   while not unvisited.is_empty() {
     var nearest = 0
     for i, dump in unvisited {
-      (over, under) = squared_distance(cells, dump.cells)
-      (least_over, least_under) = squared_distance(cells, unvisited[nearest].cells)
+      (over, under) = squared_distance(cells, dump.pile.cells)
+      (least_over, least_under) = squared_distance(cells, unvisited[nearest].pile.cells)
       if over * least_under < least_over * under { nearest = i }
     }
 
     // The odd micrometres go on the last cells.
     dump = unvisited.remove(nearest)
-    count = dump.cells.size
-    load = min(left, max(dump.max_depth * count - dump.cells.sum(cell => depths[cell]), 0))
-    for i, cell in dump.cells { depths[cell] += (load + i) / count }
+    count = dump.pile.cells.size
+    load =
+      min(left, max(dump.pile.max_depth * count - dump.pile.cells.sum(cell => depths[cell]), 0))
+    for i, cell in dump.pile.cells { depths[cell] += (load + i) / count }
     left -= load
   }
 

@@ -368,6 +368,17 @@ test "snow goes on to the next dump, and is hauled away when they're all full" w
   })
 }
 
+test "snow that's hauled away during a storm is in that storm's balance" with scenarios {
+  station = door_and_dump("").replace(`"Dump"`, `"Dump", "max_depth": 0`)
+  with_station((10, 10), station, "2026-05-01 00:00,60,90,3,60", "", () => {
+    // The three diggings take 1.4, 2.4 and 1.2 m³, and the last comes after the balance.
+    printed = run_command("run s l.csv --maps m").stdout
+    expect printed.contains("\n1        60.0         0.0     56.2         0.0            3.8\n")
+    expect printed.ends_with("  5.0\n\nHauled off the map, as the dumps were full: 5.0 m³\n")
+    expect row(run_command("compare s l.csv").stdout, "all") == ["all", "5.0"]
+  })
+}
+
 type Input = heights | site | layout | weather
 type Typo = u8 where it < 128
 

@@ -24,11 +24,16 @@ fn tabulate(title: Str, rows: [List<Text>]) -> Text {
 }
 
 pub fn season_tables(grid: Grid, jobs: [Job], storms: [Storm], aftermaths: [Aftermath]) -> Text {
-  [
+  var parts: List<Text> = [
     storm_table(grid, storms, aftermaths),
     balance_table(grid, aftermaths),
     digging_table(grid, jobs, aftermaths),
-  ].join("\n")
+  ]
+  if aftermaths.last() is some(last) and last.hauled > 0 {
+    parts.push("Hauled off the map, as the dumps were full: {cubic_metres(grid, last.hauled)} m³\n")
+  }
+
+  parts.join("\n")
 }
 
 fn storm_table(grid: Grid, storms: [Storm], aftermaths: [Aftermath]) -> Text {

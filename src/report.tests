@@ -7,7 +7,7 @@ const grid = Grid { columns: 10, rows: 10, cell_mm: 2000 }
 const cubic_metre = 250_000
 
 fn jobs() -> List<Job> {
-  ["door", "valve", "road"].map(name => Job { name, cells: [0], max_depth: 0, pile: [1] })
+  ["door", "valve", "road"].map(name => Job { name, cells: [0], max_depth: 0, piles: [] })
 }
 
 fn amounts(volumes: [Int]) -> List<Amount> { volumes.map(volume => Amount(volume * cubic_metre)) }
@@ -27,8 +27,8 @@ test "each of a season's figures is in its own row and column, in cubic metres" 
       """
   )
   aftermaths = [
-    Aftermath { balance: balance([14, 30, 25, 1, 18]), diggings: [amounts([3, 0, 7])] },
-    Aftermath { balance: balance([14, 50, 33, 2, 29]), diggings: [amounts([5, 0, 0])] },
+    Aftermath { balance: balance([14, 30, 25, 1, 18]), diggings: [amounts([3, 0, 7])], hauled: 0 },
+    Aftermath { balance: balance([14, 50, 33, 2, 29]), diggings: [amounts([5, 0, 0])], hauled: 0 },
   ]
   expect season_tables(grid, jobs(), storms, aftermaths) == """
     Storms
@@ -54,7 +54,7 @@ test "each of a season's figures is in its own row and column, in cubic metres" 
 test "a storm's total is of all its diggings, and `times` and `most` are of single ones" {
   storms = weather.parse(weather_header + "2026-05-01 00:00,96,80,12,1")
   diggings = [amounts([3, 0, 1]), amounts([0, 0, 0]), amounts([2, 0, 4]), amounts([0, 1, 0])]
-  aftermaths = [Aftermath { balance: balance([4, 0, 4, 0, 0]), diggings }]
+  aftermaths = [Aftermath { balance: balance([4, 0, 4, 0, 0]), diggings, hauled: 0 }]
   expect storm_table(grid, storms, aftermaths).ends_with(" 11.0\n")
   expect digging_table(grid, jobs(), aftermaths) == """
     Digging

@@ -1,10 +1,10 @@
 // Takes one layout through all of the storms, an hour at a time, digging during and after each.
-import ./digging
+import ./digging { Job }
 import ./drift
 import ./geometry { Rect }
 import ./layout { Layout }
 import ./site { Site }
-import ./snow { Amount, Balance, Snow }
+import ./snow { Amount, Balance, Snow, is_rearranged, stands_apart }
 import ./terrain { Terrain }
 import ./weather { Period, Storm, Wind }
 
@@ -14,7 +14,9 @@ const wander = 10.0
 
 // What one storm left. The balance counts from the start of the season to the storm's last hour.
 // `diggings` ends with the one after the storm, and each is in the order of `digging.jobs_at`.
-pub data Aftermath { balance: Balance, diggings: List<List<Amount>> }
+// `hauled` is all that the dumps have had no room for, from the start of the season to that
+// digging.
+pub data Aftermath { balance: Balance, diggings: List<List<Amount>>, hauled: Amount }
 
 // `look` is shown the snow as each storm leaves it, before its last digging, with the storm's
 // index.
@@ -60,11 +62,8 @@ pub fn run<E>(layout: Layout, storms: [Storm], look: fn(Int, Snow) fails E) -> L
         weather_through(edit snow, layout.site, ground, period, hour)
         now = period.start + 1h * (hour + 1)
         if now < storm.end() and now - waiting_since >= 1h * layout.site.dig_every_hours {
-          diggings.push(digging.dig(edit snow, jobs))
+          diggings.push(dig_out(edit snow, layout.site, jobs))
           waiting_since = now
-
-          // README.md calls this proved too.
-          prove is_dug_out(layout.site, snow)
         }
       }
 
@@ -74,11 +73,29 @@ pub fn run<E>(layout: Layout, storms: [Storm], look: fn(Int, Snow) fails E) -> L
     balance = snow.balance()
     snow.settle()
     look(index, snow)
-    diggings.push(digging.dig(edit snow, jobs))
-    aftermaths.push(Aftermath { balance, diggings })
+    diggings.push(dig_out(edit snow, layout.site, jobs))
+    aftermaths.push(Aftermath { balance, diggings, hauled: snow.hauled })
   }
 
   aftermaths
+}
+
+// Every digging is done here, during a storm or after it.
+fn dig_out(edit snow: Snow, site: Site, jobs: [Job]) -> List<Amount> {
+  proved require digging.are_jobs_at(site, jobs)
+  claim is_rearranged(old snow, snow) and is_dug_out(site, snow)
+
+  // Dug snow only leaves the map when no dump has room.
+  claim snow.carried_off == old snow.carried_off
+    or every dump in site.dumps { snow.room_on(dump.pile) == 0 }
+
+  // No dump gains more than it has room for. One that overlaps another also gets some of that
+  // one's.
+  claim every dump in site.dumps {
+    if stands_apart(dump.pile, site.piles()) { snow.fits_on(dump.pile, old snow) }
+  }
+
+  digging.dig(edit snow, jobs)
 }
 
 spec fn snowfall_of(storms: [Storm]) -> Int {

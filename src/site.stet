@@ -1,7 +1,7 @@
 // The station: all that stays the same from one layout to another. site_file makes one.
 import ./drift { Supply }
 import ./geometry { Rect }
-import ./snow { Amount }
+import ./snow { Amount, Pile }
 import ./terrain { Grid, Terrain }
 import ./weather { Hours }
 
@@ -38,8 +38,8 @@ pub data Route {
   end: Rect,  // The ground round its last point, where a map names it.
 }
 
-// Where dug snow is piled. Its cells leave out any roof, and `max_depth` is an average over them.
-pub data Dump { name: Text, area: Rect, cells: List<Int>, max_depth: Amount }
+// Where dug snow is piled. Its cells leave out any roof.
+pub data Dump { name: Text, area: Rect, pile: Frozen<Pile> }
 
 pub fn Site.new(
   take terrain: Terrain,
@@ -69,6 +69,8 @@ pub fn Site.new(
   }
 }
 
+pub spec fn Site.piles(self) -> [Frozen<Pile>] { @dumps.map(dump => dump.pile) }
+
 // The cells that are dug for a place are just those whose centres it covers.
 pub spec fn Place.has_its_cells(self, grid: Grid) -> Bool {
   every cell: Int { @cells.has(cell) == grid.has_centre_in(cell, @area) }
@@ -88,7 +90,7 @@ pub spec fn is_roof(grid: Grid, buildings: [Building], cell: Int) -> Bool {
 
 // Snow that's piled on the dump lands on no place and no route.
 pub spec fn Dump.keeps_clear_of(self, places: [Place], routes: [Route]) -> Bool {
-  every cell in @cells {
+  every cell in @pile.cells {
     (every place in places { not place.cells.has(cell) })
       and (every route in routes { not route.cells.has(cell) })
   }

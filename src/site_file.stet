@@ -4,7 +4,7 @@ import ./drift { Supply }
 import ./geometry { Metres, Rect }
 import ./input { BadInput }
 import ./site { Building, Container, Dump, Place, Route, Site, is_roof }
-import ./snow { Amount }
+import ./snow { Amount, Pile }
 import ./terrain { Grid, Terrain }
 import ./weather { Hours }
 
@@ -133,7 +133,9 @@ fn container(grid: Grid, entry: ContainerEntry) -> Container {
 }
 
 fn open_cells(grid: Grid, roofs: Set<Int>, name: Str, areas: [Rect]) -> List<Int> {
-  claim if succeeds { are_open_cells(result, grid, roofs, areas) }
+  claim if succeeds {
+    are_open_cells(result, grid, roofs, areas) and result.all_distinct(cell => cell)
+  }
 
   cells = grid.cells_in_any(areas).difference(roofs).keys()
   if cells.is_empty() {
@@ -211,6 +213,6 @@ fn dump(grid: Grid, roofs: Set<Int>, places: [Place], routes: [Route], entry: Du
     fail BadInput { message: "the dump \"{entry.name}\" would bury \"{name}\"" }
   }
 
-  cells = open_cells(grid, roofs, entry.name, [area])
-  Dump { name: entry.name, area, cells, max_depth: amount_of(entry.max_depth) }
+  pile = Pile(open_cells(grid, roofs, entry.name, [area]), amount_of(entry.max_depth))
+  Dump { name: entry.name, area, pile: Frozen.of(pile) }
 }

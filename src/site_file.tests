@@ -160,7 +160,7 @@ test "any two opposite corners will do" {
 
 test "a dump that reaches into a building leaves out its roof" {
   found = site_of(camp_json.replace("[34, 24], [40, 30]", "[27, 8], [29, 9]"))
-  expect found.dumps[0].cells == [8 * 40 + 28]
+  expect found.dumps[0].pile.cells == [8 * 40 + 28]
 }
 
 test "a site that can't be simulated is refused" {
@@ -208,10 +208,11 @@ test "any other dig_every_hours is refused by name" {
 }
 
 test "a dump's max_depth is from 0 to 1000 m, and 5 m if it's left out" {
-  expect camp().dumps[0].max_depth == 5_000_000
+  expect camp().dumps[0].pile.max_depth == 5_000_000
   metres = each(0, 1000)
-  expect site_of(camp_json.replace(`"tip"`, "\"tip\", \"max_depth\": {metres}")).dumps[0].max_depth
-    == metres * 1_000_000
+  expect site_of(
+    camp_json.replace(`"tip"`, "\"tip\", \"max_depth\": {metres}")
+  ).dumps[0].pile.max_depth == metres * 1_000_000
   expect complaint(`"tip"`, `"tip", "max_depth": ` + each("-0.001", "1000.001"))
     == `"dumps[0].max_depth": must be from 0 to 1000 metres`
 }

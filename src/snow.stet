@@ -13,6 +13,7 @@ pub type Snow {
   pub readonly fallen: Amount = 0,
   pub readonly blown_in: Amount = 0,
   pub readonly carried_off: Amount = 0,
+  pub readonly hauled: Amount = 0,  // The part of `carried_off` that the crew took.
 }
   claim @hard.size == @loose.size and @air.size == @loose.size
   // All snow is lying, airborne or carried off the map.
@@ -99,19 +100,32 @@ pub fn Snow.harden(edit self, share: F64) {
   }
 }
 
-// Digs the cells down to `max_depth`, and spreads the snow evenly over the pile's cells, where it
-// sets hard, as worked snow does. Returns the amount that was moved.
-pub fn Snow.shovel(edit self, cells: [Int], max_depth: Amount, pile: [Int]) -> Amount {
-  require pile.size > 0
+// Where dug snow can go. It's full when the snow on its cells averages `max_depth`.
+pub type Pile { pub readonly cells: List<Int>, pub readonly max_depth: Amount }
+  claim @cells.all_distinct(cell => cell)
+
+pub fn Pile.new(take cells: List<Int>, max_depth: Amount) -> Pile {
+  proved require cells.all_distinct(cell => cell)
+
+  Pile { cells, max_depth }
+}
+
+// Digs the cells down to `max_depth`, and fills each pile in turn with the snow, which sets hard,
+// as worked snow does. What's left is hauled off the map. Returns the amount that was dug.
+pub fn Snow.shovel(edit self, cells: [Int], max_depth: Amount, piles: [Frozen<Pile>]) -> Amount {
   claim is_rearranged(old self, self)
 
-  // The cells are dug down to the limit and no further, and only the pile gains.
+  // The cells are dug down to the limit and no further, and only the piles gain.
   claim every cell: Int {
     rest = left_after_shovel((old self).lying_on(cell), cell, cells, max_depth)
-    if pile.has(cell) { @lying_on(cell) >= rest } else { @lying_on(cell) == rest }
+    if is_on_any(piles, cell) { @lying_on(cell) >= rest } else { @lying_on(cell) == rest }
   }
 
   claim result == excess_on(old self, cells, max_depth)
+  claim @hauled == old @hauled or every pile in piles { @room_on(pile) == 0 }
+  claim every pile: Pile {
+    if stands_apart(pile, piles) { @fits_on(pile, old self) }
+  }
 
   var dug: Amount = 0
   for done, cell in cells {
@@ -129,17 +143,129 @@ pub fn Snow.shovel(edit self, cells: [Int], max_depth: Amount, pile: [Int]) -> A
   }
 
   prove dug == excess_on(old self, cells, max_depth)
-  var left = dug
-  for done, cell in pile {
-    invariant @loose.sum() + @hard.sum() + left == (old @loose).sum() + (old @hard).sum()
-    invariant done < pile.size or left == 0
-
-    portion = left / (pile.size - done)
-    @hard[cell] += portion
-    left -= portion
+  prove every pile: Pile { pile.load(@loose, @hard) <= pile.load(old @loose, old @hard) } by {
+    sum_le(
+      pile.cells,
+      cell => at(@loose, cell) + at(@hard, cell),
+      cell => at(old @loose, cell) + at(old @hard, cell),
+    )
   }
 
+  left = fill(piles, @loose, edit @hard, dug)
+  @carried_off += left
+  @hauled += left
   dug
+}
+
+// Adds the amount to the hard snow on each pile in turn. Returns what they had no room for.
+fn fill(piles: [Frozen<Pile>], loose: [Amount], edit hard: [Amount], amount: Amount) -> Amount {
+  claim hard.sum() + result == (old hard).sum() + amount
+  claim every cell: Int {
+    if is_on_any(piles, cell) {
+      at(hard, cell) >= at(old hard, cell)
+    } else {
+      at(hard, cell) == at(old hard, cell)
+    }
+  }
+
+  claim result == 0 or every pile in piles { pile.load(loose, hard) >= pile.capacity() }
+  claim every pile: Pile {
+    if stands_apart(pile, piles) {
+      pile.load(loose, hard) <= max(pile.load(loose, old hard), pile.capacity())
+    }
+  }
+
+  var left = amount
+  for done, pile in piles {
+    invariant hard.sum() + left == (old hard).sum() + amount
+    invariant left == 0 or every each in piles[..done] { each.load(loose, hard) >= each.capacity() }
+    invariant every each: Pile {
+      if stands_apart(each, piles) {
+        each.load(loose, hard) <= max(each.load(loose, old hard), each.capacity())
+      }
+    }
+
+    if left == 0 { break }
+    spec before = hard
+    lying = pile.cells.sum(cell => loose[cell] + hard[cell])
+    portion = min(left, max(pile.max_depth * pile.cells.size - lying, 0))
+    spread(edit hard, pile.cells, portion)
+    left -= portion
+    prove every each: Pile {
+      if (every cell in each.cells { not pile.cells.has(cell) }) {
+        total(hard, each.cells) == total(before, each.cells)
+      }
+    }
+  }
+
+  left
+}
+
+// Shares the load among the cells, evenly to the micrometre.
+fn spread(edit depths: [Amount], cells: [Int], load: Amount) {
+  require cells.size > 0
+  proved require cells.all_distinct(cell => cell)
+  claim depths.sum() == (old depths).sum() + load
+  claim total(depths, cells) == total(old depths, cells) + load
+  claim every cell: Int {
+    if cells.has(cell) {
+      at(depths, cell) >= at(old depths, cell)
+    } else {
+      at(depths, cell) == at(old depths, cell)
+    }
+  }
+
+  var left = load
+  for done, cell in cells {
+    invariant depths.sum() + left == (old depths).sum() + load
+    invariant total(depths, cells) + left == total(old depths, cells) + load
+    invariant done < cells.size or left == 0
+
+    portion = left / (cells.size - done)
+    depths[cell] += portion
+    left -= portion
+  }
+}
+
+spec fn at(depths: [Amount], cell: Int) -> Int { depths.get(cell) else 0 }
+
+spec fn total(depths: [Amount], cells: [Int]) -> Int { cells.sum(cell => at(depths, cell)) }
+
+spec fn Pile.load(self, loose: [Amount], hard: [Amount]) -> Int {
+  total(loose, @cells) + total(hard, @cells)
+}
+
+spec fn Pile.capacity(self) -> Int { @max_depth * @cells.size }
+
+pub spec fn Snow.room_on(self, pile: Pile) -> Int {
+  max(pile.capacity() - pile.load(@loose, @hard), 0)
+}
+
+// The pile has gained no more than it had room for.
+pub spec fn Snow.fits_on(self, pile: Pile, before: Snow) -> Bool {
+  pile.load(@loose, @hard) - pile.load(before.loose, before.hard) <= before.room_on(pile)
+}
+
+pub proof fn more_snow_leaves_less_room(before: Snow, after: Snow, pile: Pile) {
+  require every cell in pile.cells { after.lying_on(cell) >= before.lying_on(cell) }
+  claim after.room_on(pile) <= before.room_on(pile)
+
+  sum_le(
+    pile.cells,
+    cell => at(before.loose, cell) + at(before.hard, cell),
+    cell => at(after.loose, cell) + at(after.hard, cell),
+  )
+}
+
+// No other pile shares a cell with this one.
+pub spec fn stands_apart(pile: Pile, piles: [Frozen<Pile>]) -> Bool {
+  every other in piles {
+    identical(other, pile) or every cell in pile.cells { not other.cells.has(cell) }
+  }
+}
+
+pub spec fn is_on_any(piles: [Frozen<Pile>], cell: Int) -> Bool {
+  any pile in piles { pile.cells.has(cell) }
 }
 
 // None of the cells has more than this depth on it.
@@ -158,13 +284,16 @@ pub spec fn excess_on(snow: Snow, cells: [Int], max_depth: Int) -> Int {
   })
 }
 
-// The same amount of snow is lying, and none has come or gone or taken to the air.
+// The same amount of snow is lying, but for what's been hauled off. No other snow has come or gone
+// or taken to the air.
 pub spec fn is_rearranged(before: Snow, after: Snow) -> Bool {
-  after.loose.sum() + after.hard.sum() == before.loose.sum() + before.hard.sum()
+  hauled = after.hauled - before.hauled
+  hauled >= 0
+    and after.loose.sum() + after.hard.sum() + hauled == before.loose.sum() + before.hard.sum()
     and after.air == before.air
     and after.fallen == before.fallen
     and after.blown_in == before.blown_in
-    and after.carried_off == before.carried_off
+    and after.carried_off == before.carried_off + hauled
 }
 
 // Returns a share of an amount, from 0 to 1, rounded down.

@@ -26,11 +26,25 @@ test "hardening keeps the depth" {
   expect snow.loose == [75] and snow.hard == [25] and snow.depth(0) == 100
 }
 
+fn pile(cells: [Int], max_depth: Amount) -> Frozen<Pile> { Frozen.of(Pile(cells, max_depth)) }
+
 test "a shovel takes the loose snow on top first, and piles it evenly" {
   var snow = Snow.new(5)
   snow.fall(100)
   snow.harden(0.5)
-  expect snow.shovel([0], 60, [2, 3, 4]) == 40
-  expect snow.shovel([1], 20, [4]) == 80
+  expect snow.shovel([0], 60, [pile([2, 3, 4], 1000)]) == 40
+  expect snow.shovel([1], 20, [pile([4], 1000)]) == 80
   expect snow.loose == [10, 0, 50, 50, 50] and snow.hard == [50, 20, 63, 63, 144]
+}
+
+test "a pile's room is judged over all its cells, and an overfull one takes nothing" {
+  var snow = Snow.new(4)
+  snow.fall(100)
+  snow.carry(none, 2, 50)
+  snow.settle()
+
+  // The second pile has room for 2 * 140 - 250, though one of its cells is already over 140.
+  expect snow.shovel([0], 0, [pile([1], 99), pile([2, 3], 140)]) == 100
+  expect [0, 1, 2, 3].map(cell => snow.depth(cell)) == [0, 100, 165, 115]
+  expect snow.hauled == 70 and snow.carried_off == 70
 }

@@ -63,6 +63,13 @@ sed 1d example/weather.csv | {
 expect_exit 0 "$PROGRAM" compare windy example/as-unloaded.csv
 grep -q '^all  *1012\.5$' out
 
+# A dump that's 4 m square stops at about 5 m high. Snow that falls or drifts on it may add a little.
+cp -R example cramped
+sed 's/\[\[2, 32\], \[16, 48\]\]/[[90, 45], [94, 49]]/' example/site.json > cramped/site.json
+expect_exit 0 "$PROGRAM" run cramped example/as-unloaded.csv --maps cramped-maps
+expect_text out 'Hauled off the map, as the dumps were full: '
+sed 1,5d cramped-maps/storm-09.asc | tr ' ' '\n' | awk '$1 > top { top = $1 } END { exit top < 5 || top > 5.5 }'
+
 # A suggestion is saved even if it can't be printed, and printed even if it can't be saved.
 suggest() { "$PROGRAM" suggest example example/as-unloaded.csv --tries 8 --out "$1"; }
 suggest_to_full_disk() { suggest "$1" > /dev/full; }
