@@ -379,6 +379,45 @@ test "snow that's hauled away during a storm is in that storm's balance" with sc
   })
 }
 
+// The door's yard opens to the north over the dump, and to the east through a gap by the store.
+const yard_json = """
+  \{
+    "buildings": [
+      \{"name": "Hut", "corners": [[4, 4], [8, 18]], "height": 3},
+      \{"name": "Shed", "corners": [[8, 4], [18, 8]], "height": 3},
+      \{"name": "Store", "corners": [[14, 12], [18, 18]], "height": 3}
+    ],
+    "places": [\{"name": "Door", "corners": [[8, 9], [10, 11]]}],
+    "dumps": [\{"name": "Dump", "corners": [[8, 14], [14, 18]]}],
+    "containers": [\{"name": "Box"}]
+  }
+  """
+
+test "a container may not leave a door only the way out over a dump" with scenarios {
+  record = "2026-05-01 00:00,10,90,3,60"
+  with_station((24, 20), yard_json, record, "Box,18.999,7,north-south", () => {
+    expect run_command(each("compare s l.csv", "run s l.csv", "suggest s l.csv")) == CommandResult {
+      exit_code: 1,
+      stderr: "snowdrift: l.csv: the containers leave no way out from \"Door\"\n",
+    }
+  })
+}
+
+test "a container may stand a metre from the only way out that crosses no dump" with scenarios {
+  with_station((24, 20), yard_json, "2026-05-01 00:00,10,90,3,60", "Box,19,7,north-south", () => {
+    expect run_command("compare s l.csv") == CommandResult {
+      stdout: """
+        Digging over the season in m³, best layout first
+        place          l.csv
+        Door             2.0
+        all              2.0
+        over the best    0.0
+
+        """,
+    }
+  })
+}
+
 type Input = heights | site | layout | weather
 type Typo = u8 where it < 128
 
