@@ -43,20 +43,33 @@ pub spec fn is_free(site: Site, area: Rect) -> Bool {
     and (every dump in site.dumps { not area.overlaps(dump.area) })
 }
 
-// Every place that has a way out past the buildings has one as wide past all the containers too.
+// What's in the way before any container is. A dump may be too deep to cross, but crossing one may
+// also be the only way out, or the widest, so each of these is judged by itself.
+type Walls = buildings | buildings_and_dumps
+
+// Every place that has a way out past the walls has one as wide past all the containers too.
 spec fn walls_nothing_in(site: Site, spots: [Spot]) -> Bool {
+  keeps_ways_out(site, :buildings, spots) and keeps_ways_out(site, :buildings_and_dumps, spots)
+}
+
+spec fn keeps_ways_out(site: Site, walls: Walls, spots: [Spot]) -> Bool {
   every place in site.places {
-    if way_out.width(place.area, obstacles(site, [])) is some(width) {
-      way_out.exists(place.area, obstacles(site, spots), width)
+    if way_out.width(place.area, obstacles(site, walls, [])) is some(width) {
+      way_out.exists(place.area, obstacles(site, walls, spots), width)
     }
   }
 }
 
-// Whatever widths are asked for, the containers never close the last gap that leads from a place.
+// Whatever widths are asked for, the containers never close the last gap that leads from a place,
+// nor the last that crosses no dump.
 spec fn seals_nothing(site: Site, spots: [Spot]) -> Bool {
-  every place in site.places {
-    if way_out.exists(place.area, obstacles(site, []), 1) {
-      any width in 1..=1000 { way_out.exists(place.area, obstacles(site, spots), width) }
+  every walls: Walls {
+    every place in site.places {
+      if way_out.exists(place.area, obstacles(site, walls, []), 1) {
+        any width in 1..=1000 {
+          way_out.exists(place.area, obstacles(site, walls, spots), width)
+        }
+      }
     }
   }
 }
@@ -100,7 +113,7 @@ pub fn Layout.new(site: Site, take spots: List<Spot>) -> Layout {
     }
   }
 
-  if walled_in_place(site, spots) is some(name) {
+  if walled_in_place(site, :buildings, spots) is some(name) {
     fail BadInput { message: "the containers leave no way out from \"{name}\"" }
   }
 
@@ -120,24 +133,31 @@ fn footprints_of(site: Site, spots: [Spot]) -> List<Rect> {
 }
 
 // Returns all that a person has to walk round.
-fn obstacles(site: Site, spots: [Spot]) -> List<Rect> {
+fn obstacles(site: Site, walls: Walls, spots: [Spot]) -> List<Rect> {
   // `walls_nothing_in` is stated through this, so it mustn't leave anything out.
-  claim result.size == site.buildings.size + spots.size
+  spec first_dump = site.buildings.size + spots.size
+  claim result.size == first_dump + if walls is :buildings { 0 } else { site.dumps.size }
   claim every i, building in site.buildings { result[i] == building.area }
   claim every i, spot in spots {
     result[site.buildings.size + i] == footprint(site.containers[i], spot)
   }
 
-  site.buildings.map(building => building.area) + footprints_of(site, spots)
+  claim walls is :buildings or every i, dump in site.dumps { result[first_dump + i] == dump.area }
+
+  solid = site.buildings.map(building => building.area) + footprints_of(site, spots)
+  match walls {
+    :buildings => solid
+    :buildings_and_dumps => solid + site.dumps.map(dump => dump.area)
+  }
 }
 
-// Names a place that the containers shut in. One that the buildings alone shut in doesn't count.
-fn walled_in_place(site: Site, spots: [Spot]) -> Text? {
-  claim (result is none) == walls_nothing_in(site, spots)
+// Names a place that the containers shut in. One that the walls alone shut in doesn't count.
+fn walled_in_place(site: Site, walls: Walls, spots: [Spot]) -> Text? {
+  claim (result is none) == keeps_ways_out(site, walls, spots)
 
-  (buildings, everything) = (obstacles(site, []), obstacles(site, spots))
+  (fixed, everything) = (obstacles(site, walls, []), obstacles(site, walls, spots))
   site.places.first_where(place => {
-    way_out.width(place.area, buildings) is some(width)
+    way_out.width(place.area, fixed) is some(width)
       and not way_out.exists(place.area, everything, width)
   })?.name
 }
