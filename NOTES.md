@@ -14,8 +14,6 @@
 - Where does a door into a closed courtyard have to lead? The program can't tell, so `suggest` parks
   nothing in such a yard, even in a parking area, and a written layout is only kept off the place
   itself. If cargo belongs there, the site would need to mark the ways across the yard.
-- A way out only has to get past buildings and containers. It isn't dug, and it may cross a dump or
-  leave the map. Should a dump count as a wall?
 - "Blown in" and "carried off" both count snow that eddies in and out along the map's sides. That
   doesn't affect the depths or the digging, but on an empty strip of 200 by 40 m both are 75% higher
   with 0.5 m cells than with 2 m. Should they count only the net flow across each side?
@@ -26,6 +24,7 @@
    It puts no more on a dump than it has room for, and hauls snow off the map only if none has room.
 3. Every layout places each container exactly once, on the map, and not on another or on a building.
 4. No container blocks an exit or a vehicle route by standing on it, or walls an exit in.
+   Containers never leave a place only a way out over a dump, if it had another.
 5. A suggestion never needs more digging than the layout that it started from.
 6. The wind never takes snow that has hardened, and old drifts give shelter as buildings do.
 
@@ -44,6 +43,8 @@
 - A roof is level, at its height above the highest ground under it. Snow can lie on it.
 - Containers leave a way out a metre wide from each place. Where the buildings alone leave less, they
   leave that much, rounded down to 10 cm, and never close the gap. A place with no gap needs none.
+  By the same rule, with dumps counted as buildings, they also leave one that crosses no dump. A way
+  out isn't dug, and it may leave the map, even to get round a dump at the edge.
 - All snow has one density, so hardening doesn't shrink it, and hard snow costs no more to dig. Dug
   snow is hard at once. Snow doesn't slump.
 - Distances to dumps are from the middle of a place's or a route's cells to the middle of the dump's.

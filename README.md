@@ -103,10 +103,11 @@ Proved for every input:
 - `suggest` tries to save `--out` before it prints its answer, and tries to print if that fails.
 
 Checked whenever a layout is made: the containers leave a way out from each marked place that the
-buildings leave one from. It's a metre wide, or narrower only where the buildings make it so. It's
-proved that this is asked of every layout and every place, with every building and container in the
-way, however narrow the gap, and that a layout which passes it and stands on free ground is accepted.
-The search for a way out is only tested, against a flood fill.
+buildings leave one from. It's a metre wide, or narrower only where the buildings make it so. They
+also leave one that crosses no dump, by the same rule with dumps counted as buildings. It's proved
+that both are asked of every layout and every place, with every building, container and dump in the
+way that should be, however narrow the gap, and that a layout which passes and stands on free ground
+is accepted. The search for a way out is only tested, against a flood fill.
 
 Only tested:
 - The shapes and sizes of drifts, with the shelter from old ones and the heights of buildings and

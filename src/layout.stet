@@ -113,7 +113,9 @@ pub fn Layout.new(site: Site, take spots: List<Spot>) -> Layout {
     }
   }
 
-  if walled_in_place(site, :buildings, spots) is some(name) {
+  shut_in =
+    walled_in_place(site, :buildings, spots) else walled_in_place(site, :buildings_and_dumps, spots)
+  if shut_in is some(name) {
     fail BadInput { message: "the containers leave no way out from \"{name}\"" }
   }
 

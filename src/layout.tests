@@ -97,3 +97,45 @@ test "a door down a passage that's under half a metre wide can't be walled in" {
     Spot { x: 22_000, y: each(16_000, 16_399), along: :east_west },
   ]) fails BadInput { message: `the containers leave no way out from "door"` }
 }
+
+// The door is at the end of a passage 3 m wide, which runs north. A dump lies across the passage,
+// all but a gap at its east side.
+fn passage_with_dump(gap: Int) -> Site {
+  east = geometry.format_metres(26_000 - gap)
+  site_of(
+    camp_json
+      .replace("[[34, 24], [40, 30]]", "[[23, 18], [{east}, 20]]")
+      .replace(
+        `"height": 3}`,
+        """
+          "height": 3},
+          \{"name": "west wing", "corners": [[20, 14], [23, 20]], "height": 3},
+          \{"name": "east wing", "corners": [[26, 14], [28, 20]], "height": 3}
+          """,
+      )
+  )
+}
+
+// The blue container, which is 4 m long and 2 m wide, stands here, and the red one is far away.
+fn blue_at(x: Int, y: Int) -> List<Spot> {
+  [Spot { x: 0, y: 0, along: :east_west }, Spot { x, y, along: :east_west }]
+}
+
+test "the way out beside a dump is kept as wide as the dump leaves it, up to a metre" {
+  (gap, needed) = each((1500, 1000), (1000, 1000), (650, 600), (50, 1))
+  station = passage_with_dump(gap)
+
+  // The container leaves over a metre of the passage's mouth free, but only behind the dump.
+  expect Layout(station, blue_at(24_400, 20_000 + needed)) succeeds
+  expect Layout(station, blue_at(24_400, 20_000 + needed - 1)) fails BadInput {
+    message: `the containers leave no way out from "door"`,
+  }
+}
+
+test "a way over a dump is still kept a metre wide, if there's no other or it's narrower" {
+  station = passage_with_dump(each(0, 650))
+  expect Layout(station, blue_at(22_500, 21_000)) succeeds
+  expect Layout(station, blue_at(22_500, 20_999)) fails BadInput {
+    message: `the containers leave no way out from "door"`,
+  }
+}

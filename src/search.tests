@@ -181,3 +181,25 @@ test "no move keeps a person from crossing a courtyard, whatever way there is ou
   expect moves.any(move => move.spots[0].y < 9000)
   expect crack < 500 or moves.any(move => move.spots[0].y > 17_000)
 }
+
+test "no move leaves a door only the way out over a dump" (seed: u64) {
+  // The yard opens to the north over the dump, and to the east through a gap beside the lot.
+  station = site_of("""
+    \{
+      "buildings": [
+        \{"name": "hut", "corners": [[4, 4], [8, 18]], "height": 3},
+        \{"name": "shed", "corners": [[8, 4], [18, 8]], "height": 3},
+        \{"name": "store", "corners": [[14, 12], [18, 18]], "height": 3}
+      ],
+      "containers": [\{"name": "red"}],
+      "places": [\{"name": "door", "corners": [[8, 9], [10, 11]]}],
+      "parking": [\{"name": "lot", "corners": [[18, 7], [22, 13.1]]}],
+      "dumps": [\{"name": "tip", "corners": [[8, 14], [14, 18]]}]
+    }
+    """)
+
+  // The lot has room for the container across the gap's mouth, or a metre back from it.
+  var rng = random.new(seed)
+  moves = moves_from(station, [Spot { x: 30_000, y: 0, along: :east_west }], 20, edit rng)
+  expect not moves.is_empty() and moves.all(move => move.spots[0].x == 19_000)
+}
