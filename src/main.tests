@@ -418,6 +418,32 @@ test "a container may stand a metre from the only way out that crosses no dump" 
   })
 }
 
+fn box_and_yard(corners: Str) -> Text {
+  door_and_dump(
+    `"containers": [{"name": "Box"}], "parking": [{"name": "Yard", "corners": ` + corners + "}],"
+  )
+}
+
+test "suggest says so when it had nothing to compare the layout with" with scenarios {
+  station = box_and_yard("[[7, 0], [9, 2]]")
+  with_station((10, 10), station, "2026-05-01 00:00,10,90,3,60", "Box,0,3,east-west", () => {
+    expect run_command("suggest s l.csv") == CommandResult {
+      stdout: """
+        Tried 0 other layouts.
+
+        No legal move was found. Check the parking areas.
+
+        Digging over the season in m³, best layout first
+        place          l.csv  suggested
+        Door             5.0        5.0
+        all              5.0        5.0
+        over the best    0.0        0.0
+
+        """,
+    }
+  })
+}
+
 type Input = heights | site | layout | weather
 type Typo = u8 where it < 128
 
