@@ -444,6 +444,31 @@ test "suggest says so when it had nothing to compare the layout with" with scena
   })
 }
 
+type Edge = Int where 0 <= it <= 10
+
+// The yard may be too small, or lie on the door or the dump. In still air, no move saves anything.
+test "suggest only advises leaving the containers if it tried another layout" (
+  east: Edge,
+  north: Edge,
+) with scenarios {
+  (station, spots) = each(
+    (box_and_yard("[[0, 0], [{east}, {north}]]"), "Box,0,3,east-west"),
+    (box_and_yard("[[0, 0], [10, 10]]"), "Box,0,3,east-west"),
+    (door_and_dump(""), ""),
+  )
+  with_station((10, 10), station, "2026-05-01 00:00,1,90,3,60", spots, () => {
+    lines =
+      run_command("suggest s l.csv --tries 2 --out new.csv").stdout.lines().map(line => "{line}")
+    if lines[0] == "Tried 0 other layouts." {
+      expect lines[2] == "No legal move was found. Check the parking areas."
+    } else {
+      expect lines[2] == "None was better, so leave the containers where they are."
+    }
+
+    expect read_file("new.csv") is some(saved) and saved.trim().ends_with(spots)
+  })
+}
+
 type Input = heights | site | layout | weather
 type Typo = u8 where it < 128
 
