@@ -18,6 +18,7 @@ and uncalibrated, so don't take its cubic metres as a forecast.
 - `compare` ranks layouts by the digging that they need.
 - `suggest` starts from a layout and looks for a better one. Each of its `--tries` (400) is a whole
   season, and another `--seed` tries other moves. In the example it cuts 961 m³ of digging to 390.
+  If it finds no legal move to try, it says so, and the parking areas need checking.
 
 A season takes about 20 ms for each million cells in each hour of storm. The exit code is 1 for a
 mistake in a file, and 2 for a wrong command line or a file that can't be read or saved.

@@ -122,7 +122,7 @@ fn suggest(folder: Path, layout_path: Path, out: Path?, tries: Size, seed: u64) 
   ]
   answer = [
     "Tried {found.tried.with_noun("other layout", "other layouts")}.\n",
-    report.moves(start, found.layout),
+    report.moves(start, found.layout, found.tried),
     report.comparison(grid, digging.jobs_at(site), scores),
   ].join("\n")
 

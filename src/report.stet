@@ -109,7 +109,9 @@ pub fn comparison(grid: Grid, jobs: [Job], scores: [Score]) -> Text {
   tabulate("Digging over the season in m³, best layout first", rows)
 }
 
-pub fn moves(before: Layout, after: Layout) -> Text {
+// `tried` counts the other layouts that `before` was compared with.
+pub fn moves(before: Layout, after: Layout, tried: Size) -> Text {
+  if tried == 0 { return "No legal move was found. Check the parking areas.\n" }
   if before.spots == after.spots {
     return "None was better, so leave the containers where they are.\n"
   }

@@ -90,7 +90,7 @@ test "only the containers that move are listed, with where they go" {
   station = camp()
   before = layout_file.parse(bad_layout, station)
   after = layout_file.parse(bad_layout.replace("30,1,east-west", "2.5,7,north-south"), station)
-  expect moves(before, after) == """
+  expect moves(before, after, tried: 1) == """
     Moves
     container  from             to
     blue       30, 1 east-west  2.5, 7 north-south
