@@ -4,19 +4,6 @@
 - Dumps may overlap, as they always could. Each takes no more than its own room, and the snow on
   shared cells uses the room of both. But snow that's spread evenly over one also lands on the cells
   that it shares, even if the other is full. Should overlapping dumps be refused?
-- SPEC.md gives no numbers for the wind. The ones in use are rules of thumb, and nobody has
-  calibrated them against a real station. Are there surveyed drifts to fit them to?
-- SPEC.md forbids blocking an exit or a route only in a *suggested* position. A layout that the
-  technician writes is refused for it too, since a container on a door would otherwise win a
-  comparison by leaving nothing to dig. Should such a layout run with a warning instead?
-- SPEC.md doesn't say how wide a way out has to be. It's a metre, or as much as the buildings leave,
-  however little that is. Should a site be refused if they leave a place too little to walk through?
-- Where does a door into a closed courtyard have to lead? The program can't tell, so `suggest` parks
-  nothing in such a yard, even in a parking area, and a written layout is only kept off the place
-  itself. If cargo belongs there, the site would need to mark the ways across the yard.
-- "Blown in" and "carried off" both count snow that eddies in and out along the map's sides. That
-  doesn't affect the depths or the digging, but on an empty strip of 200 by 40 m both are 75% higher
-  with 0.5 m cells than with 2 m. Should they count only the net flow across each side?
 
 ## Rules that must always hold
 1. No snow appears or vanishes. All that fell or blew in is lying, airborne or carried off the map.
@@ -62,7 +49,6 @@
 - `suggest` puts a container a whole number of cells from where it was, or from a parking area's
   south-west corner, and only to save at least 0.1 m³. One that it doesn't move may be outside the
   parking areas. The same seed gives the same answer.
-- `suggest` never moves a container into or within a courtyard with no entrance half a metre wide.
 - Layouts that tie are listed in the order they were given.
 - A time with no zone is taken as UTC, and times are printed in UTC.
 - A weather row lasts whole hours, up to a year. Rows that overlap, a record with no storm, and

@@ -76,6 +76,20 @@ left out is calm. `wind_from` is in degrees, and `snowfall_cm` is the row's tota
   the snow lying on them. The rest is hauled off the map. It still counts as digging, and as carried
   off from then on, and `run` ends with the season's total if there was any.
 
+## Limits
+
+- The wind's numbers are rules of thumb. There are no surveyed drifts to fit them to.
+- A written layout that blocks an exit or a route is refused, so it can't be run to see what it costs.
+- A site whose buildings leave a very narrow way out still runs, even if nobody could walk through it.
+- `suggest` never moves a container into or within a courtyard with no entrance half a metre wide,
+  even in a parking area. A written layout may put one there, and is only kept off the places and
+  routes themselves.
+- "Blown in" and "carried off" both count snow that eddies in and out along the map's sides, so they
+  vary with the cell size. On an empty strip of 200 by 40 m, both are 75% higher with 0.5 m cells than
+  with 2 m. That doesn't affect the depths or the digging.
+- A slanting road is dug by whole cells, so its figure is approximate. At 45°, a road 4 m wide on 1 m
+  cells is charged about a tenth too little.
+
 ## What's proved, and what's only tested
 
 The proofs start from the files as they've been read, and stop at the figures, before any table or
