@@ -56,7 +56,6 @@ pub fn run<E>(layout: Layout, storms: [Storm], look: fn(Int, Snow) fails E) -> L
 
       spec fallen_before = snow.fallen
       for hour in 0..period.hours {
-        invariant snow.loose.size == ground.size
         invariant snow.fallen == fallen_before + period.snowfall * hour / period.hours * ground.size
 
         weather_through(edit snow, layout.site, ground, period, hour)

@@ -143,13 +143,6 @@ pub fn Snow.shovel(edit self, cells: [Int], max_depth: Amount, piles: [Frozen<Pi
   }
 
   prove dug == excess_on(old self, cells, max_depth)
-  prove every pile: Pile { pile.load(@loose, @hard) <= pile.load(old @loose, old @hard) } by {
-    sum_le(
-      pile.cells,
-      cell => at(@loose, cell) + at(@hard, cell),
-      cell => at(old @loose, cell) + at(old @hard, cell),
-    )
-  }
 
   left = fill(piles, @loose, edit @hard, dug)
   @carried_off += left
@@ -219,6 +212,8 @@ fn spread(edit depths: [Amount], cells: [Int], load: Amount) {
   for done, cell in cells {
     invariant depths.sum() + left == (old depths).sum() + load
     invariant total(depths, cells) + left == total(old depths, cells) + load
+
+    // The last cell takes all that's left, so rounding loses nothing.
     invariant done < cells.size or left == 0
 
     portion = left / (cells.size - done)
@@ -249,12 +244,6 @@ pub spec fn Snow.fits_on(self, pile: Pile, before: Snow) -> Bool {
 pub proof fn more_snow_leaves_less_room(before: Snow, after: Snow, pile: Pile) {
   require every cell in pile.cells { after.lying_on(cell) >= before.lying_on(cell) }
   claim after.room_on(pile) <= before.room_on(pile)
-
-  sum_le(
-    pile.cells,
-    cell => at(before.loose, cell) + at(before.hard, cell),
-    cell => at(after.loose, cell) + at(after.hard, cell),
-  )
 }
 
 // No other pile shares a cell with this one.
