@@ -25,16 +25,17 @@
   that covers none is refused, and so is a route or a dump. A container or a dug route can't be
   narrower than a cell, and a dug route's leg along the map's edge has to cover some.
 - Positions and sizes have at most three decimal places, and `cellsize` is rounded to the millimetre.
-- A place may not overlap a building, and a dump may not overlap a place or a route. Where a route or
-  a dump overlaps a building, the roof isn't part of it.
+- A place may not overlap a building, and a dump may not overlap a place or a route. Where a route
+  or a dump overlaps a building, the roof isn't part of it.
 - A roof is level, at its height above the highest ground under it. Snow can lie on it.
-- Containers leave a way out a metre wide from each place. Where the buildings alone leave less, they
-  leave that much, rounded down to 10 cm, and never close the gap. A place with no gap needs none.
-  By the same rule, with dumps counted as buildings, they also leave one that crosses no dump. A way
-  out isn't dug, and it may leave the map, even to get round a dump at the edge.
+- Containers leave a way out a metre wide from each place. Where the buildings alone leave less,
+  they leave that much, rounded down to 10 cm, and never close the gap. A place with no gap needs
+  none. By the same rule, with dumps counted as buildings, they also leave one that crosses no dump.
+  A way out isn't dug, and it may leave the map, even to get round a dump at the edge.
 - All snow has one density, so hardening doesn't shrink it, and hard snow costs no more to dig. Dug
   snow is hard at once. Snow doesn't slump.
-- Distances to dumps are from the middle of a place's or a route's cells to the middle of the dump's.
+- Distances to dumps are from the middle of a place's or a route's cells to the middle of the
+  dump's.
 - A dump's `max_depth` only limits digging, so snowfall and drifts can take it higher.
 - The line about hauling is printed for any amount, even one that rounds to 0.0 m³. What the last
   digging of a storm hauls is first in the next storm's balance.

@@ -71,10 +71,10 @@ left out is calm. `wind_from` is in degrees, and `snowfall_cm` is the row's tota
   `dig_every_hours` have passed since it began or they last dug in it. Lulls count towards that.
   Every total counts every digging. In the Digging table, `times` counts those that took snow, and
   `most` is the largest of them.
-- Dug snow is spread evenly over the nearest dump until its room is used, then over the next nearest,
-  with ties going to the first in site.json. A dump's room is its `max_depth` over all its cells, less
-  the snow lying on them. The rest is hauled off the map. It still counts as digging, and as carried
-  off from then on, and `run` ends with the season's total if there was any.
+- Dug snow is spread evenly over the nearest dump until its room is used, then over the next
+  nearest, with ties going to the first in site.json. A dump's room is its `max_depth` over all its
+  cells, less the snow lying on them. The rest is hauled off the map. It still counts as digging,
+  and as carried off from then on, and `run` ends with the season's total if there was any.
 
 ## Limits
 
@@ -85,10 +85,10 @@ left out is calm. `wind_from` is in degrees, and `snowfall_cm` is the row's tota
   even in a parking area. A written layout may put one there, and is only kept off the places and
   routes themselves.
 - "Blown in" and "carried off" both count snow that eddies in and out along the map's sides, so they
-  vary with the cell size. On an empty strip of 200 by 40 m, both are 75% higher with 0.5 m cells than
-  with 2 m. That doesn't affect the depths or the digging.
-- A slanting road is dug by whole cells, so its figure is approximate. At 45°, a road 4 m wide on 1 m
-  cells is charged about a tenth too little.
+  vary with the cell size. On an empty strip of 200 by 40 m, both are 75% higher with 0.5 m cells
+  than with 2 m. That doesn't affect the depths or the digging.
+- A slanting road is dug by whole cells, so its figure is approximate. At 45°, a road 4 m wide on
+  1 m cells is charged about a tenth too little.
 
 ## What's proved, and what's only tested
 
@@ -106,8 +106,8 @@ Proved for every input:
   from it, and where two overlap, no snow is charged twice. Carrying those charges and the hauled
   total into the season's figures is only tested.
 - Dug snow goes onto dumps, and only leaves the map when no dump has room. No digging puts more on a
-  dump than it has room for, if it overlaps no other. The room of dumps that overlap, finding a dump's
-  cells, taking the nearest first and spreading the snow evenly are only tested.
+  dump than it has room for, if it overlaps no other. The room of dumps that overlap, finding a
+  dump's cells, taking the nearest first and spreading the snow evenly are only tested.
 - The wind never takes hardened snow. That snow hardens at all is only tested.
 - Every layout, read or suggested, has one position for each container, on the map, and overlapping
   no other container, building, marked place, route or dump. A layout file is only accepted if it

@@ -120,6 +120,7 @@ pub fn dig(edit snow: Snow, jobs: [Job]) -> List<Amount> {
     }
   }
 
+  // Snow is only hauled away once the piles are full, and none is overfilled.
   claim snow.hauled == old snow.hauled or any each in jobs {
     every pile in each.piles { snow.room_on(pile) == 0 }
   }

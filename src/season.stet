@@ -14,12 +14,10 @@ const wander = 10.0
 
 // What one storm left. The balance counts from the start of the season to the storm's last hour.
 // `diggings` ends with the one after the storm, and each is in the order of `digging.jobs_at`.
-// `hauled` is all that the dumps have had no room for, from the start of the season to that
-// digging.
+// `hauled` counts from the start of the season too, but takes in that last digging.
 pub data Aftermath { balance: Balance, diggings: List<List<Amount>>, hauled: Amount }
 
-// `look` is shown the snow as each storm leaves it, before its last digging, with the storm's
-// index.
+// `look` gets each storm's index, and the snow as the storm leaves it, before its last digging.
 pub fn run<E>(layout: Layout, storms: [Storm], look: fn(Int, Snow) fails E) -> List<Aftermath> {
   claim if succeeds {
     result.size == storms.size and every each in result { each.balance.adds_up() }
@@ -88,8 +86,7 @@ fn dig_out(edit snow: Snow, site: Site, jobs: [Job]) -> List<Amount> {
   claim snow.carried_off == old snow.carried_off
     or every dump in site.dumps { snow.room_on(dump.pile) == 0 }
 
-  // No dump gains more than it has room for. One that overlaps another also gets some of that
-  // one's.
+  // No dump gains more than it has room for, but for snow that's put on one that overlaps it.
   claim every dump in site.dumps {
     if stands_apart(dump.pile, site.piles()) { snow.fits_on(dump.pile, old snow) }
   }

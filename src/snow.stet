@@ -155,9 +155,9 @@ fn fill(piles: [Frozen<Pile>], loose: [Amount], edit hard: [Amount], amount: Amo
   claim hard.sum() + result == (old hard).sum() + amount
   claim every cell: Int {
     if is_on_any(piles, cell) {
-      at(hard, cell) >= at(old hard, cell)
+      depth_at(hard, cell) >= depth_at(old hard, cell)
     } else {
-      at(hard, cell) == at(old hard, cell)
+      depth_at(hard, cell) == depth_at(old hard, cell)
     }
   }
 
@@ -202,9 +202,9 @@ fn spread(edit depths: [Amount], cells: [Int], load: Amount) {
   claim total(depths, cells) == total(old depths, cells) + load
   claim every cell: Int {
     if cells.has(cell) {
-      at(depths, cell) >= at(old depths, cell)
+      depth_at(depths, cell) >= depth_at(old depths, cell)
     } else {
-      at(depths, cell) == at(old depths, cell)
+      depth_at(depths, cell) == depth_at(old depths, cell)
     }
   }
 
@@ -222,9 +222,9 @@ fn spread(edit depths: [Amount], cells: [Int], load: Amount) {
   }
 }
 
-spec fn at(depths: [Amount], cell: Int) -> Int { depths.get(cell) else 0 }
+spec fn depth_at(depths: [Amount], cell: Int) -> Int { depths.get(cell) else 0 }
 
-spec fn total(depths: [Amount], cells: [Int]) -> Int { cells.sum(cell => at(depths, cell)) }
+spec fn total(depths: [Amount], cells: [Int]) -> Int { cells.sum(cell => depth_at(depths, cell)) }
 
 spec fn Pile.load(self, loose: [Amount], hard: [Amount]) -> Int {
   total(loose, @cells) + total(hard, @cells)
