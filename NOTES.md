@@ -1,19 +1,22 @@
 # Notes
 
 ## Open questions
-- Dumps may overlap, as they always could. Each takes no more than its own room, and the snow on
-  shared cells uses the room of both. But snow that's spread evenly over one also lands on the cells
-  that it shares, even if the other is full. Should overlapping dumps be refused?
+- Does the part of a route that runs under a building count for a door's `within`? It's taken not
+  to, since a roof isn't part of a route, and no vehicle can stand there.
 
 ## Rules that must always hold
 1. No snow appears or vanishes. All that fell or blew in is lying, airborne or carried off the map.
-2. Every digging, during a storm or after it, only moves snow, and leaves every marked place open.
-   It puts no more on a dump than it has room for, and hauls snow off the map only if none has room.
+2. Every digging, during a storm or after it, only moves snow, and leaves every marked place and
+   every doorstep open. It puts no more on any dump than it has room for, and hauls snow off the map
+   only if none has room.
 3. Every layout places each container exactly once, on the map, and not on another or on a building.
 4. No container blocks an exit or a vehicle route by standing on it, or walls an exit in.
    Containers never leave a place only a way out over a dump, if it had another.
 5. A suggestion never needs more digging than the layout that it started from.
 6. The wind never takes snow that has hardened, and old drifts give shelter as buildings do.
+7. In every layout, written or suggested, each container's doorstep is on the map and clear of
+   buildings, dumps and containers. It has a way out a metre wide that crosses no dump, and is as
+   near a route as was asked.
 
 ## Other rules
 - Buildings, containers and places are rectangles along the map's axes, and stand on the ground.
@@ -26,7 +29,11 @@
   narrower than a cell, and a dug route's leg along the map's edge has to cover some.
 - Positions and sizes have at most three decimal places, and `cellsize` is rounded to the millimetre.
 - A place may not overlap a building, and a dump may not overlap a place or a route. Where a route
-  or a dump overlaps a building, the roof isn't part of it.
+  or a dump overlaps a building, the roof isn't part of it. Two dumps may not overlap, even on a
+  roof.
+- A door's `clear` can't be less than a cell even if it's left out, so cells over 2 m need it given.
+- A route that's never dug can't have a doorstep's name either. `Food door` is free for a place or a
+  route if Food has no door.
 - A roof is level, at its height above the highest ground under it. Snow can lie on it.
 - Containers leave a way out a metre wide from each place. Where the buildings alone leave less,
   they leave that much, rounded down to 10 cm, and never close the gap. A place with no gap needs
@@ -34,8 +41,8 @@
   A way out isn't dug, and it may leave the map, even to get round a dump at the edge.
 - All snow has one density, so hardening doesn't shrink it, and hard snow costs no more to dig. Dug
   snow is hard at once. Snow doesn't slump.
-- Distances to dumps are from the middle of a place's or a route's cells to the middle of the
-  dump's.
+- Distances to dumps are from the middle of a place's, a route's or a doorstep's cells to the middle
+  of the dump's.
 - A dump's `max_depth` only limits digging, so snowfall and drifts can take it higher.
 - The line about hauling is printed for any amount, even one that rounds to 0.0 m³. What the last
   digging of a storm hauls is first in the next storm's balance.
@@ -46,10 +53,10 @@
   even if it took no snow. Snow counts as falling in every hour of a row that has any.
 - `dig_every_hours` is written without a point, so `24.0` is refused.
 - Where two dug places overlap, the first in site.json is charged for the snow, and places come before
-  routes.
+  routes, and routes before doorsteps. A later one with a lower `max_depth` is charged for the rest.
 - `suggest` puts a container a whole number of cells from where it was, or from a parking area's
   south-west corner, and only to save at least 0.1 m³. One that it doesn't move may be outside the
-  parking areas. The same seed gives the same answer.
+  parking areas, but it's never turned end for end there. The same seed gives the same answer.
 - Layouts that tie are listed in the order they were given.
 - A time with no zone is taken as UTC, and times are printed in UTC.
 - A weather row lasts whole hours, up to a year. Rows that overlap, a record with no storm, and
