@@ -1,5 +1,6 @@
 import random
 import ./fixtures { camp, camp_json, site_of }
+import ./input { BadInput }
 
 fn camp_with_dug_track() -> Site {
   site_of(
@@ -126,12 +127,28 @@ test "dumps that tie keep their order, even if a roof puts one's middle between 
   expect cells_of_piles(jobs_at(station)[0]) == station.dumps.map(dump => dump.pile.cells)
 }
 
-// A dump in the west of the camp. Dumps may overlap each other and the shed.
+// A dump in the west of the camp. It may overlap the shed, or another dump.
 type Tip { west: Offset, south: Offset, width: Side, length: Side, depth_cm: Centimetres }
 type Offset = Int where 0 <= it <= 6
 type Side = Int where 2 <= it <= 4
 type Centimetres = Int where 0 <= it <= 150
-type Tips = List<Tip> where 1 <= it.size <= 4
+type Tips = List<Tip> where 1 <= it.size <= 8
+
+fn share_ground(a: Tip, b: Tip) -> Bool { Set.of(cells_of(a)).has_any(Set.of(cells_of(b))) }
+
+fn cells_of(tip: Tip) -> List<Int> {
+  block(tip.west, tip.south, tip.west + tip.width, tip.south + tip.length)
+}
+
+// Leaves out each that overlaps one that's been kept.
+fn kept_apart(tips: [Tip]) -> List<Tip> {
+  var kept = List<Tip>()
+  for tip in tips {
+    if not kept.any(other => share_ground(tip, other)) { kept.push(tip) }
+  }
+
+  kept
+}
 
 fn site_with_tips(tips: [Tip]) -> Site {
   dumps = tips.map(tip => {
@@ -150,6 +167,14 @@ fn site_with_tips(tips: [Tip]) -> Site {
       "dumps": [{dumps.join(", ")}]
     }
     """)
+}
+
+test "dumps are refused just when two of them share ground" (tips: Tips) {
+  if kept_apart(tips).size == tips.size {
+    expect site_with_tips(tips) succeeds
+  } else {
+    expect site_with_tips(tips) fails BadInput { message: `the dumps "tip" and "tip" overlap` }
+  }
 }
 
 // Returns the square of the distance between two sets of cells' middles, as a fraction.
@@ -189,7 +214,7 @@ test "dumps fill from the nearest to the farthest, and only the rest is hauled a
   tips: Tips,
   seed: u64,
 ) {
-  station = site_with_tips(tips)
+  station = site_with_tips(kept_apart(tips))
   var rng = random.new(seed), snow = Snow(40 * 30), hauled = 0
   for _ in 0..3 {
     // Loose snow, hard snow and airborne snow are all about, and only the last takes no room.

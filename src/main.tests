@@ -379,6 +379,24 @@ test "snow that's hauled away during a storm is in that storm's balance" with sc
   })
 }
 
+test "dumps that overlap are a mistake in site.json" with scenarios {
+  station = """
+    \{
+      "places": [\{"name": "Door", "corners": [[0, 0], [5, 2]]}],
+      "dumps": [
+        \{"name": "Near", "corners": [[0, 3], [2, 5]]},
+        \{"name": "Far", "corners": [[1.999, 3], [4, 6]]}
+      ]
+    }
+    """
+  with_station((10, 10), station, "2026-05-01 00:00,10,90,3,60", "", () => {
+    expect run_command("compare s l.csv") == CommandResult {
+      exit_code: 1,
+      stderr: "snowdrift: s/site.json: the dumps \"Near\" and \"Far\" overlap\n",
+    }
+  })
+}
+
 // The door's yard opens to the north over the dump, and to the east through a gap by the store.
 const yard_json = """
   \{

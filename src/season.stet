@@ -4,7 +4,7 @@ import ./drift
 import ./geometry { Rect }
 import ./layout { Layout }
 import ./site { Site }
-import ./snow { Amount, Balance, Snow, is_rearranged, stands_apart }
+import ./snow { Amount, Balance, Snow, is_rearranged }
 import ./terrain { Terrain }
 import ./weather { Period, Storm, Wind }
 
@@ -86,10 +86,8 @@ fn dig_out(edit snow: Snow, site: Site, jobs: [Job]) -> List<Amount> {
   claim snow.carried_off == old snow.carried_off
     or every dump in site.dumps { snow.room_on(dump.pile) == 0 }
 
-  // No dump gains more than it has room for, but for snow that's put on one that overlaps it.
-  claim every dump in site.dumps {
-    if stands_apart(dump.pile, site.piles()) { snow.fits_on(dump.pile, old snow) }
-  }
+  // No dump gains more than it has room for.
+  claim every dump in site.dumps { snow.fits_on(dump.pile, old snow) }
 
   digging.dig(edit snow, jobs)
 }

@@ -1,7 +1,7 @@
 // The station: all that stays the same from one layout to another. site_file makes one.
 import ./drift { Supply }
 import ./geometry { Rect }
-import ./snow { Amount, Pile }
+import ./snow { Amount, Pile, stands_apart }
 import ./terrain { Grid, Terrain }
 import ./weather { Hours }
 
@@ -19,6 +19,7 @@ pub type Site {
   claim every place in @places { place.has_its_cells(@terrain.grid) }
   claim every route in @routes { route.has_its_cells(@terrain.grid, @buildings) }
   claim every dump in @dumps { dump.keeps_clear_of(@places, @routes) }
+  claim share_no_cell(@dumps)
 
 pub type Millimetres = Int where 1 <= it <= 1_000_000
 
@@ -55,6 +56,7 @@ pub fn Site.new(
   proved require every place in places { place.has_its_cells(terrain.grid) }
   proved require every route in routes { route.has_its_cells(terrain.grid, buildings) }
   proved require every dump in dumps { dump.keeps_clear_of(places, routes) }
+  proved require share_no_cell(dumps)
 
   Site {
     terrain,
@@ -94,4 +96,13 @@ pub spec fn Dump.keeps_clear_of(self, places: [Place], routes: [Route]) -> Bool 
     (every place in places { not place.cells.has(cell) })
       and (every route in routes { not route.cells.has(cell) })
   }
+}
+
+// Snow that's piled on one dump lands on no other.
+pub spec fn share_no_cell(dumps: [Dump]) -> Bool {
+  every dump in dumps { stands_apart(dump.pile, dumps.map(each => each.pile)) }
+}
+
+pub spec fn Dump.keeps_to_its_area(self, grid: Grid) -> Bool {
+  every cell in @pile.cells { grid.has_centre_in(cell, @area) }
 }

@@ -75,6 +75,8 @@ fn site_from(file: SiteFile, take terrain: Terrain) -> Site {
     fail BadInput { message: "there must be a dump, for the snow that's dug" }
   }
 
+  refuse_overlaps(dumps)
+
   var parking = file.parking.map(entry => area_on(grid, entry.name, entry.corners))
   if parking.is_empty() { parking.push(grid.bounds()) }
 
@@ -89,6 +91,18 @@ fn refuse_repeats(what: Str, names: [Name]) {
   for name in names {
     if seen.has(name) { fail BadInput { message: "two {what} are named \"{name}\"" } }
     seen.add(name)
+  }
+}
+
+fn refuse_overlaps(dumps: [Dump]) {
+  claim succeeds == every i, later in dumps {
+    every earlier in dumps[..i] { not earlier.area.overlaps(later.area) }
+  }
+
+  for i, later in dumps {
+    if dumps[..i].first_where(each => each.area.overlaps(later.area)) is some(earlier) {
+      fail BadInput { message: "the dumps \"{earlier.name}\" and \"{later.name}\" overlap" }
+    }
   }
 }
 
@@ -204,7 +218,9 @@ fn strip_on(grid: Grid, from: Point, to: Point, width: Length) -> List<Rect> {
 fn dump(grid: Grid, roofs: Set<Int>, places: [Place], routes: [Route], entry: DumpEntry) -> Dump {
   proved require every each in places { each.has_its_cells(grid) }
   proved require every each in routes { are_open_cells(each.cells, grid, roofs, each.areas) }
-  claim if succeeds { result.keeps_clear_of(places, routes) }
+  claim if succeeds {
+    result.keeps_clear_of(places, routes) and result.keeps_to_its_area(grid)
+  }
 
   area = area_on(grid, entry.name, entry.corners)
   buried = places.first_where(each => each.area.overlaps(area))?.name

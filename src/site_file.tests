@@ -221,3 +221,10 @@ test "a parking area has no max_depth" {
   lot = `{"name": "lot", "corners": [[0, 0], [9, 9]], "max_depth": 5}`
   expect complaint(`"dumps"`, "\"parking\": [{lot}], \"dumps\"").starts_with(`"parking[0]": `)
 }
+
+test "dumps may touch, but not overlap by a millimetre" {
+  expect site_of(rows_json().replace("[[20, 10], [22, 13]]", "[[7, 10], [10, 13]]")) succeeds
+  expect site_of(
+    rows_json().replace("[[20, 10], [22, 13]]", "[[6.999, 10], [10, 13]]")
+  ) fails BadInput { message: `the dumps "dumps 1" and "dumps 4" overlap` }
+}
