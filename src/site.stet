@@ -22,9 +22,23 @@ pub type Site {
   claim share_no_cell(@dumps)
 
 pub type Millimetres = Int where 1 <= it <= 1_000_000
+pub type Distance = Int where 0 <= it <= 1_000_000  // In millimetres.
 
 pub data Building { name: Text, area: Rect, height: Millimetres }
-pub data Container { name: Text, length: Millimetres, width: Millimetres, height: Millimetres }
+
+pub data Container {
+  name: Text,
+  length: Millimetres,
+  width: Millimetres,
+  height: Millimetres,
+  door: Door? = none,
+}
+
+// A door at one end of a container's length. Its doorstep is `clear` long, and may be `within` this
+// distance of a route, or anywhere if that's none.
+pub data Door { clear: Millimetres, max_depth: Amount, within: Distance? }
+
+pub fn doorstep_name(container_name: Str) -> Text { "{container_name} door" }
 
 // A door, a fuel valve or anything else that has to be kept open.
 pub data Place { name: Text, area: Rect, cells: List<Int>, max_depth: Amount }

@@ -3,13 +3,13 @@ import json { Json }
 import ./drift { Supply }
 import ./geometry { Metres, Rect }
 import ./input { BadInput }
-import ./site { Building, Container, Dump, Place, Route, Site, is_roof }
+import ./site { Building, Container, Door, Dump, Place, Route, Site, doorstep_name, is_roof }
 import ./snow { Amount, Pile }
 import ./terrain { Grid, Terrain }
 import ./weather { Hours }
 
 type Length = Metres where 0 < it <= 1000, "must be over 0 and at most 1000 metres"
-type Depth = Metres where 0 <= it <= 1000, "must be from 0 to 1000 metres"
+type Extent = Metres where 0 <= it <= 1000, "must be from 0 to 1000 metres"
 
 type Name = Text
   where not it.is_blank() and it == it.trim(), "can't be blank, or have spaces around it"
@@ -30,9 +30,9 @@ data SiteFile is Json {
 
 data AreaEntry { name: Name, corners: (Point, Point) }
 data BuildingEntry { name: Name, corners: (Point, Point), height: Length }
-data PlaceEntry { name: Name, corners: (Point, Point), max_depth: Depth = 0.1 }
-data RouteEntry { name: Name, points: Points, width: Length, max_depth: Depth? }
-data DumpEntry { name: Name, corners: (Point, Point), max_depth: Depth = 5 }
+data PlaceEntry { name: Name, corners: (Point, Point), max_depth: Extent = 0.1 }
+data RouteEntry { name: Name, points: Points, width: Length, max_depth: Extent? }
+data DumpEntry { name: Name, corners: (Point, Point), max_depth: Extent = 5 }
 
 // The defaults are those of a 20-foot shipping container.
 data ContainerEntry {
@@ -40,7 +40,10 @@ data ContainerEntry {
   length: Length = 6.058,
   width: Length = 2.438,
   height: Length = 2.591,
+  door: DoorEntry?,
 }
+
+data DoorEntry { clear: Length = 2, max_depth: Extent = 0.1, within: Extent? }
 
 pub fn parse(text: Str, take terrain: Terrain) -> Site {
   file = json.decode_strict<SiteFile>(text) catch e { fail BadInput { message: "{e}" } }
@@ -59,10 +62,11 @@ fn site_from(file: SiteFile, take terrain: Terrain) -> Site {
 
   grid = terrain.grid
   refuse_repeats("containers", file.containers.map(entry => entry.name))
-  refuse_repeats(
-    "places or routes",
-    file.places.map(entry => entry.name) + file.routes.map(entry => entry.name),
-  )
+  names = file.places.map(entry => entry.name) + file.routes.map(entry => entry.name)
+  refuse_repeats("places or routes", names)
+  for entry in file.containers {
+    check_door(entry, names, has_routes: not file.routes.is_empty())
+  }
 
   buildings = file.buildings.map(entry => building(grid, entry))
   roofs = grid.cells_in_any(buildings.map(each => each.area))
@@ -91,6 +95,21 @@ fn refuse_repeats(what: Str, names: [Name]) {
   for name in names {
     if seen.has(name) { fail BadInput { message: "two {what} are named \"{name}\"" } }
     seen.add(name)
+  }
+}
+
+// `taken` has the names of the places and routes, which share a table with the doorsteps.
+fn check_door(entry: ContainerEntry, taken: [Name], has_routes: Bool) {
+  wanted = entry.door else return
+  name = doorstep_name(entry.name)
+  if taken.any(each => each == name) {
+    fail BadInput {
+      message: "a place or a route is named \"{name}\", as the door of \"{entry.name}\" is",
+    }
+  }
+
+  if wanted.within is not none and not has_routes {
+    fail BadInput { message: "the door of \"{entry.name}\" has `within`, but there's no route" }
   }
 }
 
@@ -143,6 +162,22 @@ fn container(grid: Grid, entry: ContainerEntry) -> Container {
     length: entry.length.units,
     width: entry.width.units,
     height: entry.height.units,
+    door: entry.door.map(wanted => door(grid, entry.name, wanted)),
+  }
+}
+
+fn door(grid: Grid, owner: Str, entry: DoorEntry) -> Door {
+  if entry.clear.units < grid.cell_mm {
+    cell = geometry.format_metres(grid.cell_mm)
+    fail BadInput {
+      message: "the door of \"{owner}\" needs `clear` to be at least a cell, which is {cell} m",
+    }
+  }
+
+  Door {
+    clear: entry.clear.units,
+    max_depth: amount_of(entry.max_depth),
+    within: entry.within.map(distance => distance.units),
   }
 }
 
@@ -178,7 +213,7 @@ fn place(grid: Grid, buildings: [Building], entry: PlaceEntry) -> Place {
   Place { name: entry.name, area, cells, max_depth: amount_of(entry.max_depth) }
 }
 
-fn amount_of(depth: Depth) -> Amount { depth.units * 1000 }
+fn amount_of(depth: Extent) -> Amount { depth.units * 1000 }
 
 fn route(grid: Grid, roofs: Set<Int>, entry: RouteEntry) -> Route {
   claim if succeeds { are_open_cells(result.cells, grid, roofs, result.areas) }

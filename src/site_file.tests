@@ -228,3 +228,58 @@ test "dumps may touch, but not overlap by a millimetre" {
     rows_json().replace("[[20, 10], [22, 13]]", "[[6.999, 10], [10, 13]]")
   ) fails BadInput { message: `the dumps "dumps 1" and "dumps 4" overlap` }
 }
+
+// Gives the blue container a door with these fields.
+fn with_door(fields: Str) -> Text {
+  camp_json.replace(`"blue"`, "\"blue\", \"door\": \{{fields}}")
+}
+
+test "a door is read with its own figures, or else its defaults" {
+  (fields, expected) = each(
+    ("", Door { clear: 2000, max_depth: 100_000, within: none }),
+    (`"clear": 1, "max_depth": 0, "within": 0`, Door { clear: 1000, max_depth: 0, within: 0 }),
+    (
+      `"clear": 3, "max_depth": 0.4, "within": 5`,
+      Door { clear: 3000, max_depth: 400_000, within: 5000 },
+    ),
+    (
+      `"clear": 1000, "max_depth": 1000, "within": 1000`,
+      Door { clear: 1_000_000, max_depth: 1_000_000_000, within: 1_000_000 },
+    ),
+  )
+  [red, blue] = site_of(with_door(fields)).containers else panic("there are two")
+  expect red.door is none and blue.door == expected
+}
+
+test "a door's figure that's out of range is refused by name" {
+  (field, value) = (each("clear", "max_depth", "within"), each("-0.001", "1000.001", `"far"`))
+  expect complaint(camp_json, with_door("\"{field}\": {value}"))
+    .starts_with("\"containers[1].door.{field}\": ")
+  expect complaint(camp_json, with_door(`"claer": 2`)).contains("claer")
+}
+
+test "a door's clear can't be less than a cell, even by default" {
+  expect complaint(camp_json, with_door(`"clear": 0.999`))
+    == "the door of \"blue\" needs `clear` to be at least a cell, which is 1 m"
+
+  coarse = terrain.parse("ncols 20\nnrows 15\ncellsize 2.001\n" + "0 ".repeat(20 * 15))
+  expect parse(with_door("").replace(`"width": 2`, `"width": 3`), coarse) fails BadInput {
+    message: "the door of \"blue\" needs `clear` to be at least a cell, which is 2.001 m",
+  }
+}
+
+test "a door can only be within reach of a route if the site has one" {
+  track = `{"name": "track", "points": [[0, 27], [12, 27], [18, 21]], "width": 3}`
+  expect site_of(with_door("").replace(track, "")) succeeds
+  expect site_of(with_door(`"within": 1000`).replace(track, "")) fails BadInput {
+    message: "the door of \"blue\" has `within`, but there's no route",
+  }
+}
+
+test "no place or route may have a doorstep's name" {
+  name = each(`"name": "door"`, `"name": "track"`)
+  expect site_of(with_door("").replace(name, `"name": "red door"`)) succeeds
+  expect site_of(with_door("").replace(name, `"name": "blue door"`)) fails BadInput {
+    message: `a place or a route is named "blue door", as the door of "blue" is`,
+  }
+}
