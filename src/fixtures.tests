@@ -20,6 +20,11 @@ pub const camp_json = """
   }
   """
 
+// The camp, where the blue container has a door with these fields.
+pub fn with_door(fields: Str) -> Text {
+  camp_json.replace(`"blue"`, "\"blue\", \"door\": \{{fields}}")
+}
+
 pub fn site_of(json: Str) -> Site { site_file.parse(json, terrain.parse(flat_heights())) }
 
 pub fn camp() -> Site { site_of(camp_json) }

@@ -11,8 +11,18 @@ pub table Axis | word: Str {
   north_south  | "north-south"
 }
 
-// The position of a container's south-west corner, in millimetres.
-pub data Spot { x: Coordinate, y: Coordinate, along: Axis }
+// The end of a container that its door is at.
+pub table End | along: Axis {
+  east        | :east_west
+  west        | :east_west
+  north       | :north_south
+  south       | :north_south
+}
+
+pub fn Axis.ends(self) -> List<End> { End.all.filter(end => end.along == self) }
+
+// The position of a container's south-west corner, in millimetres, and the way that it faces.
+pub data Spot { x: Coordinate, y: Coordinate, along: Axis, door: End? = none }
 pub type Coordinate = Int where -2_000_000_000 <= it <= 2_000_000_000
 
 // `spots` is in the order of the site's containers.
@@ -21,7 +31,7 @@ pub type Layout { pub readonly site: read Site, pub readonly spots: List<Spot> }
   claim walls_nothing_in(@site, @spots)
   claim seals_nothing(@site, @spots)
 
-// Each container has one spot, on free ground, and no two overlap.
+// Each container has one spot, on free ground, and no two overlap. A door is at one of its ends.
 pub spec fn is_legal(site: Site, spots: [Spot]) -> Bool {
   spots.size == site.containers.size and every i in 0..spots.size { stands_well(site, spots, i) }
 }
@@ -29,7 +39,18 @@ pub spec fn is_legal(site: Site, spots: [Spot]) -> Bool {
 spec fn stands_well(site: Site, spots: [Spot], i: Int) -> Bool {
   area = footprint(site.containers[i], spots[i])
   is_free(site, area)
+    and suits_door(site.containers[i], spots[i])
     and every j in 0..i { not area.overlaps(footprint(site.containers[j], spots[j])) }
+}
+
+spec fn suits_door(container: Container, spot: Spot) -> Bool {
+  if container.door is none {
+    spot.door is none
+  } else if spot.along is :east_west {
+    spot.door is some(:east | :west)
+  } else {
+    spot.door is some(:north | :south)
+  }
 }
 
 // The area is on the map, and clear of every building, marked place, route and dump.
@@ -101,7 +122,7 @@ pub fn Layout.new(site: Site, take spots: List<Spot>) -> Layout {
     invariant every done in 0..i { stands_well(site, spots, done) }
 
     area = footprint(container, spots[i])
-    if obstruction(site, area) is some(reason) {
+    if (misplaced_door(container, spots[i]) else obstruction(site, area)) is some(reason) {
       fail BadInput { message: "\"{container.name}\" {reason}" }
     }
 
@@ -162,6 +183,19 @@ fn walled_in_place(site: Site, walls: Walls, spots: [Spot]) -> Text? {
     way_out.width(place.area, fixed) is some(width)
       and not way_out.exists(place.area, everything, width)
   })?.name
+}
+
+// Says what's wrong with the end that the spot gives for a door, if anything is.
+fn misplaced_door(container: Container, spot: Spot) -> Text? {
+  claim (result is none) == suits_door(container, spot)
+
+  if container.door is none {
+    return if spot.door is none { none } else { "has no door, so that column must be blank" }
+  }
+
+  if spot.door is some(end) and end.along == spot.along { return none }
+  choices = spot.along.ends().map(end => end.name).join(" or ")
+  "lies {spot.along.word}, so its door must be {choices}"
 }
 
 // Says why no container may stand on the area, if there's a reason.

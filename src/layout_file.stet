@@ -2,29 +2,34 @@
 import csv
 import ./geometry { Metres }
 import ./input { BadInput }
-import ./layout { Axis, Layout, Spot }
+import ./layout { Axis, End, Layout, Spot }
 import ./site { Site }
 
-data Row { container: Text, x: Metres, y: Metres, along: Text }
+data Row { container: Text, x: Metres, y: Metres, along: Text, door: Text = "" }
 
 Row is csv.Csv
+
+const columns: List<Text> = ["container", "x", "y", "along", "door"]
 
 data Entry { name: Text, spot: Spot }
 
 pub fn parse(text: Str, site: Site) -> Layout {
-  rows = csv.decode<Row>(text, ',', csv.RecordOptions { trim_cells: true }) catch e {
-    fail BadInput { message: "{e}" }
-  }
+  options = csv.RecordOptions { trim_cells: true, allow_missing: ["door"] }
+  rows = csv.decode<Row>(text, ',', options) catch e { fail BadInput { message: "{e}" } }
 
   Layout(site, spots_for(site, rows.map(row => entry_of(row))))
 }
 
 pub fn format(chosen: Layout) -> Text {
   var writer = csv.Writer.for_programs(',', line_ending: :lf)
-  writer.write_header<Row>()
+  has_doors = chosen.site.containers.any(container => container.door is not none)
+  width = if has_doors { columns.size } else { columns.size - 1 }
+  writer.write_row(columns[..width])
   for i, spot in chosen.spots {
     (x, y) = (geometry.format_metres(spot.x), geometry.format_metres(spot.y))
-    writer.write_row([chosen.site.containers[i].name, x, y, spot.along.word])
+    door = spot.door?.name else ""
+    cells: List<Text> = [chosen.site.containers[i].name, x, y, spot.along.word, door]
+    writer.write_row(cells[..width])
   }
 
   writer.take_text()
@@ -33,7 +38,14 @@ pub fn format(chosen: Layout) -> Text {
 fn entry_of(row: Row) -> Entry {
   along = Axis.all.first_where(axis => axis.word == row.along)
     else fail BadInput { message: "\"{row.container}\" must lie along east-west or north-south" }
-  Entry { name: row.container, spot: Spot { x: row.x.units, y: row.y.units, along } }
+  door = End.from_name(row.door)
+  if door is none and row.door != "" {
+    fail BadInput {
+      message: "the door of \"{row.container}\" must be east, west, north or south, or blank if it has none",
+    }
+  }
+
+  Entry { name: row.container, spot: Spot { x: row.x.units, y: row.y.units, along, door } }
 }
 
 // Puts the entries in the order of the site's containers.

@@ -1,4 +1,4 @@
-import ./fixtures { camp, camp_json, site_of }
+import ./fixtures { camp, camp_json, site_of, with_door }
 
 const header = "container,x,y,along\n"
 
@@ -50,4 +50,49 @@ test "a container may stand beside a route, but not on it" {
   expect with_blue_at("2,23.501,east-west") == `"blue" blocks the route "track"`
   expect with_blue_at("11,21.5,east-west") == `"blue" blocks the route "track"`
   expect with_blue_at("9,20,east-west") == "none"
+}
+
+const door_header = "container,x,y,along,door\n"
+
+// The blue container has a door, and the red one has none.
+fn door_complaint(text: Str) -> Text {
+  _ = parse(text, site_of(with_door(""))) catch e { return e.message }
+  "none"
+}
+
+test "a door is at one end of its container's length" {
+  (along, ends) = each(("east-west", ["east", "west"]), ("north-south", ["north", "south"]))
+  door = each("east", "west", "north", "south", "")
+  found = door_complaint("{door_header}red,0,0,east-west,\nblue,10,10,{along}, {door}")
+  if ends.has(door) {
+    expect found == "none"
+  } else {
+    expect found == "\"blue\" lies {along}, so its door must be {ends[0]} or {ends[1]}"
+  }
+}
+
+test "anything else in the door column is refused" {
+  expect door_complaint(door_header + "red,0,0,east-west,east\nblue,10,10,east-west,east")
+    == `"red" has no door, so that column must be blank`
+
+  word = each("East", "none", "east-west")
+  expect door_complaint("{door_header}red,0,0,east-west,{word}\nblue,10,10,east-west,east")
+    == `the door of "red" must be east, west, north or south, or blank if it has none`
+}
+
+test "the door column may only be left out if no container has a door" {
+  expect door_complaint(header + "red,0,0,east-west\nblue,10,10,east-west")
+    == `"blue" lies east-west, so its door must be east or west`
+
+  station = camp()
+  expect format(parse(door_header + "red,0,0,east-west,\nblue,10,10,east-west,", station))
+    == header + "red,0,0,east-west\nblue,10,10,east-west\n"
+}
+
+test "a layout with a door is written with that column last" {
+  end = each(End.all)
+  station = site_of(with_door(""))
+  text = "{door_header}red,0,0,east-west,\nblue,10,10,{end.along.word},{end.name}\n"
+  expect parse(text, station).spots[1].door == end
+  expect format(parse(text, station)) == text
 }

@@ -1,4 +1,4 @@
-import ./fixtures { camp, camp_json, site_of }
+import ./fixtures { camp, camp_json, site_of, with_door }
 import ./terrain
 
 // Returns the message for the camp's file after one change.
@@ -227,11 +227,6 @@ test "dumps may touch, but not overlap by a millimetre" {
   expect site_of(
     rows_json().replace("[[20, 10], [22, 13]]", "[[6.999, 10], [10, 13]]")
   ) fails BadInput { message: `the dumps "dumps 1" and "dumps 4" overlap` }
-}
-
-// Gives the blue container a door with these fields.
-fn with_door(fields: Str) -> Text {
-  camp_json.replace(`"blue"`, "\"blue\", \"door\": \{{fields}}")
 }
 
 test "a door is read with its own figures, or else its defaults" {
