@@ -30,6 +30,7 @@ pub type Layout { pub readonly site: read Site, pub readonly spots: List<Spot> }
   claim is_legal(@site, @spots)
   claim walls_nothing_in(@site, @spots)
   claim seals_nothing(@site, @spots)
+  claim keeps_doors_open(@site, @spots)
 
 // Each container has one spot, on free ground, and no two overlap. A door is at one of its ends.
 pub spec fn is_legal(site: Site, spots: [Spot]) -> Bool {
@@ -95,6 +96,31 @@ spec fn seals_nothing(site: Site, spots: [Spot]) -> Bool {
   }
 }
 
+// Every doorstep is on good ground, and has a way out a metre wide that crosses no dump.
+spec fn keeps_doors_open(site: Site, spots: [Spot]) -> Bool {
+  every i in 0..spots.size {
+    has_good_doorstep(site, spots, i) and can_be_left(site, spots, i)
+  }
+}
+
+spec fn has_good_doorstep(site: Site, spots: [Spot], i: Int) -> Bool {
+  if doorstep(site.containers[i], spots[i]) is some(step) { is_clear(site, spots, step) }
+}
+
+// The area is on the map, and clear of every building, dump and container.
+spec fn is_clear(site: Site, spots: [Spot], area: Rect) -> Bool {
+  site.terrain.grid.bounds().contains(area)
+    and (every building in site.buildings { not area.overlaps(building.area) })
+    and (every dump in site.dumps { not area.overlaps(dump.area) })
+    and (every j, spot in spots { not area.overlaps(footprint(site.containers[j], spot)) })
+}
+
+spec fn can_be_left(site: Site, spots: [Spot], i: Int) -> Bool {
+  if doorstep(site.containers[i], spots[i]) is some(step) {
+    way_out.exists(step, obstacles(site, :buildings_and_dumps, spots), 1000)
+  }
+}
+
 pub fn footprint(container: Container, spot: Spot) -> Rect {
   // The rules for layouts are stated of footprints, so a footprint mustn't be short of the real
   // thing.
@@ -113,9 +139,40 @@ pub fn footprint(container: Container, spot: Spot) -> Rect {
   Rect { west: spot.x, south: spot.y, east: spot.x + across, north: spot.y + up }
 }
 
+// Returns the ground in front of the container's door, if it has one.
+pub fn doorstep(container: Container, spot: Spot) -> Rect? {
+  claim (result is none) == (container.door is none or spot.door is none)
+
+  // It's against an end, as wide as the container and `clear` long.
+  claim if result is some(step) and container.door is some(door) and suits_door(container, spot) {
+    (east, north) = (step.west - spot.x, step.south - spot.y)
+    size = (step.east - step.west, step.north - step.south)
+    match spot.door {
+      some(:east) =>
+        (east, north) == (container.length, 0) and size == (door.clear, container.width)
+      some(:west) => (east, north) == (-door.clear, 0) and size == (door.clear, container.width)
+      some(:north) =>
+        (east, north) == (0, container.length) and size == (container.width, door.clear)
+      else => (east, north) == (0, -door.clear) and size == (container.width, door.clear)
+    }
+  }
+
+  (door, end) = (try container.door, try spot.door)
+  body = footprint(container, spot)
+  match end {
+    :east => Rect { ..body, west: body.east, east: body.east + door.clear }
+    :west => Rect { ..body, west: body.west - door.clear, east: body.west }
+    :north => Rect { ..body, south: body.north, north: body.north + door.clear }
+    :south => Rect { ..body, south: body.south - door.clear, north: body.south }
+  }
+}
+
 pub fn Layout.new(site: Site, take spots: List<Spot>) -> Layout {
   require spots.size == site.containers.size
-  claim succeeds == (is_legal(site, old spots) and walls_nothing_in(site, old spots))
+  claim succeeds
+    == (is_legal(site, old spots)
+      and walls_nothing_in(site, old spots)
+      and keeps_doors_open(site, old spots))
   claim if succeeds { identical(result.site, site) and result.spots == old spots }
 
   for i, container in site.containers {
@@ -134,6 +191,7 @@ pub fn Layout.new(site: Site, take spots: List<Spot>) -> Layout {
     }
   }
 
+  check_doors(site, spots)
   shut_in =
     walled_in_place(site, :buildings, spots) else walled_in_place(site, :buildings_and_dumps, spots)
   if shut_in is some(name) {
@@ -183,6 +241,52 @@ fn walled_in_place(site: Site, walls: Walls, spots: [Spot]) -> Text? {
     way_out.width(place.area, fixed) is some(width)
       and not way_out.exists(place.area, everything, width)
   })?.name
+}
+
+// The ways out come last, since they take the longest to check.
+fn check_doors(site: Site, spots: [Spot]) {
+  require spots.size == site.containers.size
+  claim succeeds == keeps_doors_open(site, spots)
+
+  for i, container in site.containers {
+    step = doorstep(container, spots[i]) else continue
+    if doorstep_obstruction(site, spots, step) is some(reason) {
+      fail bad_doorstep(container, reason)
+    }
+  }
+
+  everything = obstacles(site, :buildings_and_dumps, spots)
+  for i, container in site.containers {
+    step = doorstep(container, spots[i]) else continue
+    if not way_out.exists(step, everything, way_out.full_width) {
+      fail bad_doorstep(container, "has no way out that's a metre wide and crosses no dump")
+    }
+  }
+}
+
+fn bad_doorstep(container: Container, reason: Str) -> BadInput {
+  BadInput { message: "the doorstep of \"{container.name}\" {reason}" }
+}
+
+// Says why no doorstep may be on the area, if there's a reason.
+fn doorstep_obstruction(site: Site, spots: [Spot], area: Rect) -> Text? {
+  require spots.size == site.containers.size
+  claim (result is none) == is_clear(site, spots, area)
+
+  if not site.terrain.grid.bounds().contains(area) { return "is off the map" }
+  for building in site.buildings {
+    if area.overlaps(building.area) { return "overlaps the building \"{building.name}\"" }
+  }
+
+  for dump in site.dumps {
+    if area.overlaps(dump.area) { return "overlaps the dump \"{dump.name}\"" }
+  }
+
+  for j, other in site.containers {
+    if area.overlaps(footprint(other, spots[j])) { return "is blocked by \"{other.name}\"" }
+  }
+
+  none
 }
 
 // Says what's wrong with the end that the spot gives for a door, if anything is.

@@ -1,4 +1,4 @@
-import ./fixtures { camp_json, site_of }
+import ./fixtures { camp_json, site_of, with_door }
 
 const door = `{"name": "door", "corners": [[23, 14], [26, 17]]}`
 
@@ -137,5 +137,68 @@ test "a way over a dump is still kept a metre wide, if there's no other or it's 
   expect Layout(station, blue_at(22_500, 21_000)) succeeds
   expect Layout(station, blue_at(22_500, 20_999)) fails BadInput {
     message: `the containers leave no way out from "door"`,
+  }
+}
+
+fn facing(end: End, x: Int, y: Int) -> Spot { Spot { x, y, along: end.along, door: end } }
+
+// The blue container, which has a door, stands here, and the red one is at 0, 0.
+fn complaint(site_json: Str, blue: Spot) -> Text {
+  station = site_of(site_json)
+  _ = Layout(station, [Spot { x: 0, y: 0, along: :east_west }, blue]) catch e { return e.message }
+  "none"
+}
+
+test "a doorstep is against the door's end, as wide as the container and `clear` long" {
+  blue = site_of(with_door(`"clear": 1.5`)).containers[1]
+  expect End.all.map(end => doorstep(blue, facing(end, 10_000, 20_000))) == [
+    Rect { west: 14_000, south: 20_000, east: 15_500, north: 22_000 },
+    Rect { west: 8500, south: 20_000, east: 10_000, north: 22_000 },
+    Rect { west: 10_000, south: 24_000, east: 12_000, north: 25_500 },
+    Rect { west: 10_000, south: 18_500, east: 12_000, north: 20_000 },
+  ]
+}
+
+test "a doorstep may touch anything, but not overlap it by a millimetre" {
+  (touching, over, reason) = each(
+    (facing(:east, 34_000, 0), facing(:east, 34_001, 0), "is off the map"),
+    (facing(:west, 2000, 10_000), facing(:west, 1999, 10_000), "is off the map"),
+    (facing(:north, 30_000, 24_000), facing(:north, 30_000, 24_001), "is off the map"),
+    (facing(:south, 30_000, 2000), facing(:south, 30_000, 1999), "is off the map"),
+    (facing(:east, 14_000, 9000), facing(:east, 14_001, 9000), `overlaps the building "hut"`),
+    (facing(:north, 35_000, 18_000), facing(:north, 35_000, 18_001), `overlaps the dump "tip"`),
+    (facing(:west, 8058, 0), facing(:west, 8057, 0), `is blocked by "red"`),
+  )
+  expect complaint(with_door(""), touching) == "none"
+  expect complaint(with_door(""), over) == "the doorstep of \"blue\" {reason}"
+}
+
+test "a doorstep may overlap a place, a route or another doorstep" {
+  expect complaint(with_door(""), each(facing(:west, 26_000, 15_000), facing(:north, 3000, 21_500)))
+    == "none"
+
+  station = site_of(with_door("").replace(`"red"`, `"red", "door": {}`))
+  expect Layout(station, [facing(:east, 0, 0), facing(:west, 8058, 0)]) succeeds
+}
+
+// The doorstep is in a recess, between the hut and two wings. The blue container stands in its
+// mouth, against the west wing, and leaves a gap between itself and whatever is to its east.
+test "a doorstep needs a full metre to get out by, whatever narrows the way" {
+  wing = `{"name": "wing", "height": 3, "corners": `
+  recess =
+    with_door("").replace(`"buildings": [`, `"buildings": [` + wing + "[[18, 2], [20, 8]]}, ")
+  narrowed = each(
+    recess.replace(`"buildings": [`, `"buildings": [` + wing + "[[EDGE, 2], [26, 8]]}, "),
+    recess.replace("[[34, 24], [40, 30]]", "[[EDGE, 2], [26, 8]]"),
+  )
+  blue = facing(:north, 20_000, 2000)
+  refusal = `the doorstep of "blue" has no way out that's a metre wide and crosses no dump`
+  expect complaint(narrowed.replace("EDGE", "23"), blue) == "none"
+  expect complaint(narrowed.replace("EDGE", each("22.999", "22")), blue) == refusal
+
+  station = site_of(recess)
+  expect Layout(station, [Spot { x: 23_000, y: 1942, along: :north_south }, blue]) succeeds
+  expect Layout(station, [Spot { x: 22_999, y: 1942, along: :north_south }, blue]) fails BadInput {
+    message: refusal,
   }
 }

@@ -487,6 +487,47 @@ test "suggest only advises leaving the containers if it tried another layout" (
   })
 }
 
+const door_header = "container,x,y,along,door\n"
+const snowy_morning = "2026-05-01 00:00,10,90,3,60"
+
+test "a container may not stand on another's doorstep" with scenarios {
+  station = """
+    \{
+      "places": [\{"name": "Door", "corners": [[0, 8], [2, 10]]}],
+      "dumps": [\{"name": "Dump", "corners": [[0, 12], [6, 16]]}],
+      "containers": [\{"name": "Waste"}, \{"name": "Food", "door": \{}}]
+    }
+    """
+  with_station((20, 16), station, snowy_morning, "", () => {
+    write_file("l.csv", door_header + "Waste,9.057,2,north-south,\nFood,1,3,east-west,east\n")
+    expect run_command(each("compare s l.csv", "run s l.csv", "suggest s l.csv")) == CommandResult {
+      exit_code: 1,
+      stderr: "snowdrift: l.csv: the doorstep of \"Food\" is blocked by \"Waste\"\n",
+    }
+  })
+}
+
+test "a container may not leave its own door only the way out over a dump" with scenarios {
+  station = """
+    \{
+      "buildings": [
+        \{"name": "Hut", "corners": [[4, 2], [16, 5]], "height": 3},
+        \{"name": "Shed", "corners": [[4, 8], [16, 11]], "height": 3}
+      ],
+      "places": [\{"name": "Door", "corners": [[0, 13], [2, 15]]}],
+      "dumps": [\{"name": "Dump", "corners": [[13, 5], [16, 8]]}],
+      "containers": [\{"name": "Food", "door": \{}}]
+    }
+    """
+  with_station((20, 16), station, snowy_morning, "", () => {
+    write_file("l.csv", door_header + "Food,4,5,east-west,east\n")
+    expect run_command("compare s l.csv") == CommandResult {
+      exit_code: 1,
+      stderr: "snowdrift: l.csv: the doorstep of \"Food\" has no way out that's a metre wide and crosses no dump\n",
+    }
+  })
+}
+
 type Input = heights | site | layout | weather
 type Typo = u8 where it < 128
 

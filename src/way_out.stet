@@ -3,8 +3,10 @@
 // build one.
 import ./geometry { Rect }
 
+pub const full_width = 1000
+
 // A way out should be a metre wide, but buildings may leave less.
-const widths = [1000, 900, 800, 700, 600, 500, 400, 300, 200, 100, 1]
+const widths = [full_width, 900, 800, 700, 600, 500, 400, 300, 200, 100, 1]
 
 // Returns how wide the way out is, up to a metre, or none if the place is shut in.
 pub fn width(place: Rect, obstacles: [Rect]) -> Int? {
