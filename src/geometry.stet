@@ -34,6 +34,54 @@ pub fn Rect.clipped_to(self, frame: Rect) -> Rect {
   }
 }
 
+// Whether the shortest straight line between the two is no longer than this.
+pub fn Rect.is_within(self, distance: Int, other: Rect) -> Bool {
+  claim result == lie_within(distance, self, other)
+
+  east = max(max(other.west - @east, @west - other.east), 0)
+  north = max(max(other.south - @north, @south - other.north), 0)
+  east * east + north * north <= distance * distance
+}
+
+pub spec fn lie_within(distance: Int, a: Rect, b: Rect) -> Bool {
+  east = gap(a.west, a.east, b.west, b.east)
+  north = gap(a.south, a.north, b.south, b.north)
+  east * east + north * north <= distance * distance
+}
+
+// The space between two stretches of one axis.
+spec fn gap(start: Int, end: Int, other_start: Int, other_end: Int) -> Int {
+  max(max(start, other_start) - min(end, other_end), 0)
+}
+
+// Returns rectangles that cover just the ground that's in one of the areas and in none of the
+// holes.
+pub fn subtract(areas: [Rect], holes: [Rect]) -> List<Rect> {
+  claim every x: Int, y: Int {
+    any_covers(result, x, y) == (any_covers(areas, x, y) and not any_covers(holes, x, y))
+  }
+
+  var rest = copy areas
+  for hole in holes { rest = rest.flat_map(area => area.without(hole)) }
+
+  rest
+}
+
+fn Rect.without(self, hole: Rect) -> List<Rect> {
+  claim every x: Int, y: Int {
+    any_covers(result, x, y) == (covers(self, x, y) and not covers(hole, x, y))
+  }
+
+  if not @overlaps(hole) { return [self] }
+  cut = hole.clipped_to(self)
+  [
+    Rect { ..self, east: cut.west },
+    Rect { ..self, west: cut.east },
+    Rect { ..cut, south: @south, north: cut.south },
+    Rect { ..cut, south: cut.north, north: @north },
+  ].filter(part => part.west < part.east and part.south < part.north)
+}
+
 // Returns rectangles that cover all ground within half the width of a straight line. A slanting
 // line gets a staircase of thin slices, which errs on the wide side by at most one slice.
 pub fn strip(from: (Int, Int), to: (Int, Int), width: Int) -> List<Rect> {
@@ -87,6 +135,10 @@ fn farthest_east(east: Int, north: Int, radius: Int, low: Int, high: Int) -> Int
 // Whether the square millimetre to the north-east of this point is in the rectangle.
 pub spec fn covers(rect: Rect, x: Int, y: Int) -> Bool {
   rect.west <= x < rect.east and rect.south <= y < rect.north
+}
+
+pub spec fn any_covers(rects: [Rect], x: Int, y: Int) -> Bool {
+  any rect in rects { covers(rect, x, y) }
 }
 
 // The rules for layouts rest on `overlaps` and `contains`, so this ties them to what they mean.

@@ -51,3 +51,57 @@ test "a strip covers its edges on the longest line, however slight its slant" {
     }
   }
 }
+
+type Corner = Int where 0 <= it <= 8
+type Side = Int where 1 <= it <= 5
+type Block { west: Corner, south: Corner, width: Side, length: Side }
+type Blocks = List<Block> where it.size <= 4
+
+fn Block.area(self) -> Rect {
+  Rect { west: @west, south: @south, east: @west + @width, north: @south + @length }
+}
+
+// Returns the whole points that are in the rectangle or on its sides.
+fn points_of(area: Rect) -> List<(Int, Int)> {
+  var points = List<(Int, Int)>()
+  for x in area.west..=area.east {
+    for y in area.south..=area.north { points.push((x, y)) }
+  }
+
+  points
+}
+
+test "rectangles are as far apart as their nearest points" (a: Block, b: Block) {
+  squares = points_of(a.area()).flat_map(from => {
+    points_of(b.area()).map(to => (to.0 - from.0).pow(2) + (to.1 - from.1).pow(2))
+  })
+
+  for distance in 0..=10 {
+    expect a.area().is_within(distance, b.area())
+      == squares.any(each => each <= distance * distance)
+  }
+}
+
+test "the far corners of the largest map can be measured" {
+  far = Rect {
+    west: farthest_mm - 1,
+    south: farthest_mm - 1,
+    east: farthest_mm,
+    north: farthest_mm,
+  }
+
+  expect not far.is_within(1_000_000, Rect { west: 0, south: 0, east: 1, north: 1 })
+}
+
+test "subtracting leaves just the ground that no hole covers" (blocks: Blocks, cuts: Blocks) {
+  (areas, holes) = (blocks.map(block => block.area()), cuts.map(block => block.area()))
+  rest = subtract(areas, holes)
+
+  // A sliver with no ground would still count as near.
+  expect rest.all(part => part.west < part.east and part.south < part.north)
+  for (x, y) in points_of(Rect { west: -1, south: -1, east: 13, north: 13 }) {
+    speck = Rect { west: x, south: y, east: x + 1, north: y + 1 }
+    expect rest.any(part => part.contains(speck))
+      == (areas.any(area => area.contains(speck)) and not holes.any(hole => hole.contains(speck)))
+  }
+}

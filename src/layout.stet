@@ -1,6 +1,6 @@
 // Where the containers stand. A Layout can only be made here, so every one obeys the rules, whether
 // it was read from a file or suggested.
-import ./geometry { Rect }
+import ./geometry { Rect, lie_within }
 import ./input { BadInput }
 import ./site { Container, Site }
 import ./way_out
@@ -96,7 +96,8 @@ spec fn seals_nothing(site: Site, spots: [Spot]) -> Bool {
   }
 }
 
-// Every doorstep is on good ground, and has a way out a metre wide that crosses no dump.
+// Every doorstep is clear, is as near a route as was asked, and has a way out a metre wide that
+// crosses no dump.
 spec fn keeps_doors_open(site: Site, spots: [Spot]) -> Bool {
   every i in 0..spots.size {
     has_good_doorstep(site, spots, i) and can_be_left(site, spots, i)
@@ -104,7 +105,18 @@ spec fn keeps_doors_open(site: Site, spots: [Spot]) -> Bool {
 }
 
 spec fn has_good_doorstep(site: Site, spots: [Spot], i: Int) -> Bool {
-  if doorstep(site.containers[i], spots[i]) is some(step) { is_clear(site, spots, step) }
+  if doorstep(site.containers[i], spots[i]) is some(step) {
+    is_clear(site, spots, step)
+      and if site.containers[i].door?.within is some(distance) {
+        has_route_within(site, distance, step)
+      }
+  }
+}
+
+spec fn has_route_within(site: Site, distance: Int, area: Rect) -> Bool {
+  any route in site.routes {
+    any piece in route.ground { lie_within(distance, area, piece) }
+  }
 }
 
 // The area is on the map, and clear of every building, dump and container.
@@ -252,6 +264,11 @@ fn check_doors(site: Site, spots: [Spot]) {
     step = doorstep(container, spots[i]) else continue
     if doorstep_obstruction(site, spots, step) is some(reason) {
       fail bad_doorstep(container, reason)
+    }
+
+    distance = container.door?.within else continue
+    if not site.routes.any(route => route.ground.any(piece => step.is_within(distance, piece))) {
+      fail bad_doorstep(container, "is over {geometry.format_metres(distance)} m from any route")
     }
   }
 

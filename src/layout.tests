@@ -202,3 +202,39 @@ test "a doorstep needs a full metre to get out by, whatever narrows the way" {
     message: refusal,
   }
 }
+
+// The camp has a second route, which is 2 m wide and isn't dug.
+fn with_road(points: Str, within: Str) -> Text {
+  road = "\{\"name\": \"road\", \"points\": {points}, \"width\": 2}"
+  with_door("\"within\": {within}").replace(`"width": 3}`, "\"width\": 3}, {road}")
+}
+
+test "a doorstep may be just `within` from any route, in a straight line through anything" {
+  // The road's ground is from 10, 10 to 19, 12. The hut is between it and the last of these.
+  (within, near, far) = each(
+    ("0", facing(:north, 12_000, 4000), facing(:north, 12_000, 3999)),
+    ("5", facing(:east, 1000, 4000), facing(:east, 999, 4000)),
+    ("5", facing(:west, 21_000, 3000), facing(:west, 21_001, 3000)),
+    ("10", facing(:west, 31_000, 10_000), facing(:west, 31_001, 10_000)),
+  )
+  station = with_road("[[11, 11], [18, 11]]", within)
+  expect complaint(station, near) == "none"
+  expect complaint(station, far) == "the doorstep of \"blue\" is over {within} m from any route"
+}
+
+test "the part of a route that's under a building isn't near anything" {
+  // The road runs into the hut's west wall, at 20, and the doorstep is against its east wall.
+  blue = facing(:west, 30_000, 10_000)
+  expect complaint(with_road("[[11, 11], [26, 11]]", "8"), blue) == "none"
+  expect complaint(with_road("[[11, 11], [26, 11]]", "7.999"), blue)
+    == `the doorstep of "blue" is over 7.999 m from any route`
+}
+
+test "a slanting route is measured from its edge, and not from the box round it" {
+  // The doorstep's corner, at 12, 20, is 4.95 m from the track's middle and 3.45 m from its edge.
+  // The track's steps may stick out by 7.5 cm.
+  blue = facing(:east, 6000, 18_000)
+  expect complaint(with_door(`"within": 3.45`), blue) == "none"
+  expect complaint(with_door(`"within": 3.37`), blue)
+    == `the doorstep of "blue" is over 3.37 m from any route`
+}

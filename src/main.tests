@@ -528,6 +528,25 @@ test "a container may not leave its own door only the way out over a dump" with 
   })
 }
 
+const road_json = """
+  \{
+    "places": [\{"name": "Door", "corners": [[0, 8], [2, 10]]}],
+    "routes": [\{"name": "Road", "points": [[1, 1], [9, 1]], "width": 2, "max_depth": 0.4}],
+    "dumps": [\{"name": "Dump", "corners": [[0, 12], [6, 16]]}],
+    "containers": [\{"name": "Food", "length": 4, "width": 2, "door": \{"within": 5}}]
+  }
+  """
+
+test "a doorstep may not be a millimetre farther from a route than was asked" with scenarios {
+  with_station((20, 16), road_json, snowy_morning, "", () => {
+    write_file("l.csv", door_header + "Food,15.001,6,east-west,west\n")
+    expect run_command("compare s l.csv") == CommandResult {
+      exit_code: 1,
+      stderr: "snowdrift: l.csv: the doorstep of \"Food\" is over 5 m from any route\n",
+    }
+  })
+}
+
 type Input = heights | site | layout | weather
 type Typo = u8 where it < 128
 

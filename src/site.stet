@@ -43,11 +43,12 @@ pub fn doorstep_name(container_name: Str) -> Text { "{container_name} door" }
 // A door, a fuel valve or anything else that has to be kept open.
 pub data Place { name: Text, area: Rect, cells: List<Int>, max_depth: Amount }
 
-// A vehicle route. Its areas cover it between them, and its cells leave out any roof. With no
-// `max_depth` it's never dug, as tracked vehicles drive over the drifts.
+// A vehicle route. Its areas cover it between them, and its ground and its cells leave out any
+// roof. With no `max_depth` it's never dug, as tracked vehicles drive over the drifts.
 pub data Route {
   name: Text,
   areas: List<Rect>,
+  ground: List<Rect>,
   cells: List<Int>,
   max_depth: Amount?,
   end: Rect,  // The ground round its last point, where a map names it.

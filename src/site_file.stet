@@ -73,7 +73,7 @@ fn site_from(file: SiteFile, take terrain: Terrain) -> Site {
   prove every cell: Int { roofs.has(cell) == is_roof(grid, buildings, cell) }
   containers = file.containers.map(entry => container(grid, entry))
   places = file.places.map(entry => place(grid, buildings, entry))
-  routes = file.routes.map(entry => route(grid, roofs, entry))
+  routes = file.routes.map(entry => route(grid, buildings, roofs, entry))
   dumps = file.dumps.map(entry => dump(grid, roofs, places, routes, entry))
   if dumps.is_empty() {
     fail BadInput { message: "there must be a dump, for the snow that's dug" }
@@ -215,7 +215,7 @@ fn place(grid: Grid, buildings: [Building], entry: PlaceEntry) -> Place {
 
 fn amount_of(depth: Extent) -> Amount { depth.units * 1000 }
 
-fn route(grid: Grid, roofs: Set<Int>, entry: RouteEntry) -> Route {
+fn route(grid: Grid, buildings: [Building], roofs: Set<Int>, entry: RouteEntry) -> Route {
   claim if succeeds { are_open_cells(result.cells, grid, roofs, result.areas) }
 
   var areas = List<Rect>()
@@ -237,6 +237,7 @@ fn route(grid: Grid, roofs: Set<Int>, entry: RouteEntry) -> Route {
   Route {
     name: entry.name,
     areas,
+    ground: geometry.subtract(areas, buildings.map(each => each.area)),
     cells,
     max_depth: entry.max_depth.map(depth => amount_of(depth)),
     end: strip_on(grid, last, last, entry.width)[0],
