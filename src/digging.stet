@@ -1,23 +1,38 @@
 // What the crew digs out, and where they put it.
 import big { Integer }
-import ./site { Site }
+import ./layout { Layout }
+import ./site { Place, Site }
 import ./snow {
   Amount, Pile, Snow, excess_on, is_on_any, is_rearranged, more_snow_leaves_less_room, stands_apart,
 }
 import ./terrain { Grid }
 
-// A place or a route that's kept open, and every dump, with the nearest first.
+// A place, a route or a doorstep that's kept open, and every dump, with the nearest first.
 pub data Job { name: Text, cells: List<Int>, max_depth: Amount, piles: List<Frozen<Pile>> }
 
-pub fn jobs_at(site: Site) -> List<Job> {
-  claim are_jobs_at(site, result)
+// Every layout of a site has jobs of the same names, in the same order.
+pub fn jobs_for(layout: Layout) -> List<Job> {
+  claim are_jobs_for(layout, result)
+
+  jobs_at(layout.site, layout.doorsteps())
+}
+
+pub spec fn are_jobs_for(layout: Layout, jobs: [Job]) -> Bool {
+  are_jobs_at(layout.site, layout.doorsteps(), jobs)
+}
+
+fn jobs_at(site: Site, doorsteps: [Place]) -> List<Job> {
+  proved require every dump in site.dumps { dump.keeps_clear_of(doorsteps, []) }
+  claim are_jobs_at(site, doorsteps, result)
 
   var jobs = site.places.map(place => job(site, place.name, place.cells, place.max_depth))
   for route in site.routes {
     if route.max_depth is some(depth) { jobs.push(job(site, route.name, route.cells, depth)) }
   }
 
-  prove every each in jobs { is_asked_for(site, each) }
+  jobs.append(doorsteps.map(step => job(site, step.name, step.cells, step.max_depth)))
+
+  prove every each in jobs { is_asked_for(site, doorsteps, each) }
   prove every each in jobs {
     every cell in each.cells {
       every dump in site.dumps { not dump.pile.cells.has(cell) }
@@ -34,7 +49,7 @@ pub fn jobs_at(site: Site) -> List<Job> {
   jobs
 }
 
-pub spec fn are_jobs_at(site: Site, jobs: [Job]) -> Bool {
+spec fn are_jobs_at(site: Site, doorsteps: [Place], jobs: [Job]) -> Bool {
   // Each place has its job, in the site's order, and so has each route that has a limit.
   has_places = jobs.size >= site.places.size and every i, place in site.places {
     jobs[i].name == place.name and jobs[i].digs(place.cells, place.max_depth)
@@ -46,22 +61,29 @@ pub spec fn are_jobs_at(site: Site, jobs: [Job]) -> Bool {
     }
   }
 
+  // The doorsteps come last, in their own order.
+  first_step = jobs.size - doorsteps.size
+  has_doorsteps = first_step >= site.places.size and every i, step in doorsteps {
+    jobs[first_step + i].name == step.name and jobs[first_step + i].digs(step.cells, step.max_depth)
+  }
+
   // Nothing else is dug, and each job's snow may go to every dump, and nowhere else.
-  has_no_others = every each in jobs { is_asked_for(site, each) }
-  has_places and has_routes and has_no_others and piles_keep_clear(jobs)
+  has_no_others = every each in jobs { is_asked_for(site, doorsteps, each) }
+  has_places and has_routes and has_doorsteps and has_no_others and piles_keep_clear(jobs)
 }
 
 spec fn Job.digs(self, cells: [Int], max_depth: Int) -> Bool {
   @cells == cells and @max_depth == max_depth
 }
 
-spec fn is_asked_for(site: Site, asked: Job) -> Bool {
+spec fn is_asked_for(site: Site, doorsteps: [Place], asked: Job) -> Bool {
   is_place = any place in site.places { asked.digs(place.cells, place.max_depth) }
   is_route = any route in site.routes {
     route.max_depth is some(depth) and asked.digs(route.cells, depth)
   }
 
-  (is_place or is_route) and is_permutation(asked.piles, site.piles())
+  is_doorstep = any step in doorsteps { asked.digs(step.cells, step.max_depth) }
+  (is_place or is_route or is_doorstep) and is_permutation(asked.piles, site.piles())
 }
 
 // Dumps are measured from middle to middle, and those that tie keep their order.

@@ -1,6 +1,7 @@
 import random
 import ./fixtures { camp, camp_json, site_of }
 import ./input { BadInput }
+import ./layout { Spot }
 
 fn camp_with_dug_track() -> Site {
   site_of(
@@ -11,8 +12,8 @@ fn camp_with_dug_track() -> Site {
 }
 
 test "a route is only dug if it has a depth" {
-  expect jobs_at(camp()).map(each => each.name) == ["door"]
-  expect jobs_at(camp_with_dug_track()).map(each => each.name) == ["door", "track"]
+  expect jobs_at(camp(), []).map(each => each.name) == ["door"]
+  expect jobs_at(camp_with_dug_track(), []).map(each => each.name) == ["door", "track"]
 }
 
 fn cells_of_piles(job: Job) -> List<List<Int>> { job.piles.map(pile => pile.cells) }
@@ -20,7 +21,7 @@ fn cells_of_piles(job: Job) -> List<List<Int>> { job.piles.map(pile => pile.cell
 test "each job uses its nearest dump first" {
   station = camp_with_dug_track()
   (west, east) = (station.dumps[0].pile.cells, station.dumps[1].pile.cells)
-  expect jobs_at(station).map(each => cells_of_piles(each)) == [[east, west], [west, east]]
+  expect jobs_at(station, []).map(each => cells_of_piles(each)) == [[east, west], [west, east]]
 }
 
 test "digging leaves each place open, and changes nothing else but the dumps" (depth: u32) {
@@ -30,7 +31,7 @@ test "digging leaves each place open, and changes nothing else but the dumps" (d
   snow.fall(depth)
   snow.harden(0.3)
 
-  expect dig(edit snow, jobs_at(station))
+  expect dig(edit snow, jobs_at(station, []))
     == [9 * max(Int(depth) - 100_000, 0), track.size * max(Int(depth) - 400_000, 0)]
   for cell in 0..40 * 30 {
     if station.dumps.any(dump => dump.pile.cells.has(cell)) { continue }
@@ -92,7 +93,7 @@ test "uneven snow is dug from overlapping places as a hand count says" (seed: u6
     amounts.push(dug)
   }
 
-  expect dig(edit snow, jobs_at(site_of(crowded_json))).map(amount => F64(amount)) == amounts
+  expect dig(edit snow, jobs_at(site_of(crowded_json), [])).map(amount => F64(amount)) == amounts
   for cell, depth in depths {
     jobs_piled_here = by_hand.count(((_, _, pile)) => pile.has(cell))
     expect (F64(snow.depth(cell)) - depth).abs() <= F64(jobs_piled_here)
@@ -113,7 +114,7 @@ test "the nearest dump is measured from middle to middle, both east and north" {
         """,
     )
   )
-  expect jobs_at(station)[0].piles[0].cells == block(30, 21, 32, 23)
+  expect jobs_at(station, [])[0].piles[0].cells == block(30, 21, 32, 23)
 }
 
 test "dumps that tie keep their order, even if a roof puts one's middle between the cells" {
@@ -124,7 +125,7 @@ test "dumps that tie keep their order, even if a roof puts one's middle between 
   ]
   if each(false, true) { dumps.reverse() }
   station = site_of(camp_json.replace(`"dumps": [`, "\"dumps\": [{dumps.join(", ")}, "))
-  expect cells_of_piles(jobs_at(station)[0]) == station.dumps.map(dump => dump.pile.cells)
+  expect cells_of_piles(jobs_at(station, [])[0]) == station.dumps.map(dump => dump.pile.cells)
 }
 
 // A dump in the west of the camp. It may overlap the shed, or another dump.
@@ -150,7 +151,7 @@ fn kept_apart(tips: [Tip]) -> List<Tip> {
   kept
 }
 
-fn site_with_tips(tips: [Tip]) -> Site {
+fn site_with_tips(tips: [Tip], containers: Str = "") -> Site {
   dumps = tips.map(tip => {
     corners = "[[{tip.west}, {tip.south}], [{tip.west + tip.width}, {tip.south + tip.length}]]"
     "\{\"name\": \"tip\", \"corners\": {corners}, \"max_depth\": {F64(tip.depth_cm) / 100.0}}"
@@ -159,6 +160,7 @@ fn site_with_tips(tips: [Tip]) -> Site {
   site_of("""
     \{
       "buildings": [\{"name": "shed", "corners": [[4, 4], [5, 5]], "height": 3}],
+      "containers": [{containers}],
       "places": [
         \{"name": "door", "corners": [[3, 11], [6, 14]], "max_depth": 0.1},
         \{"name": "valve", "corners": [[11, 4], [13, 6]], "max_depth": 0}
@@ -215,6 +217,49 @@ test "dumps fill from the nearest to the farthest, and only the rest is hauled a
   seed: u64,
 ) {
   station = site_with_tips(kept_apart(tips))
+  expect_digging_as_by_hand(Layout(station, []), [], seed)
+}
+
+type Row = Int where 0 <= it <= 14
+
+test "doorsteps are dug last and in order, onto the dumps nearest to where they are" (
+  tips: Tips,
+  row: Row,
+  faces_west: Bool,
+  seed: u64,
+) {
+  station = site_with_tips(kept_apart(tips), """
+    \{"name": "fixed", "length": 2, "width": 2, "door": \{"clear": 9, "max_depth": 0.15}},
+    \{"name": "shut", "length": 2, "width": 2},
+    \{"name": "moved", "length": 3, "width": 2, "door": \{"clear": 6, "max_depth": 0.05}}
+    """)
+
+  // Facing west, the last doorstep may lie across the valve, the track and the first doorstep.
+  parked = Layout(station, [
+    Spot { x: 13_000, y: 17_000, along: :north_south, door: :south },
+    Spot { x: 30_000, y: 0, along: :east_west },
+    Spot {
+      x: 16_000,
+      y: 1000 * row,
+      along: :east_west,
+      door: if faces_west { :west } else { :east },
+    },
+  ])
+  west = if faces_west { 10 } else { 19 }
+  doorsteps = [(block(13, 8, 15, 17), 150_000), (block(west, row, west + 6, row + 2), 50_000)]
+  expect jobs_for(parked).map(each => each.name)
+    == ["door", "valve", "track", "fixed door", "moved door"]
+  expect_digging_as_by_hand(parked, doorsteps, seed)
+}
+
+// Each doorstep is given as its cells and its limit.
+fn expect_digging_as_by_hand(parked: Layout, doorsteps: [(List<Int>, Int)], seed: u64) {
+  station = parked.site
+  fixed: List<(List<Int>, Int)> = [
+    (station.places[0].cells, 100_000),
+    (station.places[1].cells, 0),
+    (station.routes[0].cells, 200_000),
+  ]
   var rng = random.new(seed), snow = Snow(40 * 30), hauled = 0
   for _ in 0..3 {
     // Loose snow, hard snow and airborne snow are all about, and only the last takes no room.
@@ -224,17 +269,13 @@ test "dumps fill from the nearest to the farthest, and only the rest is hauled a
     for cell in 0..40 * 30 { snow.carry(none, cell, rng.below(200_000)) }
 
     var depths = List.filled_by(40 * 30, cell => Int(snow.depth(cell))), charges = List<Int>()
-    for (cells, limit) in [
-      (station.places[0].cells, 100_000),
-      (station.places[1].cells, 0),
-      (station.routes[0].cells, 200_000),
-    ] {
+    for (cells, limit) in fixed + doorsteps {
       (dug, left) = dig_by_hand(edit depths, station, cells, limit)
       charges.push(dug)
       hauled += left
     }
 
-    expect dig(edit snow, jobs_at(station)).map(amount => Int(amount)) == charges
+    expect dig(edit snow, jobs_for(parked)).map(amount => Int(amount)) == charges
     expect snow.carried_off == hauled
     expect List.filled_by(40 * 30, cell => Int(snow.depth(cell))) == depths
   }

@@ -2,7 +2,7 @@
 // it was read from a file or suggested.
 import ./geometry { Rect, lie_within }
 import ./input { BadInput }
-import ./site { Container, Site }
+import ./site { Container, Place, Site, doorstep_name }
 import ./way_out
 
 // The way that a container's length runs.
@@ -219,6 +219,41 @@ pub fn Layout.footprints(self) -> List<Rect> {
   claim every i, spot in @spots { result[i] == footprint(@site.containers[i], spot) }
 
   footprints_of(@site, @spots)
+}
+
+// Returns each doorstep as a place to keep open, in the order of the containers.
+pub fn Layout.doorsteps(self) -> List<Place> {
+  // Every door has its doorstep, where the rules were checked, and there are no others.
+  claim every i in 0..@spots.size {
+    @site.containers[i].door is none or any step in result { @is_doorstep(i, step) }
+  }
+
+  claim every step in result {
+    any i in 0..@spots.size { @is_doorstep(i, step) }
+  }
+
+  var steps = List<Place>()
+  for i, container in @site.containers {
+    door = container.door else continue
+    area = doorstep(container, @spots[i]) else panic("a layout gives each door an end")
+    cells = @site.terrain.grid.cells_in(area)
+    steps.push(Place {
+      name: doorstep_name(container.name),
+      area,
+      cells,
+      max_depth: door.max_depth,
+    })
+  }
+
+  steps
+}
+
+pub spec fn Layout.is_doorstep(self, i: Int, step: Place) -> Bool {
+  container = @site.containers[i]
+  container.door is some(door)
+    and doorstep(container, @spots[i]) == step.area
+    and step.max_depth == door.max_depth
+    and step.has_its_cells(@site.terrain.grid)
 }
 
 fn footprints_of(site: Site, spots: [Spot]) -> List<Rect> {

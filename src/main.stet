@@ -88,7 +88,7 @@ fn run(folder: Path, layout_path: Path, maps: Path?) {
     }
   })
 
-  print(report.season_tables(site.terrain.grid, digging.jobs_at(site), storms, aftermaths))
+  print(report.season_tables(site.terrain.grid, digging.jobs_for(chosen), storms, aftermaths))
 }
 
 fn compare(folder: Path, files: [cli.File]) {
@@ -98,7 +98,7 @@ fn compare(folder: Path, files: [cli.File]) {
 
   needs = parallel.map(layouts, each => season.digging_by_job(each, storms))
   scores = List.filled_by(files.size, i => Score { name: "{files[i]}", by_job: needs[i] })
-  print(report.comparison(site.terrain.grid, digging.jobs_at(site), scores))
+  print(report.comparison(site.terrain.grid, digging.jobs_for(layouts[0]), scores))
 }
 
 fn suggest(folder: Path, layout_path: Path, out: Path?, tries: Size, seed: u64) {
@@ -123,7 +123,7 @@ fn suggest(folder: Path, layout_path: Path, out: Path?, tries: Size, seed: u64) 
   answer = [
     "Tried {found.tried.with_noun("other layout", "other layouts")}.\n",
     report.moves(start, found.layout, found.tried),
-    report.comparison(grid, digging.jobs_at(site), scores),
+    report.comparison(grid, digging.jobs_for(start), scores),
   ].join("\n")
 
   if out is some(destination) {

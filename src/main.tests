@@ -547,6 +547,52 @@ test "a doorstep may not be a millimetre farther from a route than was asked" wi
   })
 }
 
+test "a doorstep is only charged for what a place or a route has left on it" with scenarios {
+  with_station((20, 16), road_json, snowy_morning, "", () => {
+    write_file("far.csv", door_header + "Food,15,6,east-west,west\n")
+    write_file("road.csv", door_header + "Food,4,2,north-south,south\n")
+    write_file("door.csv", door_header + "Food,0,3,north-south,north\n")
+    expect run_command("compare s far.csv road.csv door.csv") == CommandResult {
+      stdout: """
+        Digging over the season in m³, best layout first
+        place          door.csv  road.csv  far.csv
+        Door                2.0       2.0      2.0
+        Road                4.0       4.0      4.0
+        Food door           1.0       1.2      2.0
+        all                 7.0       7.2      8.0
+        over the best       0.0       0.2      1.0
+
+        """,
+    }
+  })
+}
+
+test "a door in its container's lee needs the most digging" with scenarios {
+  station = """
+    \{
+      "places": [\{"name": "Valve", "corners": [[26, 10], [28, 12]]}],
+      "dumps": [\{"name": "Dump", "corners": [[0, 12], [8, 16]]}],
+      "containers": [\{"name": "Food", "door": \{}}]
+    }
+    """
+  with_station((30, 16), station, "2026-05-01 00:00,48,90,18,8", "", () => {
+    write_file("lee.csv", door_header + "Food,14,4,east-west,west\n")
+    write_file("windward.csv", door_header + "Food,14,4,east-west,east\n")
+    write_file("across.csv", door_header + "Food,14,3,north-south,south\n")
+    expect run_command("compare s lee.csv windward.csv across.csv") == CommandResult {
+      stdout: """
+        Digging over the season in m³, best layout first
+        place          across.csv  windward.csv  lee.csv
+        Valve                 0.0           0.0      0.0
+        Food door             0.0           6.7      8.4
+        all                   0.0           6.7      8.4
+        over the best         0.0           6.7      8.4
+
+        """,
+    }
+  })
+}
+
 type Input = heights | site | layout | weather
 type Typo = u8 where it < 128
 

@@ -2,7 +2,7 @@
 import ./digging { Job }
 import ./drift
 import ./geometry { Rect }
-import ./layout { Layout }
+import ./layout { Layout, doorstep }
 import ./site { Site }
 import ./snow { Amount, Balance, Snow, is_rearranged }
 import ./terrain { Terrain }
@@ -13,7 +13,7 @@ import ./weather { Period, Storm, Wind }
 const wander = 10.0
 
 // What one storm left. The balance counts from the start of the season to the storm's last hour.
-// `diggings` ends with the one after the storm, and each is in the order of `digging.jobs_at`.
+// `diggings` ends with the one after the storm, and each is in the order of `digging.jobs_for`.
 // `hauled` counts from the start of the season too, but takes in that last digging.
 pub data Aftermath { balance: Balance, diggings: List<List<Amount>>, hauled: Amount }
 
@@ -31,12 +31,12 @@ pub fn run<E>(layout: Layout, storms: [Storm], look: fn(Int, Snow) fails E) -> L
   }
 
   ground = ground_of(layout)
-  jobs = digging.jobs_at(layout.site)
+  jobs = digging.jobs_for(layout)
   var snow = Snow(ground.size), aftermaths = List<Aftermath>(), last_end: Moment? = none
   for index, storm in storms {
     // Each storm's digging, the last one's too, leaves the station open. README.md calls this
     // proved, so keep it, though no other proof needs it.
-    invariant is_dug_out(layout.site, snow)
+    invariant is_dug_out(layout, snow)
 
     invariant snow.loose.size == ground.size and aftermaths.size == index
     invariant snow.fallen == snowfall_of(storms[..index]) * ground.size
@@ -59,7 +59,7 @@ pub fn run<E>(layout: Layout, storms: [Storm], look: fn(Int, Snow) fails E) -> L
         weather_through(edit snow, layout.site, ground, period, hour)
         now = period.start + 1h * (hour + 1)
         if now < storm.end() and now - waiting_since >= 1h * layout.site.dig_every_hours {
-          diggings.push(dig_out(edit snow, layout.site, jobs))
+          diggings.push(dig_out(edit snow, layout, jobs))
           waiting_since = now
         }
       }
@@ -70,7 +70,7 @@ pub fn run<E>(layout: Layout, storms: [Storm], look: fn(Int, Snow) fails E) -> L
     balance = snow.balance()
     snow.settle()
     look(index, snow)
-    diggings.push(dig_out(edit snow, layout.site, jobs))
+    diggings.push(dig_out(edit snow, layout, jobs))
     aftermaths.push(Aftermath { balance, diggings, hauled: snow.hauled })
   }
 
@@ -78,16 +78,16 @@ pub fn run<E>(layout: Layout, storms: [Storm], look: fn(Int, Snow) fails E) -> L
 }
 
 // Every digging is done here, during a storm or after it.
-fn dig_out(edit snow: Snow, site: Site, jobs: [Job]) -> List<Amount> {
-  proved require digging.are_jobs_at(site, jobs)
-  claim is_rearranged(old snow, snow) and is_dug_out(site, snow)
+fn dig_out(edit snow: Snow, layout: Layout, jobs: [Job]) -> List<Amount> {
+  proved require digging.are_jobs_for(layout, jobs)
+  claim is_rearranged(old snow, snow) and is_dug_out(layout, snow)
 
   // Dug snow only leaves the map when no dump has room.
   claim snow.carried_off == old snow.carried_off
-    or every dump in site.dumps { snow.room_on(dump.pile) == 0 }
+    or every dump in layout.site.dumps { snow.room_on(dump.pile) == 0 }
 
   // No dump gains more than it has room for.
-  claim every dump in site.dumps { snow.fits_on(dump.pile, old snow) }
+  claim every dump in layout.site.dumps { snow.fits_on(dump.pile, old snow) }
 
   digging.dig(edit snow, jobs)
 }
@@ -96,18 +96,26 @@ spec fn snowfall_of(storms: [Storm]) -> Int {
   storms.sum(storm => storm.periods.sum(period => period.snowfall))
 }
 
-// No marked place, and no route that has a limit, has more snow on it than it may.
-spec fn is_dug_out(site: Site, snow: Snow) -> Bool {
+// No marked place, no route that has a limit and no doorstep has more snow on it than it may.
+spec fn is_dug_out(layout: Layout, snow: Snow) -> Bool {
+  site = layout.site
   (every place in site.places { snow.is_open(place.cells, place.max_depth) })
-    and every route in site.routes {
+    and (every route in site.routes {
       if route.max_depth is some(depth) { snow.is_open(route.cells, depth) }
+    })
+    and every i, container in site.containers {
+      if container.door is some(door) {
+        doorstep(container, layout.spots[i]) is some(area) and every cell: Int {
+          if site.terrain.grid.has_centre_in(cell, area) { snow.lying_on(cell) <= door.max_depth }
+        }
+      }
     }
 }
 
 // Returns what each job needs over the whole season.
 pub fn digging_by_job(layout: Layout, storms: [Storm]) -> List<Amount> {
   diggings = run(layout, storms, (_, _) => {}).flat_map(each => each.diggings)
-  List.filled_by(digging.jobs_at(layout.site).size, job => diggings.sum(dug => dug[job]))
+  List.filled_by(digging.jobs_for(layout).size, job => diggings.sum(dug => dug[job]))
 }
 
 pub fn total_digging(layout: Layout, storms: [Storm]) -> Int {

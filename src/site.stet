@@ -19,6 +19,7 @@ pub type Site {
   claim every place in @places { place.has_its_cells(@terrain.grid) }
   claim every route in @routes { route.has_its_cells(@terrain.grid, @buildings) }
   claim every dump in @dumps { dump.keeps_clear_of(@places, @routes) }
+  claim every dump in @dumps { dump.keeps_to_its_area(@terrain.grid) }
   claim share_no_cell(@dumps)
 
 pub type Millimetres = Int where 1 <= it <= 1_000_000
@@ -71,6 +72,7 @@ pub fn Site.new(
   proved require every place in places { place.has_its_cells(terrain.grid) }
   proved require every route in routes { route.has_its_cells(terrain.grid, buildings) }
   proved require every dump in dumps { dump.keeps_clear_of(places, routes) }
+  proved require every dump in dumps { dump.keeps_to_its_area(terrain.grid) }
   proved require share_no_cell(dumps)
 
   Site {
