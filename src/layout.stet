@@ -248,6 +248,9 @@ pub fn Layout.doorsteps(self) -> List<Place> {
   steps
 }
 
+// Returns all that a map marks as a place.
+pub fn Layout.marked_places(self) -> List<Place> { @site.places + @doorsteps() }
+
 pub spec fn Layout.is_doorstep(self, i: Int, step: Place) -> Bool {
   container = @site.containers[i]
   container.door is some(door)

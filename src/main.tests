@@ -593,6 +593,73 @@ test "a door in its container's lee needs the most digging" with scenarios {
   })
 }
 
+test "run marks each doorstep on its maps, and counts it in every total" with scenarios {
+  station = """
+    \{
+      "places": [\{"name": "Door", "corners": [[0, 0], [4, 2]]}],
+      "dumps": [
+        \{"name": "West", "corners": [[0, 10], [2, 12]]},
+        \{"name": "East", "corners": [[18, 10], [20, 12]]}
+      ],
+      "containers": [
+        \{"name": "Food", "door": \{}},
+        \{"name": "Waste"},
+        \{"name": "Gas", "length": 3, "width": 2, "door": \{"clear": 3, "max_depth": 0.3}}
+      ]
+    }
+    """
+  record = "2026-05-01 00:00,30,90,3,60\n2026-05-05 04:00,10,90,3,10"
+  spots = "Food,8,6,east-west,east\nWaste,10,0,east-west,\nGas,4,6,north-south,south\n"
+  with_station((20, 12), station, record, "", () => {
+    write_file("l.csv", door_header + spots)
+    expect run_command("run s l.csv") == CommandResult {
+      stdout: """
+        After storm 1, 2026-05-02 06:00, before digging
+        +--------------------+
+        |++::::::::::::::::::|
+        |::::CC::::::::::::::|
+        |::::CC::CCCCCCoo::::|
+        |::::oo::::::::::::::|
+        |::::oo::::::::::::::|
+        |oooo::::::CCCCCC::::|
+        +--------------------+
+        Metres of snow, from: [ ] 0  [.] 0.25  [:] 0.5  [-] 1  [+] 1.5  [*] 2  [%] 3  [@] 4
+        B building  C container  o marked place. North is up, and a character is 1 m wide.
+
+        After storm 2, 2026-05-05 14:00, before digging
+        +--------------------+
+        |**::::::::::::::::--|
+        |::::CC::::::::::::::|
+        |::::CC::CCCCCCoo::::|
+        |::::oo::::::::::::::|
+        |::::oo::::::::::::::|
+        |oooo::::::CCCCCC::::|
+        +--------------------+
+        Metres of snow, from: [ ] 0  [.] 0.25  [:] 0.5  [-] 1  [+] 1.5  [*] 2  [%] 3  [@] 4
+        B building  C container  o marked place. North is up, and a character is 1 m wide.
+
+        Storms
+        storm             start  hours  peak m/s  from  snowfall cm  dug m³
+        1      2026-05-01 00:00     30       3.0   90°         60.0     7.8
+        2      2026-05-05 04:00     10       3.0   90°         10.0     1.8
+
+        All snow so far, as each storm ends, in m³
+        storm  fallen  + blown in  = lying  + airborne  + carried off
+        1       144.0         0.0    144.0         0.0            0.0
+        2       168.0         0.0    168.0         0.0            0.0
+
+        Digging
+        place      times  most m³  total m³
+        Door           3      3.0       4.8
+        Food door      3      1.5       2.4
+        Gas door       3      1.1       2.4
+        all            3      5.6       9.6
+
+        """,
+    }
+  })
+}
+
 type Input = heights | site | layout | weather
 type Typo = u8 where it < 128
 

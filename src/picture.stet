@@ -102,8 +102,9 @@ fn depths(view: View, grid: Grid, snow: Snow) -> List<Html> {
 // The labels come last, so that nothing covers them.
 fn things(view: View, layout: Layout) -> List<Html> {
   site = layout.site
+  places = layout.marked_places()
   var shapes = List<Html>(), labels = List<Html>()
-  var taken = site.places.map(place => view.in_pixels(place.area))
+  var taken = places.map(place => view.in_pixels(place.area))
   for route in site.routes {
     shapes.push(route_outline(view, site.terrain.grid, route.cells))
     labels.push(label(view, edit taken, route.end, route.name, route_color))
@@ -124,7 +125,7 @@ fn things(view: View, layout: Layout) -> List<Html> {
     labels.push(label(view, edit taken, area, site.containers[i].name, ink))
   }
 
-  for place in site.places {
+  for place in places {
     shapes.push(view.box(place.area, "none", place_color))
     labels.push(label(view, edit taken, place.area, place.name, place_color))
   }

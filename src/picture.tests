@@ -216,3 +216,15 @@ test "a route is outlined round its cells" {
 
   expect sides.size == expected.size and expected.all(side => sides.has(side))
 }
+
+test "a doorstep is outlined and named as a place is" {
+  station = fixtures.site_of(fixtures.with_door(""))
+  spots = "container,x,y,along,door\nred,32,4,north-south,\nblue,10,3,east-west,west"
+  svg = draw(layout_file.parse(spots, station), Snow(40 * 30), "title", westerly)
+  expect shapes_of(svg).filter(shape => shape.stroke == place_color).map(shape => shape.area)
+    == [rect(23_000, 14_000, 26_000, 17_000), rect(8000, 3000, 10_000, 5000)]
+
+  (x, y) = position_of(svg, "blue door", "middle")
+  (east, north) = (axes_of(svg).millimetres_east(x), axes_of(svg).millimetres_north(y))
+  expect rect(8000, 2000, 10_000, 3000).contains(rect(east, north, east, north))
+}
