@@ -19,6 +19,13 @@ pub table End | along: Axis {
   south       | :north_south
 }
 
+pub table End.opposite(self) -> End {
+  :east  => :west
+  :west  => :east
+  :north => :south
+  :south => :north
+}
+
 pub fn Axis.ends(self) -> List<End> { End.all.filter(end => end.along == self) }
 
 // The position of a container's south-west corner, in millimetres, and the way that it faces.

@@ -660,6 +660,41 @@ test "run marks each doorstep on its maps, and counts it in every total" with sc
   })
 }
 
+test "suggest turns a door to share a place's digging, and saves which way it faces"
+    with scenarios {
+  station = """
+    \{
+      "places": [\{"name": "Door", "corners": [[6, 3], [9, 6]]}],
+      "dumps": [\{"name": "Dump", "corners": [[0, 8], [10, 10]]}],
+      "containers": [\{"name": "Food", "length": 2, "width": 1, "door": \{}}],
+      "parking": [\{"name": "Yard", "corners": [[4, 4], [6, 5]]}]
+    }
+    """
+  with_station((10, 10), station, snowy_morning, "", () => {
+    write_file("l.csv", door_header + "Food,4,4,east-west,west\n")
+    expect run_command("suggest s l.csv --tries 1 --out o.csv") == CommandResult {
+      stdout: """
+        Tried 1 other layout.
+
+        Moves
+        container  from                       to
+        Food       4, 4 east-west, door west  4, 4 east-west, door east
+
+        Digging over the season in m³, best layout first
+        place          suggested  l.csv
+        Door                 4.5    4.5
+        Food door            0.0    1.0
+        all                  4.5    5.5
+        over the best        0.0    1.0
+
+        """,
+      stderr: "1 of 1 tried: down to 4.5 m³\n",
+    }
+
+    expect read_file("o.csv") == door_header + "Food,4,4,east-west,east\n"
+  })
+}
+
 type Input = heights | site | layout | weather
 type Typo = u8 where it < 128
 
@@ -669,10 +704,17 @@ test "a damaged file is refused or simulated, and never causes a panic" (
   position: u16,
   typo: Typo?,
 ) {
+  (site_json, spots) = each(
+    ("{camp_json}", "{bad_layout}"),
+    (
+      fixtures.with_door(`"clear": 3, "max_depth": 0.2, "within": 30`),
+      door_header + "red,20,14,north-south,\nblue,30,1,east-west,west\n",
+    ),
+  )
   var texts: List<Text> = [
     flat_heights(),
-    camp_json,
-    bad_layout,
+    site_json,
+    spots,
     weather_header + "2026-05-01 00:00,2,70,18,2",
   ]
   var bytes = copy texts[Int(input)].bytes

@@ -127,5 +127,6 @@ pub fn moves(before: Layout, after: Layout, tried: Size) -> Text {
 }
 
 fn describe(spot: Spot) -> Text {
-  "{geometry.format_metres(spot.x)}, {geometry.format_metres(spot.y)} {spot.along.word}"
+  position = "{geometry.format_metres(spot.x)}, {geometry.format_metres(spot.y)} {spot.along.word}"
+  if spot.door is some(end) { "{position}, door {end.name}" } else { position }
 }

@@ -17,6 +17,9 @@ const attempts_per_try = 200
 // How far a nudge may move a container each way, in millimetres.
 const nudge_reach = 5000
 
+// The share of a container's moves that turn it end for end where it stands, if it has a door.
+const turning_share = 0.1
+
 // Nobody can walk into a courtyard through less than this, in millimetres.
 const narrowest_entrance = 500
 
@@ -99,9 +102,19 @@ fn moves_from(site: Site, current: [Spot], count: Int, edit rng: Rng) -> List<La
   moves
 }
 
+// A container with no door draws no numbers for one, so a seed's answer for such a site stays put.
+fn propose(site: Site, spot: Spot, edit rng: Rng) -> Spot {
+  end = spot.door else return relocate(site, spot, edit rng)
+  if rng.chance(turning_share) { return Spot { ..spot, door: end.opposite() } }
+
+  moved = relocate(site, spot, edit rng)
+  ends = moved.along.ends()
+  Spot { ..moved, door: ends[rng.below(ends.size)] }
+}
+
 // Either nudges a container or sends it anywhere in a parking area. It moves by whole cells, since
 // the simulation can't see less.
-fn propose(site: Site, spot: Spot, edit rng: Rng) -> Spot {
+fn relocate(site: Site, spot: Spot, edit rng: Rng) -> Spot {
   step = site.terrain.grid.cell_mm
   along = if rng.chance(0.5) { Axis.east_west } else { Axis.north_south }
   if rng.chance(0.5) {

@@ -1,5 +1,6 @@
-import ./fixtures { bad_layout, camp, camp_json, site_of, weather_header, westerlies }
+import ./fixtures { bad_layout, camp, camp_json, site_of, weather_header, westerlies, with_door }
 import ./geometry
+import ./layout { End }
 import ./layout_file
 import ./site_file
 import ./terrain
@@ -202,4 +203,48 @@ test "no move leaves a door only the way out over a dump" (seed: u64) {
   var rng = random.new(seed)
   moves = moves_from(station, [Spot { x: 30_000, y: 0, along: :east_west }], 20, edit rng)
   expect not moves.is_empty() and moves.all(move => move.spots[0].x == 19_000)
+}
+
+// The blue container has a door, and the red one is at 0, 0.
+fn blue_facing(end: End, x: Int, y: Int) -> List<Spot> {
+  [Spot { x: 0, y: 0, along: :east_west }, Spot { x, y, along: end.along, door: end }]
+}
+
+fn doors_with_parking(corners: Str) -> Site {
+  lot = "\{\"name\": \"lot\", \"corners\": {corners}}"
+  site_of(with_door("").replace(`"dumps"`, "\"parking\": [{lot}], \"dumps\""))
+}
+
+test "a container is turned end for end where it stands, but only in a parking area" (seed: u64) {
+  // The lot has no room for any other move, nor for a doorstep.
+  station = doors_with_parking("[[10.3, 10.3], [14.3, 12.3]]")
+  var rng = random.new(seed)
+  moves = moves_from(station, blue_facing(:east, 10_300, 10_300), 8, edit rng)
+  expect not moves.is_empty()
+    and moves.all(move => move.spots == blue_facing(:west, 10_300, 10_300))
+
+  // Here it's a millimetre outside the lot, so every move has to take it in.
+  outside = moves_from(station, blue_facing(:east, 10_301, 10_300), 8, edit rng)
+  expect outside.all(move => move.spots[1].x == 10_300)
+}
+
+test "a door is turned out of the lee, to save digging its doorstep" {
+  station = doors_with_parking("[[10, 18], [14, 20]]")
+  start = Layout(station, blue_facing(:east, 10_000, 18_000))
+  expect search(start, westerlies, 8, 1).layout.spots == blue_facing(:west, 10_000, 18_000)
+}
+
+test "moves face a door every way, and keep its doorstep clear and near a route" (seed: u64) {
+  station = site_of(with_door(`"clear": 3, "within": 4`))
+  var rng = random.new(seed)
+  moves = moves_from(station, blue_facing(:north, 3000, 18_000), 400, edit rng)
+  expect End.all.all(end => moves.any(move => move.spots[1].door == end))
+  for move in moves {
+    step = move.doorsteps()[0].area
+    solid = [station.buildings[0].area, station.dumps[0].area] + move.footprints()[..]
+    expect station.terrain.grid.bounds().contains(step)
+      and not solid.any(area => area.overlaps(step))
+    expect way_out.exists(step, solid, 1000)
+    expect station.routes[0].areas.any(piece => piece.is_within(4000, step))
+  }
 }
