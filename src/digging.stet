@@ -18,7 +18,9 @@ pub fn jobs_for(layout: Layout) -> List<Job> {
 }
 
 pub spec fn are_jobs_for(layout: Layout, jobs: [Job]) -> Bool {
-  are_jobs_at(layout.site, layout.doorsteps(), jobs)
+  any steps: List<Place> {
+    layout.has_doorsteps(steps) and are_jobs_at(layout.site, steps, jobs)
+  }
 }
 
 fn jobs_at(site: Site, doorsteps: [Place]) -> List<Job> {

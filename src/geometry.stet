@@ -38,8 +38,8 @@ pub fn Rect.clipped_to(self, frame: Rect) -> Rect {
 pub fn Rect.is_within(self, distance: Int, other: Rect) -> Bool {
   claim result == lie_within(distance, self, other)
 
-  east = max(max(other.west - @east, @west - other.east), 0)
-  north = max(max(other.south - @north, @south - other.north), 0)
+  east = max(max(@west, other.west) - min(@east, other.east), 0)
+  north = max(max(@south, other.south) - min(@north, other.north), 0)
   east * east + north * north <= distance * distance
 }
 
@@ -151,4 +151,49 @@ pub proof fn rectangles_are_judged_by_their_ground(a: Rect, b: Rect, x: Int, y: 
   claim if a.overlaps(b) {
     covers(a, corner_x, corner_y) and covers(b, corner_x, corner_y)
   }
+}
+
+// The point is in the rectangle, or on one of its sides.
+spec fn reaches(rect: Rect, x: Int, y: Int) -> Bool {
+  rect.west <= x <= rect.east and rect.south <= y <= rect.north
+}
+
+spec fn squared_length(east: Int, north: Int) -> Int { east * east + north * north }
+
+// A door's `within` rests on `lie_within`, so this ties that to the nearest two points.
+pub proof fn distance_is_between_the_nearest_points(
+  a: Rect,
+  b: Rect,
+  distance: Int,
+  p: (Int, Int),
+  q: (Int, Int),
+) {
+  require reaches(a, p.0, p.1) and reaches(b, q.0, q.1)
+  claim if squared_length(q.0 - p.0, q.1 - p.1) <= distance * distance {
+    lie_within(distance, a, b)
+  }
+
+  spec from_x = max(a.west, min(b.west, a.east))
+  spec from_y = max(a.south, min(b.south, a.north))
+  spec to_x = max(b.west, min(from_x, b.east))
+  spec to_y = max(b.south, min(from_y, b.north))
+  claim reaches(a, from_x, from_y) and reaches(b, to_x, to_y)
+  claim if lie_within(distance, a, b) {
+    squared_length(to_x - from_x, to_y - from_y) <= distance * distance
+  }
+
+  same_square(to_x - from_x, gap(a.west, a.east, b.west, b.east))
+  same_square(to_y - from_y, gap(a.south, a.north, b.south, b.north))
+  larger_square(q.0 - p.0, gap(a.west, a.east, b.west, b.east))
+  larger_square(q.1 - p.1, gap(a.south, a.north, b.south, b.north))
+}
+
+proof fn same_square(a: Int, b: Int) {
+  require a == b or a == -b
+  claim a * a == b * b
+}
+
+proof fn larger_square(a: Int, b: Int) {
+  require 0 <= b <= max(a, -a)
+  claim a * a >= b * b
 }

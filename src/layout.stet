@@ -203,11 +203,17 @@ pub fn Layout.new(site: Site, take spots: List<Spot>) -> Layout {
     }
 
     for j in 0..i {
+      invariant every done in 0..j {
+        not area.overlaps(footprint(site.containers[done], spots[done]))
+      }
+
       other = site.containers[j]
       if area.overlaps(footprint(other, spots[j])) {
         fail BadInput { message: "\"{container.name}\" overlaps \"{other.name}\"" }
       }
     }
+
+    prove stands_well(site, spots, i)
   }
 
   check_doors(site, spots)
@@ -230,14 +236,7 @@ pub fn Layout.footprints(self) -> List<Rect> {
 
 // Returns each doorstep as a place to keep open, in the order of the containers.
 pub fn Layout.doorsteps(self) -> List<Place> {
-  // Every door has its doorstep, where the rules were checked, and there are no others.
-  claim every i in 0..@spots.size {
-    @site.containers[i].door is none or any step in result { @is_doorstep(i, step) }
-  }
-
-  claim every step in result {
-    any i in 0..@spots.size { @is_doorstep(i, step) }
-  }
+  claim @has_doorsteps(result)
 
   var steps = List<Place>()
   for i, container in @site.containers {
@@ -258,7 +257,18 @@ pub fn Layout.doorsteps(self) -> List<Place> {
 // Returns all that a map marks as a place.
 pub fn Layout.marked_places(self) -> List<Place> { @site.places + @doorsteps() }
 
-pub spec fn Layout.is_doorstep(self, i: Int, step: Place) -> Bool {
+// Every door has its doorstep, where the rules were checked, and there are no others.
+pub spec fn Layout.has_doorsteps(self, steps: [Place]) -> Bool {
+  has_all = every i in 0..@spots.size {
+    @site.containers[i].door is none or any step in steps { @is_doorstep(i, step) }
+  }
+
+  has_all and every step in steps {
+    any i in 0..@spots.size { @is_doorstep(i, step) }
+  }
+}
+
+spec fn Layout.is_doorstep(self, i: Int, step: Place) -> Bool {
   container = @site.containers[i]
   container.door is some(door)
     and doorstep(container, @spots[i]) == step.area

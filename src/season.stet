@@ -4,7 +4,7 @@ import ./drift
 import ./geometry { Rect }
 import ./layout { Layout, doorstep }
 import ./site { Site }
-import ./snow { Amount, Balance, Snow, is_rearranged }
+import ./snow { Amount, Balance, Snow, is_rearranged, stands_apart }
 import ./terrain { Terrain }
 import ./weather { Period, Storm, Wind }
 
@@ -88,6 +88,11 @@ fn dig_out(edit snow: Snow, layout: Layout, jobs: [Job]) -> List<Amount> {
 
   // No dump gains more than it has room for.
   claim every dump in layout.site.dumps { snow.fits_on(dump.pile, old snow) }
+
+  prove every dump in layout.site.dumps { stands_apart(dump.pile, layout.site.piles()) }
+  prove every dump in layout.site.dumps {
+    every each in jobs { stands_apart(dump.pile, each.piles) }
+  }
 
   digging.dig(edit snow, jobs)
 }
