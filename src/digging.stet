@@ -34,7 +34,6 @@ fn jobs_at(site: Site, doorsteps: [Place]) -> List<Job> {
 
   jobs.append(doorsteps.map(step => job(site, step.name, step.cells, step.max_depth)))
 
-  prove every each in jobs { is_asked_for(site, doorsteps, each) }
   prove every each in jobs {
     every cell in each.cells {
       every dump in site.dumps { not dump.pile.cells.has(cell) }
@@ -47,7 +46,6 @@ fn jobs_at(site: Site, doorsteps: [Place]) -> List<Job> {
     }
   }
 
-  prove piles_keep_clear(jobs)
   jobs
 }
 

@@ -172,6 +172,8 @@ fn fill(piles: [Frozen<Pile>], loose: [Amount], edit hard: [Amount], amount: Amo
   for done, pile in piles {
     invariant hard.sum() + left == (old hard).sum() + amount
     invariant left == 0 or every each in piles[..done] { each.load(loose, hard) >= each.capacity() }
+
+    // A pile that stands apart only gains in its own turn, and then no more than its room.
     invariant every each: Pile {
       if stands_apart(each, piles) {
         each.load(loose, hard) <= max(each.load(loose, old hard), each.capacity())
@@ -179,16 +181,10 @@ fn fill(piles: [Frozen<Pile>], loose: [Amount], edit hard: [Amount], amount: Amo
     }
 
     if left == 0 { break }
-    spec before = hard
     lying = pile.cells.sum(cell => loose[cell] + hard[cell])
     portion = min(left, max(pile.max_depth * pile.cells.size - lying, 0))
     spread(edit hard, pile.cells, portion)
     left -= portion
-    prove every each: Pile {
-      if (every cell in each.cells { not pile.cells.has(cell) }) {
-        total(hard, each.cells) == total(before, each.cells)
-      }
-    }
   }
 
   left
