@@ -62,7 +62,9 @@ pub fn subtract(areas: [Rect], holes: [Rect]) -> List<Rect> {
   }
 
   var rest = copy areas
-  for hole in holes { rest = rest.flat_map(area => area.without(hole)) }
+  for hole in holes {
+    if rest.any(area => area.overlaps(hole)) { rest = rest.flat_map(area => area.without(hole)) }
+  }
 
   rest
 }
