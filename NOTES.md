@@ -52,8 +52,9 @@
 - A digging during a storm leaves airborne snow in the air, and the wait for the next starts again
   even if it took no snow. Snow counts as falling in every hour of a row that has any.
 - `dig_every_hours` is written without a point, so `24.0` is refused.
-- Where two dug places overlap, the first in site.json is charged for the snow, and places come before
-  routes, and routes before doorsteps. A later one with a lower `max_depth` is charged for the rest.
+- Where two dug places overlap, the first in site.json is charged for the snow, and places come
+  before routes, and routes before doorsteps. A later one with a lower `max_depth` is charged for
+  the rest.
 - `suggest` puts a container a whole number of cells from where it was, or from a parking area's
   south-west corner, and only to save at least 0.1 m³. One that it doesn't move may be outside the
   parking areas, but it's never turned end for end there. The same seed gives the same answer.

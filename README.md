@@ -18,6 +18,7 @@ and uncalibrated, so don't take its cubic metres as a forecast.
 - `compare` ranks layouts by the digging that they need.
 - `suggest` starts from a layout and looks for a better one. Each of its `--tries` (400) is a whole
   season, and another `--seed` tries other moves. In the example it cuts 961 m³ of digging to 390.
+  It also chooses which way each container's door faces, and turning one end for end is a move.
   If it finds no legal move to try, it says so, and the parking areas need checking.
 
 A season takes about 20 ms for each million cells in each hour of storm. The exit code is 1 for a
@@ -37,10 +38,10 @@ rectangle, as in `[[40, 20], [56, 30]]`. Only `dumps` is required.
 | List | Each has | Meaning |
 |-|-|-|
 | `buildings` | `corners`, `height` | Overlap several to make other shapes |
-| `containers` | `length`, `width`, `height` | Any that's left out is a 20-foot container's |
+| `containers` | `length`, `width`, `height`, `door` | A size that's left out is a 20-foot container's. Doors are [below](#doors) |
 | `places` | `corners`, `max_depth` (0.1) | The ground outside an exit, a valve or anything else to keep open |
 | `routes` | `points`, `width`, `max_depth` | A vehicle route, which is only dug if it has a `max_depth` |
-| `dumps` | `corners`, `max_depth` (5) | Where dug snow is piled, to an average depth of 0 to 1000 m |
+| `dumps` | `corners`, `max_depth` (5) | Where dug snow is piled, to an average depth of 0 to 1000 m. Dumps may touch, but not overlap |
 | `parking` | `corners` | Where `suggest` may move containers to. With none, it may use the whole map |
 
 It may also set `upwind_supply` (0.5), the share of its full load that the wind brings onto the map,
@@ -57,6 +58,35 @@ left out is calm. `wind_from` is in degrees, and `snowfall_cm` is the row's tota
 
     container,x,y,along
     Spares,56,30.5,north-south
+
+## Doors
+
+A container that the crew opens all winter can have a door in site.json, at one end of its length.
+
+    {"name": "Food", "door": {"clear": 2, "max_depth": 0.1, "within": 10}}
+
+All three are in metres, up to 1000, and may be left out. `clear` (2) is the ground needed in front,
+and is at least a cell. `max_depth` (0.1) is as for a place. `within` (no limit) is how far the
+doorstep may be from a route, so it needs a site that has one.
+
+The layout then needs a `door` column: `east` or `west` for a container along `east-west`, `north`
+or `south` for one along `north-south`, and blank for one with no door.
+
+    container,x,y,along,door
+    Spares,56,30.5,north-south,
+    Food,57,41.5,east-west,east
+
+The doorstep is the rectangle against that end, as wide as the container and `clear` long. A layout
+is refused unless each doorstep:
+- is on the map, and overlaps no building, dump or container. It may touch them, overlap places,
+  routes and other doorsteps, and be outside the parking areas.
+- has a way out that's a full metre wide and crosses no dump, however little the buildings leave.
+- is no more than `within` from the ground that's kept clear for some route, dug or not, in a
+  straight line through whatever stands between.
+
+Doorsteps are dug at every digging, after places and routes, in the order of the containers. Each is
+marked on the maps as a place is, counts in every total, and has a row named like `Food door`. No
+place or route may have that name.
 
 ## How the snow moves
 
@@ -99,36 +129,41 @@ Proved for every input:
 - All snow that fell or blew in is lying, airborne or carried off the map, exactly, after every
   movement and in each storm's balance. What has fallen is the record's snowfall, on every cell. That
   the wind only brings snow in and carries it off at the map's edges is only tested.
-- After each digging, during a storm or after it, no marked place, and no route with a `max_depth`,
-  has more snow than that on any cell whose centre it covers. A roof isn't part of a route. That the
-  crew digs when it's due during a storm is only tested, against a count by hand.
-- Digging takes just the snow that's over those limits. Each place is charged exactly what was taken
-  from it, and where two overlap, no snow is charged twice. Carrying those charges and the hauled
-  total into the season's figures is only tested.
-- Dug snow goes onto dumps, and only leaves the map when no dump has room. No digging puts more on a
-  dump than it has room for, if it overlaps no other. The room of dumps that overlap, finding a
-  dump's cells, taking the nearest first and spreading the snow evenly are only tested.
+- After each digging, during a storm or after it, no marked place, no doorstep and no route with a
+  `max_depth` has more snow than that on any cell whose centre it covers. A roof isn't part of a
+  route. That the crew digs when it's due during a storm is only tested, against a count by hand.
+- Digging takes just the snow that's over those limits. Each place, route and doorstep is charged
+  exactly what was taken from it, and where two overlap, no snow is charged twice. That doorsteps
+  are dug once each, in the containers' order, is only tested, and so is carrying the charges and
+  the hauled total into the season's figures.
+- Dug snow goes onto dumps, and only leaves the map when no dump has room. No digging puts more on any
+  dump than it has room for. Finding a dump's cells, taking the nearest first and spreading the snow
+  evenly are only tested.
 - The wind never takes hardened snow. That snow hardens at all is only tested.
 - Every layout, read or suggested, has one position for each container, on the map, and overlapping
   no other container, building, marked place, route or dump. A layout file is only accepted if it
   names each container exactly once. Turning a route's line into rectangles, which also
   decides where it's dug, is only tested.
+- In every layout, each door is at one end of its container's length. Its doorstep is on the map,
+  overlaps no building, dump or container, and is no farther than `within` from a route's
+  rectangles. Making those, without the parts under buildings, is only tested.
 - A suggestion needs no more digging than its starting layout, as the program simulates them, and
-  each container that it moves ends up wholly inside a parking area.
+  each container that it moves or turns ends up wholly inside a parking area.
 - `suggest` tries to save `--out` before it prints its answer, and tries to print if that fails.
 
 Checked whenever a layout is made: the containers leave a way out from each marked place that the
 buildings leave one from. It's a metre wide, or narrower only where the buildings make it so. They
-also leave one that crosses no dump, by the same rule with dumps counted as buildings. It's proved
-that both are asked of every layout and every place, with every building, container and dump in the
-way that should be, however narrow the gap, and that a layout which passes and stands on free ground
-is accepted. The search for a way out is only tested, against a flood fill.
+also leave one that crosses no dump, by the same rule with dumps counted as buildings. Each doorstep
+has one that's a full metre wide and crosses no dump. It's proved that these are asked of every
+layout, place and doorstep, with every building, container and dump in the way that should be,
+however narrow the gap, and that a layout which passes and keeps the rules above is accepted. The
+search for a way out is only tested, against a flood fill.
 
 Only tested:
 - The shapes and sizes of drifts, with the shelter from old ones and the heights of buildings and
   containers, and the wind's wandering and its `upwind_supply`. These are tested against the rules
   above, and not against real snow.
-- That the search finds improvements, only moves a container to save 0.1 m³, and parks none in a
-  closed courtyard, where it could block a door. It may miss the best layout.
+- That the search finds improvements, tries doors each way, only moves a container to save 0.1 m³,
+  and parks none in a closed courtyard, where it could block a door. It may miss the best layout.
 - Reading and writing the files, dividing the record into storms, and the tables and their ranking.
 - The maps. A picture's shapes are read back by its own axes and key, but no test renders one.
