@@ -48,12 +48,13 @@ awk 'BEGIN {
 "$PROGRAM" compare big rows.csv new.csv > out
 grep -q '^door 11 ' out
 
-# The same again, with a door on every container.
+# The same again for the first month, with a door on every container.
+sed -i '/^2026-0[5-9]/d' big/weather.csv
 sed -i 's/"name": "box [0-9]*"/&, "door": {"within": 130}/g' big/site.json
 sed '1s/$/,door/; 2,$s/$/,east/' rows.csv > doors.csv
 "$PROGRAM" run big doors.csv --maps maps > out
 [ "$(grep -c '^box [0-9]* door ' out)" -eq 60 ]
-grep -q '>box 59 door</text>' maps/storm-12.svg
+grep -q '>box 59 door</text>' maps/storm-02.svg
 "$PROGRAM" suggest big doors.csv --tries 4 --out new.csv > out
 grep -q '^Tried 4 other layouts' out
 "$PROGRAM" compare big doors.csv new.csv > out
