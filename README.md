@@ -82,7 +82,8 @@ is refused unless each doorstep:
   routes and other doorsteps, and be outside the parking areas.
 - has a way out that's a full metre wide and crosses no dump, however little the buildings leave.
 - is no more than `within` from the ground that's kept clear for some route, dug or not, in a
-  straight line through whatever stands between.
+  straight line through whatever stands between. The part of a route that's under a building
+  doesn't count.
 
 Doorsteps are dug at every digging, after places and routes, in the order of the containers. Each is
 marked on the maps as a place is, counts in every total, and has a row named like `Food door`. No

@@ -547,6 +547,24 @@ test "a doorstep may not be a millimetre farther from a route than was asked" wi
   })
 }
 
+test "a doorstep isn't near a route for being near its part under a building" with scenarios {
+  station = """
+    \{
+      "buildings": [\{"name": "Garage", "corners": [[0, 0], [6, 3]], "height": 3}],
+      "routes": [\{"name": "Road", "points": [[2, 1], [10, 1]], "width": 2}],
+      "dumps": [\{"name": "Dump", "corners": [[0, 8], [10, 10]]}],
+      "containers": [\{"name": "Food", "length": 2, "width": 1, "door": \{"within": 2}}]
+    }
+    """
+  with_station((10, 10), station, snowy_morning, "", () => {
+    write_file("l.csv", door_header + "Food,0,4,east-west,east\n")
+    expect run_command("compare s l.csv") == CommandResult {
+      exit_code: 1,
+      stderr: "snowdrift: l.csv: the doorstep of \"Food\" is over 2 m from any route\n",
+    }
+  })
+}
+
 test "a doorstep is only charged for what a place or a route has left on it" with scenarios {
   with_station((20, 16), road_json, snowy_morning, "", () => {
     write_file("far.csv", door_header + "Food,15,6,east-west,west\n")
