@@ -3,6 +3,7 @@ import unicode { Align }
 import ./digging { Job }
 import ./geometry
 import ./layout { Layout, Spot }
+import ./lifts
 import ./season { Aftermath }
 import ./snow { Amount }
 import ./terrain { Grid }
@@ -117,10 +118,8 @@ pub fn moves(before: Layout, after: Layout, tried: Size) -> Text {
   }
 
   var rows: List<List<Text>> = [["container", "from", "to"]]
-  for i, container in before.site.containers {
-    if before.spots[i] != after.spots[i] {
-      rows.push([container.name, describe(before.spots[i]), describe(after.spots[i])])
-    }
+  for i in lifts.between(before, after) {
+    rows.push([before.site.containers[i].name, describe(before.spots[i]), describe(after.spots[i])])
   }
 
   "Moves\n{unicode.format_table(rows, [])}"

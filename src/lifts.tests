@@ -1,0 +1,144 @@
+import random { Rng }
+import ./fixtures { site_of, weather_header }
+import ./layout { End, Spot }
+import ./site { Site }
+import ./site_file
+import ./terrain
+
+// Every container is 2 m by 1 m, and so is its doorstep, which costs nothing where it's on the
+// apron.
+const yard_json = """
+  \{
+    "places": [\{"name": "apron", "corners": [[0, 0], [4, 10]]}],
+    "dumps": [\{"name": "tip", "corners": [[0, 10], [4, 12]]}],
+    "containers": [
+      \{"name": "a", "length": 2, "width": 1, "door": \{}},
+      \{"name": "b", "length": 2, "width": 1, "door": \{}},
+      \{"name": "c", "length": 2, "width": 1, "door": \{}}
+    ]
+  }
+  """
+
+// In still air, each square metre of doorstep that's dug costs 0.5 m³.
+const still_snow = weather_header + "2026-05-01 00:00,1,0,0,60"
+
+fn facing(end: End, x: Int, y: Int) -> Spot { Spot { x, y, along: end.along, door: end } }
+
+fn trimmed(start: [Spot], found: [Spot], limit: Limit) -> List<Spot> {
+  yard = site_of(yard_json)
+  trim(Layout(yard, start), Layout(yard, found), weather.parse(still_snow), limit).spots
+}
+
+// Each container faces west in a row of its own, so its doorstep is on the apron at 4 m, and wholly
+// off it from 6 m.
+fn in_rows(a: Int, b: Int, c: Int) -> List<Spot> {
+  [facing(:west, a, 0), facing(:west, b, 3000), facing(:west, c, 6000)]
+}
+
+test "the moves that save the least are given up first, even if they'd round to the same" {
+  (start, found) = (in_rows(5000, 5000, 5000), in_rows(4000, 4000, 4000))
+
+  // A millimetre more is left on b's doorstep, so its move saves 0.001 m³ less than the others'.
+  yard = site_of(
+    yard_json.replace(
+      `"b", "length": 2, "width": 1, "door": {`,
+      `"b", "length": 2, "width": 1, "door": {"max_depth": 0.101`,
+    )
+  )
+  left = trim(Layout(yard, start), Layout(yard, found), weather.parse(still_snow), 2)
+  expect left.spots == in_rows(4000, 5000, 4000)
+}
+
+test "on a tie the first container goes back, and none does that needn't" {
+  (start, found) = (in_rows(6000, 5000, 5000), in_rows(4000, 4000, 4000))
+  expect trimmed(start, found, each(3, 1000)) == found
+  expect trimmed(start, found, 2) == in_rows(4000, 5000, 4000)
+  expect trimmed(start, found, 1) == in_rows(4000, 5000, 5000)
+}
+
+test "a container isn't put back on another, or where either would block the other's door" {
+  // Neither move saves anything, so a would go back first, but b has moved into its row.
+  start = [facing(:east, 6000, 0), facing(:west, 6000, 3000), facing(:west, 4000, 6000)]
+  a = facing(:east, 20_000, 0)
+  b = each(facing(:west, 6000, 0), facing(:east, 9000, 0), facing(:east, 4000, 0))
+  expect trimmed(start, [a, b, start[2]], 1) == [a, start[1], start[2]]
+}
+
+test "containers that have swapped places go back together" {
+  start = in_rows(6000, 4000, 6000)
+  found = [start[1], start[0], facing(:west, 4000, 6000)]
+  expect trimmed(start, found, 2) == [start[1], start[0], start[2]]
+  expect trimmed(start, found, 1) == start
+}
+
+test "moves that only pay together aren't split to leave more digging than the start" {
+  // a's and b's doorsteps each have 1 m² off the apron at the start, and then share the same 2 m².
+  start = in_rows(5000, 5000, 6000)
+  found = [facing(:east, 10_000, 0), facing(:west, 14_000, 0), start[2]]
+  expect trimmed(start, found, 1) == start
+}
+
+// Follows the rules for `--lifts` word for word.
+fn trimmed_by_hand(
+  site: Site,
+  start: [Spot],
+  found: [Spot],
+  storms: [Storm],
+  limit: Int,
+) -> List<Spot> {
+  var spots = copy found, lifts = 0
+  for i, spot in found {
+    if spot != start[i] { lifts += 1 }
+  }
+
+  while lifts > limit
+      or total_digging(Layout(site, spots), storms) > total_digging(Layout(site, start), storms) {
+    var best: (Int, Int)? = none
+    for i, home in start {
+      if spots[i] == home { continue }
+      var tried = copy spots
+      tried[i] = home
+      need = total_digging(Layout(site, tried) catch _ { continue }, storms)
+      if best is not some((_, least)) or need < least { best = (i, need) }
+    }
+
+    (index, _) = best else return start
+    spots[index] = start[index]
+    lifts -= 1
+  }
+
+  spots
+}
+
+// The containers are crowded together, so that they're often in each other's way.
+fn scatter(site: Site, edit rng: Rng) -> Layout {
+  from site
+
+  loop {
+    var spots = List<Spot>()
+    for _ in site.containers {
+      spots.push(facing(End.all[rng.below(4)], 1000 * rng.between(4, 8), 1000 * rng.between(0, 7)))
+    }
+
+    return Layout(site, spots) catch _ { continue }
+  }
+}
+
+test "any two layouts are trimmed as they would be by hand" (seed: u64) {
+  yard = site_file.parse(
+    yard_json.replace(
+      `{"name": "a"`,
+      `{"name": "d", "length": 2, "width": 1, "door": {}}, {"name": "a"`,
+    ),
+    terrain.parse("ncols 12\nnrows 12\ncellsize 1\n" + "0 ".repeat(144)),
+  )
+  storms = weather.parse(weather_header + "2026-05-01 00:00,2,90,{each(0, 18)},30")
+  var rng = random.new(seed)
+  pair = [scatter(yard, edit rng), scatter(yard, edit rng)]
+  ranked = pair.sorted_by(chosen => total_digging(chosen, storms))
+  (found, start) = (ranked[0], ranked[1])
+  for limit in 1..=4 {
+    expect trim(start, found, storms, limit).spots
+      == trimmed_by_hand(yard, start.spots, found.spots, storms, limit)
+  }
+}
