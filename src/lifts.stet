@@ -19,10 +19,11 @@ pub fn between(before: Layout, after: Layout) -> List<Int> {
 
 // Puts containers back one at a time, until what's left of `found` takes no more lifts than the
 // limit. Some moves only pay together, so it goes on while that needs more digging than the start.
-pub fn trim(start: Layout, found: Layout, storms: [Storm], limit: Limit) -> Layout {
+pub fn trim(start: Layout, found: Layout, storms: [Storm], limit: Limit?) -> Layout {
   from start, found
 
-  if between(start, found).size <= limit { return found }
+  most = limit else return found
+  if between(start, found).size <= most { return found }
 
   at_start = total_digging(start, storms)
   var left = found
@@ -30,9 +31,7 @@ pub fn trim(start: Layout, found: Layout, storms: [Storm], limit: Limit) -> Layo
     // If the containers are all in each other's way, as after a swap, they can only go back
     // together.
     left = best_return(start, left, storms) else return start
-    if between(start, left).size <= limit and total_digging(left, storms) <= at_start {
-      return left
-    }
+    if between(start, left).size <= most and total_digging(left, storms) <= at_start { return left }
   }
 }
 

@@ -7,6 +7,7 @@ import ./digging
 import ./input { BadInput }
 import ./layout { Layout }
 import ./layout_file
+import ./lifts
 import ./picture
 import ./report { Score }
 import ./search
@@ -31,9 +32,10 @@ data Run {
 }
 
 data Suggest {
-  out: cli.File?,      // save the suggested layout in this file
-  tries: Tries = 400,  // how many other layouts to take through the season
-  seed: u64 = 1,       // another seed tries other layouts
+  out: cli.File?,       // save the suggested layout in this file
+  tries: Tries = 400,   // how many other layouts to take through the season
+  seed: u64 = 1,        // another seed tries other layouts
+  lifts: lifts.Limit?,  // the most containers that the crane may move or turn
 }
 
 type Tries = Int where 1 <= it <= 1_000_000_000
@@ -101,7 +103,7 @@ fn compare(folder: Path, files: [cli.File]) {
   print(report.comparison(site.terrain.grid, digging.jobs_for(layouts[0]), scores))
 }
 
-fn suggest(folder: Path, layout_path: Path, out: Path?, tries: Size, seed: u64) {
+fn suggest(folder: Path, layout_path: Path, out: Path?, options: Suggest) {
   // Printing can end the program, so it mustn't come between a long search and saving its answer.
   claim before print(_) { out is none or io.save called }
 
@@ -112,22 +114,30 @@ fn suggest(folder: Path, layout_path: Path, out: Path?, tries: Size, seed: u64) 
   Station { site, storms } = read_station(folder)
   start = read_layout(layout_path, site)
   grid = site.terrain.grid
-  found = search.improve(start, storms, tries, seed, (tried, least) => {
-    io.print_error("{tried} of {tries} tried: down to {report.cubic_metres(grid, least)} m³")
+  found = search.improve(start, storms, options.tries, options.seed, (tried, least) => {
+    io.print_error(
+      "{tried} of {options.tries} tried: down to {report.cubic_metres(grid, least)} m³"
+    )
   })
+
+  chosen = lifts.trim(start, found.layout, storms, options.lifts)
+  var moves = report.moves(start, chosen, found.tried)
+  if chosen.spots != found.layout.spots {
+    moves.add(report.without_limit(start, found.layout, season.total_digging(found.layout, storms)))
+  }
 
   scores = [
     Score { name: "{layout_path}", by_job: season.digging_by_job(start, storms) },
-    Score { name: "suggested", by_job: season.digging_by_job(found.layout, storms) },
+    Score { name: "suggested", by_job: season.digging_by_job(chosen, storms) },
   ]
   answer = [
     "Tried {found.tried.with_noun("other layout", "other layouts")}.\n",
-    report.moves(start, found.layout, found.tried),
+    moves,
     report.comparison(grid, digging.jobs_for(start), scores),
   ].join("\n")
 
   if out is some(destination) {
-    io.save(destination, layout_file.format(found.layout)) catch e {
+    io.save(destination, layout_file.format(chosen)) catch e {
       print(answer)
       fail e
     }
@@ -149,7 +159,7 @@ fn perform(command: Command) {
       run(station.path(), layout_path.path(), options.maps?.path())
     :compare(station, files) => compare(station.path(), files)
     :suggest(station, layout_path, options) => {
-      suggest(station.path(), layout_path.path(), options.out?.path(), options.tries, options.seed)
+      suggest(station.path(), layout_path.path(), options.out?.path(), options)
     }
   }
 }

@@ -713,6 +713,187 @@ test "suggest turns a door to share a place's digging, and saves which way it fa
   })
 }
 
+const cargo_json = """
+  \{
+    "places": [
+      \{"name": "Main door", "corners": [[6, 6], [8, 8]]},
+      \{"name": "Fuel valve", "corners": [[9, 11], [11, 13]]}
+    ],
+    "dumps": [\{"name": "Dump", "corners": [[0, 0], [3, 3]]}],
+    "containers": [
+      \{"name": "Food", "length": 4, "width": 2},
+      \{"name": "Spares", "length": 4, "width": 2, "door": \{}},
+      \{"name": "Waste", "length": 4, "width": 2, "door": \{}}
+    ],
+    "parking": [\{"name": "Yard", "corners": [[10, 1], [20, 13]]}]
+  }
+  """
+
+const cargo_layout =
+  door_header + "Food,15,7,east-west,\nSpares,8,5,east-west,east\nWaste,16,3,north-south,south\n"
+
+// In 80 tries, the search moves all three containers.
+fn with_cargo(scene: fn()) {
+  with_station((24, 14), cargo_json, "2026-05-01 00:00,20,90,18,30", "", () => {
+    write_file("l.csv", cargo_layout)
+    scene()
+  })
+}
+
+// Returns what a command that has to succeed prints.
+fn answer_to(command: Str) -> Text {
+  ran = run_command(command)
+  expect ran.exit_code == 0
+  ran.stdout
+}
+
+test "with one lift, suggest prints and saves just one move" with scenarios {
+  with_cargo(() => {
+    expect answer_to("suggest s l.csv --tries 80 --lifts 1 --out o.csv") == """
+      Tried 80 other layouts.
+
+      Moves
+      container  from                       to
+      Spares     8, 5 east-west, door east  13, 8 north-south, door north
+      Without the limit: 3 lifts, and 2.5 m³ of digging.
+
+      Digging over the season in m³, best layout first
+      place          suggested  l.csv
+      Main door            2.5    3.0
+      Fuel valve           1.6    0.0
+      Spares door          0.0    3.7
+      Waste door           0.0    0.0
+      all                  4.1    6.7
+      over the best        0.0    2.6
+
+      """
+    expect read_file("o.csv")
+      == cargo_layout.replace("8,5,east-west,east", "13,8,north-south,north")
+  })
+}
+
+test "with two lifts, suggest gives up the move that saves the least" with scenarios {
+  with_cargo(() => {
+    expect answer_to("suggest s l.csv --tries 80 --lifts 2") == """
+      Tried 80 other layouts.
+
+      Moves
+      container  from                       to
+      Food       15, 7 east-west            16, 8 east-west
+      Spares     8, 5 east-west, door east  13, 8 north-south, door north
+      Without the limit: 3 lifts, and 2.5 m³ of digging.
+
+      Digging over the season in m³, best layout first
+      place          suggested  l.csv
+      Main door            1.5    3.0
+      Fuel valve           1.6    0.0
+      Spares door          0.0    3.7
+      Waste door           0.0    0.0
+      all                  3.2    6.7
+      over the best        0.0    3.5
+
+      """
+  })
+}
+
+test "a limit that the search's layout meets changes nothing" with scenarios {
+  limit = each("", " --lifts 3", " --lifts 1000")
+  with_cargo(() => {
+    expect answer_to("suggest s l.csv --tries 80{limit}") == """
+      Tried 80 other layouts.
+
+      Moves
+      container  from                           to
+      Food       15, 7 east-west                16, 8 east-west
+      Spares     8, 5 east-west, door east      13, 8 north-south, door north
+      Waste      16, 3 north-south, door south  16, 2 north-south, door south
+
+      Digging over the season in m³, best layout first
+      place          suggested  l.csv
+      Main door            0.9    3.0
+      Fuel valve           1.6    0.0
+      Spares door          0.0    3.7
+      Waste door           0.0    0.0
+      all                  2.5    6.7
+      over the best        0.0    4.2
+
+      """
+  })
+}
+
+test "each return is judged with the other containers where they then are" with scenarios {
+  station = cargo_json
+    .replace(`"Waste"`, `"Gas"`)
+    .replace(`{"name": "Spares"`, `{"name": "Spares", "length": 4, "width": 2}, {"name": "Waste"`)
+  spots = "Food,10,3,east-west,\nSpares,18,10,north-south,\nWaste,13,5,east-west,west\nGas,12,11,east-west,east\n"
+  with_station((24, 14), station, "2026-05-01 00:00,20,70,18,30", "", () => {
+    write_file("l.csv", door_header + spots)
+    expect answer_to("suggest s l.csv --tries 80 --lifts 1") == """
+      Tried 80 other layouts.
+
+      Moves
+      container  from                        to
+      Waste      13, 5 east-west, door west  17, 3 north-south, door south
+      Without the limit: 3 lifts, and 2.7 m³ of digging.
+
+      Digging over the season in m³, best layout first
+      place          suggested  l.csv
+      Main door            1.4    1.4
+      Fuel valve           1.9    1.9
+      Waste door           0.5    3.7
+      Gas door             4.5    4.5
+      all                  8.3   11.5
+      over the best        0.0    3.2
+
+      """
+  })
+}
+
+test "turning a container is a lift, and on a tie the first goes back" with scenarios {
+  station = """
+    \{
+      "places": [\{"name": "Door", "corners": [[6, 1], [9, 7]]}],
+      "dumps": [\{"name": "Dump", "corners": [[0, 8], [10, 10]]}],
+      "containers": [
+        \{"name": "Spares", "length": 2, "width": 1, "door": \{}},
+        \{"name": "Food", "length": 2, "width": 1, "door": \{}}
+      ],
+      "parking": [
+        \{"name": "North", "corners": [[4, 5], [6, 6]]},
+        \{"name": "South", "corners": [[4, 2], [6, 3]]}
+      ]
+    }
+    """
+  with_station((10, 10), station, snowy_morning, "", () => {
+    write_file("l.csv", door_header + "Spares,4,5,east-west,west\nFood,4,2,east-west,west\n")
+    expect answer_to("suggest s l.csv --tries 16 --lifts 1") == """
+      Tried 16 other layouts.
+
+      Moves
+      container  from                       to
+      Food       4, 2 east-west, door west  4, 2 east-west, door east
+      Without the limit: 2 lifts, and 9.0 m³ of digging.
+
+      Digging over the season in m³, best layout first
+      place          suggested  l.csv
+      Door                 9.0    9.0
+      Spares door          1.0    1.0
+      Food door            0.0    1.0
+      all                 10.0   11.0
+      over the best        0.0    1.0
+
+      """
+  })
+}
+
+test "--lifts takes only a whole number from 1 to 1000" with scenarios {
+  limit = each("0", "-1", "1001", "1.5", "2.0", "two", "99999999999999999999", "")
+  with_cargo(() => {
+    ran = run_command("suggest s l.csv --lifts {limit}")
+    expect ran.exit_code == 2 and ran.stdout == "" and ran.stderr.contains("--lifts")
+  })
+}
+
 type Input = heights | site | layout | weather
 type Typo = u8 where it < 128
 

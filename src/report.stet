@@ -125,6 +125,12 @@ pub fn moves(before: Layout, after: Layout, tried: Size) -> Text {
   "Moves\n{unicode.format_table(rows, [])}"
 }
 
+// `found` is the search's own layout, before any container was put back, and `need` is its digging.
+pub fn without_limit(start: Layout, found: Layout, need: Int) -> Text {
+  volume = cubic_metres(start.site.terrain.grid, need)
+  "Without the limit: {lifts.between(start, found).size} lifts, and {volume} m³ of digging.\n"
+}
+
 fn describe(spot: Spot) -> Text {
   position = "{geometry.format_metres(spot.x)}, {geometry.format_metres(spot.y)} {spot.along.word}"
   if spot.door is some(end) { "{position}, door {end.name}" } else { position }
