@@ -886,6 +886,73 @@ test "turning a container is a lift, and on a tie the first goes back" with scen
   })
 }
 
+test "if every container has to go back, suggest says what the limit cost" with scenarios {
+  // With seed 5 the only legal return leaves more digging than the start, and the next is blocked.
+  // With seed 65 the last two containers are in each other's way.
+  (seed, limit, volume) = each((5, 2, "0.9"), (65, 1, "1.1"))
+  with_cargo(() => {
+    expect answer_to("suggest s l.csv --tries 80 --seed {seed} --lifts {limit} --out o.csv") == """
+      Tried 80 other layouts.
+
+      None was better, so leave the containers where they are.
+      Without the limit: 3 lifts, and {volume} m³ of digging.
+
+      Digging over the season in m³, best layout first
+      place          l.csv  suggested
+      Main door        3.0        3.0
+      Fuel valve       0.0        0.0
+      Spares door      3.7        3.7
+      Waste door       0.0        0.0
+      all              6.7        6.7
+      over the best    0.0        0.0
+
+      """
+    expect read_file("o.csv") == cargo_layout
+  })
+}
+
+// Returns the rows of a saved layout that aren't in `cargo_layout`, each as its cells.
+fn changed_rows(file: Str) -> List<List<Text>> {
+  saved = read_file(file) else panic("it was saved")
+  saved.lines()
+    .filter(line => not cargo_layout.lines().has(line))
+    .map(line => line.split(',').map(cell => "{cell}"))
+}
+
+test "whatever the seed, what's saved is within the limit, and is what was printed" (seed: u64)
+    with scenarios {
+  limit = each(1, 2)
+  with_cargo(() => {
+    free = answer_to("suggest s l.csv --tries 24 --seed {seed} --out free.csv")
+    printed = answer_to("suggest s l.csv --tries 24 --seed {seed} --lifts {limit} --out o.csv")
+    (found, kept) = (changed_rows("free.csv"), changed_rows("o.csv"))
+    expect kept.size <= limit and kept.all(cells => found.has(cells))
+
+    // Only the rows of Moves say which way a container lies.
+    moves =
+      printed.lines().filter(line => line.contains("east-west") or line.contains("north-south"))
+    expect moves.size == kept.size
+    for i, cells in kept {
+      door = if cells[4] == "" { "" } else { ", door {cells[4]}" }
+      expect moves[i].starts_with("{cells[0]} ")
+        and moves[i].ends_with("  {cells[1]}, {cells[2]} {cells[3]}{door}")
+    }
+
+    compared = answer_to("compare s l.csv o.csv")
+    for name in ["Main", "Fuel", "all", "over"] { expect row(printed, name) == row(compared, name) }
+    expect row(printed, "all").last() == "6.7"
+
+    if found.size <= limit {
+      expect printed == free
+    } else {
+      expect printed.starts_with("{free.lines()[0]}\n")
+      expect printed.contains(
+        "\nWithout the limit: {found.size} lifts, and {row(free, "all")[1]} m³ of digging.\n\nDigging"
+      )
+    }
+  })
+}
+
 test "--lifts takes only a whole number from 1 to 1000" with scenarios {
   limit = each("0", "-1", "1001", "1.5", "2.0", "two", "99999999999999999999", "")
   with_cargo(() => {
