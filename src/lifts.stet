@@ -1,6 +1,6 @@
 // Keeps a suggestion within the crane's time, by putting containers back where they started.
 import parallel
-import ./layout { Layout }
+import ./layout { Layout, Spot }
 import ./season { total_digging }
 import ./weather { Storm }
 
@@ -9,6 +9,12 @@ pub type Limit = Int where 1 <= it <= 1000
 // Returns the positions in site.json of the containers that the crane has to lift, even if only to
 // turn them end for end.
 pub fn between(before: Layout, after: Layout) -> List<Int> {
+  proved require identical(before.site, after.site)
+  claim result.size == count(before.spots, after.spots)
+  claim every i: Int {
+    result.has(i) == (0 <= i < before.spots.size and before.spots[i] != after.spots[i])
+  }
+
   var lifted = List<Int>()
   for i, spot in before.spots {
     if after.spots[i] != spot { lifted.push(i) }
@@ -17,10 +23,29 @@ pub fn between(before: Layout, after: Layout) -> List<Int> {
   lifted
 }
 
+pub spec fn count(before: [Spot], after: [Spot]) -> Int {
+  range_list(0, before.size).count(i => before.get(i) != after.get(i))
+}
+
 // Puts containers back one at a time, until what's left of `found` takes no more lifts than the
 // limit. Some moves only pay together, so it goes on while that needs more digging than the start.
 pub fn trim(start: Layout, found: Layout, storms: [Storm], limit: Limit?) -> Layout {
   from start, found
+  proved require identical(found.site, start.site)
+  proved require total_digging(found, storms) <= total_digging(start, storms)
+
+  // What's left is within the limit, and never needs more digging than the start.
+  claim identical(result.site, start.site)
+  claim if limit is some(most) { count(start.spots, result.spots) <= most }
+  claim total_digging(result, storms) <= total_digging(start, storms)
+
+  // Each container is where it started, or where the search put it.
+  claim every i, spot in result.spots { spot == start.spots[i] or spot == found.spots[i] }
+
+  // Nothing is put back unless the search's layout is over the limit.
+  claim if limit is not some(most) or count(start.spots, found.spots) <= most {
+    identical(result, found)
+  }
 
   most = limit else return found
   if between(start, found).size <= most { return found }
@@ -39,15 +64,37 @@ pub fn trim(start: Layout, found: Layout, storms: [Storm], limit: Limit?) -> Lay
 // Returns none if no container can go back.
 fn best_return(start: Layout, current: Layout, storms: [Storm]) -> Layout? {
   from start
+  proved require identical(current.site, start.site)
+  claim (result is none) == every i in 0..start.spots.size { not can_return(start, current, i) }
+  claim if result is some(best) {
+    any i in 0..start.spots.size {
+      can_return(start, current, i) and best.spots == put_back(start, current, i)?.spots
+    }
+  }
+
+  claim every i in 0..start.spots.size {
+    if can_return(start, current, i) and put_back(start, current, i) is some(other) {
+      result is some(best) and total_digging(best, storms) <= total_digging(other, storms)
+    }
+  }
 
   candidates = between(start, current).filter_map(i => put_back(start, current, i))
   needs = parallel.map(candidates, candidate => total_digging(candidate, storms))
   candidates[try needs.find_min_by(need => need)]
 }
 
+spec fn can_return(start: Layout, current: Layout, index: Int) -> Bool {
+  current.spots[index] != start.spots[index] and put_back(start, current, index) is not none
+}
+
 // Returns none if the container's return would break a rule, as when another has taken its place.
 fn put_back(start: Layout, current: Layout, index: Int) -> Layout? {
   from start
+  claim if result is some(next) {
+    next.spots.size == current.spots.size and every i, spot in next.spots {
+      spot == if i == index { start.spots[i] } else { current.spots[i] }
+    }
+  }
 
   var spots = copy current.spots
   spots[index] = start.spots[index]

@@ -110,6 +110,21 @@ fn suggest(folder: Path, layout_path: Path, out: Path?, options: Suggest) {
   // If the answer can't be saved, it's still printed.
   claim after io.save(_, _) failed { print called }
 
+  // What's saved is the layout whose moves and digging are in the answer.
+  claim before io.save(_, bytes) {
+    any layout_file.format(_) returned text { bytes == text.bytes }
+  }
+
+  claim before layout_file.format(saved) {
+    report.moves(after: saved) returned _ and score_of("suggested", saved, _) returned _
+  }
+
+  // The moves are from the layout that was given, and within the limit.
+  claim before report.moves(first, suggested, _) {
+    read_layout returned first
+      and if options.lifts is some(most) { lifts.count(first.spots, suggested.spots) <= most }
+  }
+
   if out is some(destination) { refuse_to_replace_input(destination, folder, layout_path) }
   Station { site, storms } = read_station(folder)
   start = read_layout(layout_path, site)
@@ -126,10 +141,7 @@ fn suggest(folder: Path, layout_path: Path, out: Path?, options: Suggest) {
     moves.add(report.without_limit(start, found.layout, season.total_digging(found.layout, storms)))
   }
 
-  scores = [
-    Score { name: "{layout_path}", by_job: season.digging_by_job(start, storms) },
-    Score { name: "suggested", by_job: season.digging_by_job(chosen, storms) },
-  ]
+  scores = [score_of("{layout_path}", start, storms), score_of("suggested", chosen, storms)]
   answer = [
     "Tried {found.tried.with_noun("other layout", "other layouts")}.\n",
     moves,
@@ -144,6 +156,10 @@ fn suggest(folder: Path, layout_path: Path, out: Path?, options: Suggest) {
   }
 
   print(answer)
+}
+
+fn score_of(name: Str, chosen: Layout, storms: [Storm]) -> Score {
+  Score { name, by_job: season.digging_by_job(chosen, storms) }
 }
 
 fn refuse_to_replace_input(destination: Path, folder: Path, layout_path: Path) {

@@ -112,6 +112,8 @@ pub fn comparison(grid: Grid, jobs: [Job], scores: [Score]) -> Text {
 
 // `tried` counts the other layouts that `before` was compared with.
 pub fn moves(before: Layout, after: Layout, tried: Size) -> Text {
+  proved require identical(before.site, after.site)
+
   if tried == 0 { return "No legal move was found. Check the parking areas.\n" }
   if before.spots == after.spots {
     return "None was better, so leave the containers where they are.\n"
@@ -127,6 +129,8 @@ pub fn moves(before: Layout, after: Layout, tried: Size) -> Text {
 
 // `found` is the search's own layout, before any container was put back, and `need` is its digging.
 pub fn without_limit(start: Layout, found: Layout, need: Int) -> Text {
+  proved require identical(start.site, found.site)
+
   volume = cubic_metres(start.site.terrain.grid, need)
   "Without the limit: {lifts.between(start, found).size} lifts, and {volume} m³ of digging.\n"
 }
