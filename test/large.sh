@@ -59,3 +59,8 @@ grep -q '>box 59 door</text>' maps/storm-02.svg
 grep -q '^Tried 4 other layouts' out
 "$PROGRAM" compare big doors.csv new.csv > out
 grep -q '^box 59 door ' out
+
+# The search moves several containers, and all but one go back.
+"$PROGRAM" suggest big doors.csv --tries 24 --lifts 1 --out new.csv > out
+grep -q '^Without the limit: ' out
+[ "$(grep -cvxFf doors.csv new.csv)" -eq 1 ]

@@ -45,6 +45,12 @@ grep -q '^place  *better.csv  *example/cargo-line.csv  *example/as-unloaded.csv$
 # meant, update both.
 grep -q '^all  *389\.7  *426\.7  *960\.6$' out
 
+# README.md also quotes what two lifts can do.
+expect_exit 0 "$PROGRAM" suggest example example/as-unloaded.csv --lifts 2 --out two.csv
+expect_text out 'Without the limit: 5 lifts, and 389.7 m³ of digging.'
+grep -q '^all  *510\.2  *960\.6$' out
+[ "$(grep -cvxFf example/as-unloaded.csv two.csv)" -eq 2 ]
+
 # A wind that never drops makes the season one storm, and no less digging. Each lull blows from the
 # direction of the row before it.
 cp -R example windy
