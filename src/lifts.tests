@@ -78,6 +78,13 @@ test "moves that only pay together aren't split to leave more digging than the s
   expect trimmed(start, found, 1) == start
 }
 
+test "containers only go back until the digging is no more than at the start" {
+  // a and b only pay together again, and a has taken c's place, so c can't be the first to go back.
+  start = [facing(:west, 5000, 0), facing(:west, 5000, 3000), facing(:west, 10_000, 0)]
+  found = [facing(:east, 10_000, 0), facing(:west, 14_000, 0), facing(:west, 20_000, 6000)]
+  expect trimmed(start, found, 2) == [start[0], start[1], found[2]]
+}
+
 // Follows the rules for `--lifts` word for word.
 fn trimmed_by_hand(
   site: Site,
