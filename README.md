@@ -12,6 +12,7 @@ and uncalibrated, so don't take its cubic metres as a forecast.
     ./snowdrift run example example/as-unloaded.csv --maps maps
     ./snowdrift compare example example/as-unloaded.csv example/cargo-line.csv
     ./snowdrift suggest example example/as-unloaded.csv --out better.csv
+    ./snowdrift suggest example example/as-unloaded.csv --lifts 2
 
 - `run` prints a map of depths after each storm, where all the snow went, and the digging at each
   place. With `--maps`, it saves each map as an SVG picture and as a grid for a GIS instead.
@@ -20,6 +21,7 @@ and uncalibrated, so don't take its cubic metres as a forecast.
   season, and another `--seed` tries other moves. In the example it cuts 961 m³ of digging to 390.
   It also chooses which way each container's door faces, and turning one end for end is a move.
   If it finds no legal move to try, it says so, and the parking areas need checking.
+  With `--lifts`, it keeps within [the crane's time](#the-cranes-time).
 
 A season takes about 20 ms for each million cells in each hour of storm. The exit code is 1 for a
 mistake in a file, and 2 for a wrong command line or a file that can't be read or saved.
@@ -89,6 +91,28 @@ Doorsteps are dug at every digging, after places and routes, in the order of the
 marked on the maps as a place is, counts in every total, and has a row named like `Food door`. No
 place or route may have that name.
 
+## The crane's time
+
+`suggest --lifts N`, from 1 to 1000, gives a layout that takes no more than N lifts. Each container
+with a row in Moves is one lift, even if it's only turned end for end.
+
+The search is the same as without it. If its layout takes too many lifts, containers are put back
+one at a time, standing and facing as they started. Each time it's the one whose return leaves the
+least digging, or on a tie the first in site.json. Moves, the digging table and `--out` give the
+layout that's left, and one more line says what was given up. In the example, two lifts cut the
+digging to 510 m³, and the line is:
+
+    Without the limit: 5 lifts, and 389.7 m³ of digging.
+
+Some moves depend on others, so the answer may take fewer than N lifts, or none:
+- A container isn't put back while that would break a rule for layouts, as when another has taken
+  its place. If none can go back by itself, they all do.
+- More are put back for as long as what's left needs more digging than the start.
+
+If they all go back, `suggest` says that none was better, though a move that helps by itself does
+exist. Try another `--seed` or fewer `--tries`. Coming down from K lifts takes up to K²/2 more
+seasons, which can be longer than the search.
+
 ## How the snow moves
 
 - Anything that stands up shelters up to ten times its height downwind, less if it's narrow, and a
@@ -150,6 +174,12 @@ Proved for every input:
   rectangles. Making those, without the parts under buildings, is only tested.
 - A suggestion needs no more digging than its starting layout, as the program simulates them, and
   each container that it moves or turns ends up wholly inside a parking area.
+- A suggestion takes no more lifts than `--lifts` allows, and each container is where it started or
+  where the search put it. With no limit, or one that it meets, the search's layout is unchanged.
+  Each container that's put back by itself leaves as little digging as any other that could be.
+  Breaking ties, and putting back no more than the rules need, are only tested.
+- The layout that `--out` saves is the one whose moves and digging were worked out for the answer.
+  That the printed tables and the saved file then agree is only tested.
 - `suggest` tries to save `--out` before it prints its answer, and tries to print if that fails.
 
 Checked whenever a layout is made: the containers leave a way out from each marked place that the
