@@ -152,45 +152,51 @@ map is made of them. They cover the runs that finish, and don't rule out a crash
 
 Proved for every input:
 - All snow that fell or blew in is lying, airborne or carried off the map, exactly, after every
-  movement and in each storm's balance. What has fallen is the record's snowfall, on every cell. That
-  the wind only brings snow in and carries it off at the map's edges is only tested.
-- After each digging, during a storm or after it, no marked place, no doorstep and no route with a
-  `max_depth` has more snow than that on any cell whose centre it covers. A roof isn't part of a
-  route. That the crew digs when it's due during a storm is only tested, against a count by hand.
-- Digging takes just the snow that's over those limits. Each place, route and doorstep is charged
-  exactly what was taken from it, and where two overlap, no snow is charged twice. That doorsteps
-  are dug once each, in the containers' order, is only tested, and so is carrying the charges and
-  the hauled total into the season's figures.
-- Dug snow goes onto dumps, and only leaves the map when no dump has room. No digging puts more on any
-  dump than it has room for. Finding a dump's cells, taking the nearest first and spreading the snow
-  evenly are only tested.
+  movement and in each storm's balance. The total that has fallen is the record's snowfall over the
+  whole map. That it falls evenly, and that the wind only brings snow in and carries it off at the
+  map's edges, are only tested.
 - The wind never takes hardened snow. That snow hardens at all is only tested.
+- After each digging, during a storm or after it, no marked place, doorstep or dug route has more
+  than its `max_depth` on any cell whose centre it covers. That the crew digs when it's due during a
+  storm is only tested, against a count by hand.
+- Digging takes just the snow that's over those limits. Each place, route and doorstep is charged
+  exactly what was taken from it, and where two overlap, no snow is charged twice. Digging the
+  doorsteps in the containers' order, and adding up the season's digging and hauling, are only
+  tested.
+- Dug snow goes onto dumps, and only leaves the map when no dump has room. No digging puts more on
+  a dump than it has room for. Finding a dump's cells, taking the nearest first and spreading the
+  snow evenly are only tested.
 - Every layout, read or suggested, has one position for each container, on the map, and overlapping
   no other container, building, marked place, route or dump. A layout file is only accepted if it
-  names each container exactly once. Turning a route's line into rectangles, which also
-  decides where it's dug, is only tested.
+  names each container exactly once.
 - In every layout, each door is at one end of its container's length. Its doorstep is on the map,
-  overlaps no building, dump or container, and is no farther than `within` from a route's
-  rectangles. Making those, without the parts under buildings, is only tested.
+  overlaps no building, dump or container, and is no farther than `within` from a route.
 - A suggestion needs no more digging than its starting layout, as the program simulates them, and
   each container that it moves or turns ends up wholly inside a parking area.
 - A suggestion takes no more lifts than `--lifts` allows, and each container is where it started or
   where the search put it. With no limit, or one that it meets, the search's layout is unchanged.
-  Each container that's put back by itself leaves as little digging as any other that could be.
-  Breaking ties, and putting back no more than the rules need, are only tested.
+- Of the containers that `--lifts` finds it can put back, it picks one that leaves the least
+  digging. Finding them, breaking ties and stopping as soon as it may are only tested. It isn't
+  promised to give the best layout within the limit, or to save anything.
 - The layout that `--out` saves is the one whose moves and digging were worked out for the answer.
   That the printed tables and the saved file then agree is only tested.
 - `suggest` tries to save `--out` before it prints its answer, and tries to print if that fails.
 
-Checked whenever a layout is made: the containers leave a way out from each marked place that the
-buildings leave one from. It's a metre wide, or narrower only where the buildings make it so. They
-also leave one that crosses no dump, by the same rule with dumps counted as buildings. Each doorstep
-has one that's a full metre wide and crosses no dump. It's proved that these are asked of every
-layout, place and doorstep, with every building, container and dump in the way that should be,
-however narrow the gap, and that a layout which passes and keeps the rules above is accepted. The
-search for a way out is only tested, against a flood fill.
+Ways out are checked for every layout, read or suggested:
+- Each marked place keeps a way out a metre wide. If the buildings alone leave less at any point,
+  the containers may leave as little, rounded down to 10 cm, anywhere along the way. They never
+  close it. A place that the buildings shut in isn't checked.
+- Each marked place also keeps one that crosses no dump, by the same rule with dumps counted as
+  buildings.
+- Each doorstep has one that's a full metre wide and crosses no dump.
+
+It's proved that these checks leave out no place, doorstep or obstacle, and that a layout is
+accepted if it passes them and keeps the rules above. The search for a way out is itself only
+tested, against a flood fill.
 
 Only tested:
+- Working out the ground that a route covers, from its points and width, and leaving out the parts
+  under buildings for `within`. Every rule above about routes relies on this.
 - The shapes and sizes of drifts, with the shelter from old ones and the heights of buildings and
   containers, and the wind's wandering and its `upwind_supply`. These are tested against the rules
   above, and not against real snow.
