@@ -585,6 +585,63 @@ test "a doorstep is only charged for what a place or a route has left on it" wit
   })
 }
 
+const food_json = """
+  \{
+    "dumps": [\{"name": "Dump", "corners": [[0, 0], [10, 10]]}],
+    "containers": [\{"name": "Food", "door": \{}}]
+  }
+  """
+
+fn food_at(x: Str) -> Text { door_header + "Food,{x},20,north-south,south\n" }
+
+test "a doorstep needs the same digging on four cells as on six" with scenarios {
+  with_station((60, 40), food_json, "2026-05-01 00:00,20,90,0,110", "", () => {
+    write_file("a.csv", food_at("30"))
+    write_file("b.csv", food_at("30.3"))
+    expect answer_to("compare s b.csv a.csv") == """
+      Digging over the season in m³, best layout first
+      place          b.csv  a.csv
+      Food door        4.9    4.9
+      all              4.9    4.9
+      over the best    0.0    0.0
+
+      """
+    expect answer_to("suggest s b.csv --tries 16").contains("\nNone was better")
+  })
+}
+
+test "a doorstep's digging is by its true area, but the balance and the hauling are of snow moved"
+    with scenarios {
+  station = """
+    \{
+      "places": [\{"name": "Valve", "corners": [[32, 18], [34, 20]]}],
+      "dumps": [\{"name": "Dump", "corners": [[0, 0], [10, 10]], "max_depth": 0}],
+      "containers": [\{"name": "Food", "door": \{}}]
+    }
+    """
+  with_station((60, 40), station, "2026-05-01 00:00,30,90,0,150", "", () => {
+    write_file("l.csv", food_at("30.3"))
+    expect answer_to("run s l.csv --maps m") == """
+      Storms
+      storm             start  hours  peak m/s  from  snowfall cm  dug m³
+      1      2026-05-01 00:00     30       0.0   90°        150.0    10.2
+
+      All snow so far, as each storm ends, in m³
+      storm  fallen  + blown in  = lying  + airborne  + carried off
+      1      3600.0         0.0   3591.2         0.0            8.8
+
+      Digging
+      place      times  most m³  total m³
+      Valve          2      4.4       5.6
+      Food door      2      3.6       4.6
+      all            2      8.0      10.2
+
+      Hauled off the map, as the dumps were full: 11.2 m³
+
+      """
+  })
+}
+
 test "a door in its container's lee needs the most digging" with scenarios {
   station = """
     \{
