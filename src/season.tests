@@ -1,4 +1,6 @@
 import ./fixtures { bad_layout, camp, camp_json, good_layout, site_of, weather_header, westerlies }
+import ./geometry { format_metres }
+import ./layout { End, Spot }
 import ./layout_file
 import ./site_file
 
@@ -244,4 +246,47 @@ test "the wait for a digging starts again at one that finds nothing to dig" {
   // The door is first over its 10 cm in the 25th hour, and then waits until the 48th.
   record = weather_header + "2026-05-01 00:00,24,0,0,10\n2026-05-02 00:00,30,0,0,30"
   expect aftermaths_of(good_layout, record)[0].diggings == [[0], [9 * 240_000], [9 * 60_000]]
+}
+
+// These are in millimetres.
+type CellSide = Int where 250 <= it <= 2000
+type Surplus = Int where 0 <= it <= 3000
+
+// A container's size and position, as how much each is over the least that it can be.
+type Sizes { length: Surplus, width: Surplus, clear: Surplus }
+type Stance { east: Surplus, north: Surplus, end: End }
+
+test "in even snow, a doorstep needs its area times the depth dug, wherever it stands" (
+  cell_mm: CellSide,
+  sizes: Sizes,
+  stances: (Stance, Stance),
+  centimetres: u8,
+) {
+  (length, width, clear) = (cell_mm + sizes.length, cell_mm + sizes.width, cell_mm + sizes.clear)
+  (side, cell) = (20_000 / cell_mm, format_metres(cell_mm))
+  station = site_file.parse(
+    """
+      \{
+        "containers": [\{
+          "name": "box",
+          "length": {format_metres(length)},
+          "width": {format_metres(width)},
+          "door": \{"clear": {format_metres(clear)}}
+        }],
+        "dumps": [\{"name": "tip", "corners": [[0, 0], [{cell}, {cell}]]}]
+      }
+      """,
+    terrain.parse("ncols {side}\nnrows {side}\ncellsize {cell}\n" + "0 ".repeat(side * side)),
+  )
+
+  // There are two diggings, which leave 10 cm.
+  storms = weather.parse(weather_header + "2026-05-01 00:00,31,0,0,{Int(centimetres) + 10}")
+  needs = [stances.0, stances.1].map(at => {
+    spot = Spot { x: 5000 + at.east, y: 5000 + at.north, along: at.end.along, door: at.end }
+    total_digging(Layout(station, [spot]), storms)
+  })
+
+  // A need is in whole micrometres on one cell.
+  by_hand = width * clear * Int(centimetres) * 10_000 / (cell_mm * cell_mm)
+  expect needs == [by_hand, by_hand]
 }
