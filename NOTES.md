@@ -28,6 +28,7 @@
 8. A suggestion never takes more lifts than `--lifts` allows. Each container that stands or faces
    differently from the starting layout is one lift.
 9. The moves and the digging that `suggest` prints are those of the layout that it saves.
+10. In even snow, a doorstep that overlaps nothing needs the same digging wherever it stands.
 
 ## Other rules
 - Buildings, containers and places are rectangles along the map's axes, and stand on the ground.

@@ -91,6 +91,11 @@ Doorsteps are dug at every digging, after places and routes, in the order of the
 marked on the maps as a place is, counts in every total, and has a row named like `Food door`. No
 place or route may have that name.
 
+A doorstep covers more cells in some spots than in others, so its digging counts as the snow taken
+for it, times its true area, divided by the area of all its cells. Every digging figure, the
+ranking, the search and `--lifts` use that count. The maps, the balance and the hauling are of the
+snow really moved, so more or less may be hauled than is counted as dug.
+
 ## The crane's time
 
 `suggest --lifts N`, from 1 to 1000, gives a layout that takes no more than N lifts. Each container
@@ -159,10 +164,10 @@ Proved for every input:
 - After each digging, during a storm or after it, no marked place, doorstep or dug route has more
   than its `max_depth` on any cell whose centre it covers. That the crew digs when it's due during a
   storm is only tested, against a count by hand.
-- Digging takes just the snow that's over those limits. Each place, route and doorstep is charged
-  exactly what was taken from it, and where two overlap, no snow is charged twice. Digging the
-  doorsteps in the containers' order, and adding up the season's digging and hauling, are only
-  tested.
+- Digging takes just the snow that's over those limits. The snow that's recorded for each place,
+  route and doorstep is exactly what was taken from it, and where two overlap, none is recorded
+  twice. Digging the doorsteps in the containers' order, counting them by their true areas, and
+  adding up the season's digging and hauling, are only tested.
 - Dug snow goes onto dumps, and only leaves the map when no dump has room. No digging puts more on
   a dump than it has room for. Finding a dump's cells, taking the nearest first and spreading the
   snow evenly are only tested.

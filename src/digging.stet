@@ -8,7 +8,16 @@ import ./snow {
 import ./terrain { Grid }
 
 // A place, a route or a doorstep that's kept open, and every dump, with the nearest first.
-pub data Job { name: Text, cells: List<Int>, max_depth: Amount, piles: List<Frozen<Pile>> }
+pub data Job {
+  name: Text,
+  cells: List<Int>,
+  max_depth: Amount,
+  piles: List<Frozen<Pile>>,
+  scale: Scale = Scale { area: 1, cells_area: 1 },
+}
+
+// A job's digging is the snow that's taken for it, times `area` and divided by `cells_area`.
+pub data Scale { area: Int, cells_area: Int }
 
 // Every layout of a site has jobs of the same names, in the same order.
 pub fn jobs_for(layout: Layout) -> List<Job> {
@@ -32,7 +41,7 @@ fn jobs_at(site: Site, doorsteps: [Place]) -> List<Job> {
     if route.max_depth is some(depth) { jobs.push(job(site, route.name, route.cells, depth)) }
   }
 
-  jobs.append(doorsteps.map(step => job(site, step.name, step.cells, step.max_depth)))
+  jobs.append(doorsteps.map(step => doorstep_job(site, step)))
 
   prove every each in jobs {
     every cell in each.cells {
@@ -96,6 +105,17 @@ fn job(site: Site, name: Str, cells: [Int], max_depth: Amount) -> Job {
   var ranked = site.dumps.map(dump => (middle(grid, dump.pile.cells), dump.pile))
   ranked.sort_with((a, b) => is_nearer(a.0, b.0, here))
   Job { name, cells, max_depth, piles: ranked.map(each => each.1) }
+}
+
+// A doorstep covers more cells in some layouts than in others, so it counts by its true area.
+fn doorstep_job(site: Site, step: Place) -> Job {
+  cell_mm = site.terrain.grid.cell_mm
+  scale = Scale {
+    area: (step.area.east - step.area.west) * (step.area.north - step.area.south),
+    cells_area: step.cells.size * cell_mm * cell_mm,
+  }
+
+  Job { ..job(site, step.name, step.cells, step.max_depth), scale }
 }
 
 // The point at `columns / count` and `rows / count`. Dividing would round some ties apart.
@@ -181,6 +201,22 @@ pub fn dig(edit snow: Snow, jobs: [Job]) -> List<Amount> {
   }
 
   amounts
+}
+
+// Returns what these diggings count as for each job, given the snow that each one took. Fractions
+// are carried on to the next job, so that rounding can't part two totals that tie.
+pub fn count(jobs: [Job], diggings: [List<Amount>]) -> List<Amount> {
+  var counts = List<Amount>(), carried = Integer.from_int(0), divisor = Integer.from_int(1)
+  for i, each in jobs {
+    scaled = product(diggings.sum(taken => taken[i]), each.scale.area)
+    due = scaled.mul(divisor).add(carried.mul_int(each.scale.cells_area))
+    divisor = divisor.mul_int(each.scale.cells_area)
+    division = due.div_rem_floor(divisor) else panic("a doorstep covers a cell")
+    counts.push(division.quotient.to_int() else panic("a count is at most four times the snow"))
+    carried = division.remainder
+  }
+
+  counts
 }
 
 spec fn is_piled_on(jobs: [Job], cell: Int) -> Bool {

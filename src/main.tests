@@ -659,9 +659,9 @@ test "a door in its container's lee needs the most digging" with scenarios {
         Digging over the season in m³, best layout first
         place          across.csv  windward.csv  lee.csv
         Valve                 0.0           0.0      0.0
-        Food door             0.0           6.7      8.4
-        all                   0.0           6.7      8.4
-        over the best         0.0           6.7      8.4
+        Food door             0.0           8.2     10.3
+        all                   0.0           8.2     10.3
+        over the best         0.0           8.2     10.3
 
         """,
     }
@@ -715,8 +715,8 @@ test "run marks each doorstep on its maps, and counts it in every total" with sc
 
         Storms
         storm             start  hours  peak m/s  from  snowfall cm  dug m³
-        1      2026-05-01 00:00     30       3.0   90°         60.0     7.8
-        2      2026-05-05 04:00     10       3.0   90°         10.0     1.8
+        1      2026-05-01 00:00     30       3.0   90°         60.0     8.2
+        2      2026-05-05 04:00     10       3.0   90°         10.0     1.9
 
         All snow so far, as each storm ends, in m³
         storm  fallen  + blown in  = lying  + airborne  + carried off
@@ -726,9 +726,9 @@ test "run marks each doorstep on its maps, and counts it in every total" with sc
         Digging
         place      times  most m³  total m³
         Door           3      3.0       4.8
-        Food door      3      1.5       2.4
+        Food door      3      1.9       2.9
         Gas door       3      1.1       2.4
-        all            3      5.6       9.6
+        all            3      6.0      10.1
 
         """,
     }

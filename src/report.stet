@@ -26,7 +26,7 @@ fn tabulate(title: Str, rows: [List<Text>]) -> Text {
 
 pub fn season_tables(grid: Grid, jobs: [Job], storms: [Storm], aftermaths: [Aftermath]) -> Text {
   var parts: List<Text> = [
-    storm_table(grid, storms, aftermaths),
+    storm_table(grid, jobs, storms, aftermaths),
     balance_table(grid, aftermaths),
     digging_table(grid, jobs, aftermaths),
   ]
@@ -37,7 +37,7 @@ pub fn season_tables(grid: Grid, jobs: [Job], storms: [Storm], aftermaths: [Afte
   parts.join("\n")
 }
 
-fn storm_table(grid: Grid, storms: [Storm], aftermaths: [Aftermath]) -> Text {
+fn storm_table(grid: Grid, jobs: [Job], storms: [Storm], aftermaths: [Aftermath]) -> Text {
   var rows: List<List<Text>> = [
     ["storm", "start", "hours", "peak m/s", "from", "snowfall cm", "dug m³"],
   ]
@@ -50,7 +50,7 @@ fn storm_table(grid: Grid, storms: [Storm], aftermaths: [Aftermath]) -> Text {
       wind.speed.to_fixed(1),
       "{wind.from.to_fixed(0)}°",
       (F64(storm.snowfall()) / 10_000.0).to_fixed(1),
-      cubic_metres(grid, aftermaths[index].diggings.sum(dug => dug.sum())),
+      cubic_metres(grid, digging.count(jobs, aftermaths[index].diggings).sum()),
     ])
   }
 
@@ -72,22 +72,21 @@ fn balance_table(grid: Grid, aftermaths: [Aftermath]) -> Text {
 
 fn digging_table(grid: Grid, jobs: [Job], aftermaths: [Aftermath]) -> Text {
   diggings = aftermaths.flat_map(each => each.diggings)
+  counts = diggings.map(taken => digging.count(jobs, [taken]))
+  totals = digging.count(jobs, diggings)
   var rows: List<List<Text>> = [["place", "times", "most m³", "total m³"]]
   for index, job in jobs {
-    rows.push(digging_row(grid, job.name, diggings.map(dug => dug[index])))
+    times = diggings.count(taken => taken[index] > 0)
+    rows.push(digging_row(grid, job.name, times, counts.map(each => each[index]), totals[index]))
   }
 
-  rows.push(digging_row(grid, "all", diggings.map(dug => dug.sum())))
+  times = diggings.count(taken => taken.sum() > 0)
+  rows.push(digging_row(grid, "all", times, counts.map(each => each.sum()), totals.sum()))
   tabulate("Digging", rows)
 }
 
-fn digging_row(grid: Grid, name: Str, by_digging: [Int]) -> List<Text> {
-  [
-    name,
-    "{by_digging.count(amount => amount > 0)}",
-    cubic_metres(grid, by_digging.max() else 0),
-    cubic_metres(grid, by_digging.sum()),
-  ]
+fn digging_row(grid: Grid, name: Str, times: Int, by_digging: [Int], total: Int) -> List<Text> {
+  [name, "{times}", cubic_metres(grid, by_digging.max() else 0), cubic_metres(grid, total)]
 }
 
 // The digging that a layout needs over the season, for each job.

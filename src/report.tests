@@ -55,7 +55,7 @@ test "a storm's total is of all its diggings, and `times` and `most` are of sing
   storms = weather.parse(weather_header + "2026-05-01 00:00,96,80,12,1")
   diggings = [amounts([3, 0, 1]), amounts([0, 0, 0]), amounts([2, 0, 4]), amounts([0, 1, 0])]
   aftermaths = [Aftermath { balance: balance([4, 0, 4, 0, 0]), diggings, hauled: 0 }]
-  expect storm_table(grid, storms, aftermaths).ends_with(" 11.0\n")
+  expect storm_table(grid, jobs(), storms, aftermaths).ends_with(" 11.0\n")
   expect digging_table(grid, jobs(), aftermaths) == """
     Digging
     place  times  most m³  total m³

@@ -14,6 +14,7 @@ const wander = 10.0
 
 // What one storm left. The balance counts from the start of the season to the storm's last hour.
 // `diggings` ends with the one after the storm, and each is in the order of `digging.jobs_for`.
+// They're of snow really moved, which `digging.count` turns into figures for digging.
 // `hauled` counts from the start of the season too, but takes in that last digging.
 pub data Aftermath { balance: Balance, diggings: List<List<Amount>>, hauled: Amount }
 
@@ -120,7 +121,7 @@ spec fn is_dug_out(layout: Layout, snow: Snow) -> Bool {
 // Returns what each job needs over the whole season.
 pub fn digging_by_job(layout: Layout, storms: [Storm]) -> List<Amount> {
   diggings = run(layout, storms, (_, _) => {}).flat_map(each => each.diggings)
-  List.filled_by(digging.jobs_for(layout).size, job => diggings.sum(dug => dug[job]))
+  digging.count(digging.jobs_for(layout), diggings)
 }
 
 pub fn total_digging(layout: Layout, storms: [Storm]) -> Int {
