@@ -642,6 +642,24 @@ test "a doorstep's digging is by its true area, but the balance and the hauling 
   })
 }
 
+test "3 m more of empty map downwind doesn't change which layout is best" with scenarios {
+  more = each(0, 3)
+  station = food_json.replace("[10, 10]", "[{10 + more}, 10]")
+  with_station((60 + more, 40), station, "2026-05-01 00:00,240,90,18,30", "", () => {
+    write_file("a.csv", food_at("{36 + more}"))
+    write_file("b.csv", food_at("{39 + more}"))
+    write_file("c.csv", food_at("{42 + more}"))
+    expect answer_to("compare s a.csv b.csv c.csv") == """
+      Digging over the season in m³, best layout first
+      place          a.csv  b.csv  c.csv
+      Food door        0.1    0.3    0.4
+      all              0.1    0.3    0.4
+      over the best    0.0    0.2    0.3
+
+      """
+  })
+}
+
 test "a door in its container's lee needs the most digging" with scenarios {
   station = """
     \{
