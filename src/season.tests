@@ -290,3 +290,44 @@ test "in even snow, a doorstep needs its area times the depth dug, wherever it s
   by_hand = width * clear * Int(centimetres) * 10_000 / (cell_mm * cell_mm)
   expect needs == [by_hand, by_hand]
 }
+
+type Margin = Int where 0 <= it <= 9
+
+// The wind is `from` a side or a corner of a map that's 30 m square, and the margins are added
+// along the sides that it leaves by. The container has a place on every side.
+fn digging_with_margins(from: Int, east_west: Int, north_south: Int, day: Int) -> List<Amount> {
+  (columns, rows) = (30 + east_west, 30 + north_south)
+  x = if 0 < from < 180 { east_west } else { 0 }
+  y = if 90 < from < 270 { 0 } else { north_south }
+  station = site_file.parse(
+    """
+      \{
+        "containers": [\{"name": "box", "length": 4, "width": 2}],
+        "places": [
+          \{"name": "west", "corners": [[{x + 11}, {y + 12}], [{x + 13}, {y + 18}]], "max_depth": 0},
+          \{"name": "east", "corners": [[{x + 17}, {y + 12}], [{x + 19}, {y + 18}]], "max_depth": 0},
+          \{"name": "south", "corners": [[{x + 13}, {y + 12}], [{x + 17}, {y + 14}]], "max_depth": 0},
+          \{"name": "north", "corners": [[{x + 13}, {y + 16}], [{x + 17}, {y + 18}]], "max_depth": 0}
+        ],
+        "dumps": [\{"name": "tip", "corners": [[{x}, {y}], [{x + 1}, {y + 1}]]}]
+      }
+      """,
+    terrain.parse("ncols {columns}\nnrows {rows}\ncellsize 1\n" + "0 ".repeat(columns * rows)),
+  )
+  spot = Spot { x: 1000 * (x + 13), y: 1000 * (y + 14), along: :east_west }
+  storms = weather.parse(weather_header + "2026-05-{day + 10} 00:00,3,{from},18,3")
+  digging_by_job(Layout(station, [spot]), storms)
+}
+
+test "level, empty ground that's far downwind changes no digging" (
+  from: Bearing,
+  margins: (Margin, Margin),
+  day: Margin,
+) {
+  // Within 10° of an axis, the wandering wind may enter by either of the sides along it.
+  east_west = if 10 <= from % 180 <= 170 { margins.0 } else { 0 }
+  north_south = if 80 < from % 180 < 100 { 0 } else { margins.1 }
+  needs = digging_with_margins(from, 0, 0, day)
+  expect needs.sum() > 0
+  expect digging_with_margins(from, east_west, north_south, day) == needs
+}

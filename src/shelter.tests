@@ -53,3 +53,23 @@ test "a shadow's length in metres doesn't depend on the size of the cells" {
   expect shares[wall..].count(share => share < 1.0) == 20_200 / cell_mm
   expect shares[..wall].count(share => share < 1.0) == 3366 / cell_mm
 }
+
+type Phase = Int where 0 <= it < 100
+
+test "the shelter on both sides of a post lies along the wind's own path" (
+  from: Bearing,
+  percent: Phase,
+) {
+  // Cells are 4 m, and the post is 20 m high, so that both shadows last a few of them.
+  (map, phase) = (Grid { columns: 15, rows: 12, cell_mm: 4000 }, F64(percent) / 100.0)
+  wind = Sweep(map, F64(from), phase)
+  var path: List<Int> = [wind.cell(0, 6)], lane = 6
+  for line in 1..=5 {
+    lane += wind.shift_into(line)
+    path.push(wind.cell(line, lane))
+  }
+
+  surface = List.filled_by(15 * 12, cell => if cell == path[3] { 20.0 } else { 0.0 })
+  shares = exposure(map, surface, F64(from), phase)
+  expect [1, 2, 4, 5].all(line => shares[path[line]] < 1.0)
+}
