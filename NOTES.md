@@ -29,6 +29,7 @@
    differently from the starting layout is one lift.
 9. The moves and the digging that `suggest` prints are those of the layout that it saves.
 10. In even snow, a doorstep that overlaps nothing needs the same digging wherever it stands.
+11. Level, empty ground that's always far downwind changes no layout's digging.
 
 ## Other rules
 - Buildings, containers and places are rectangles along the map's axes, and stand on the ground.

@@ -18,7 +18,7 @@ and uncalibrated, so don't take its cubic metres as a forecast.
   place. With `--maps`, it saves each map as an SVG picture and as a grid for a GIS instead.
 - `compare` ranks layouts by the digging that they need.
 - `suggest` starts from a layout and looks for a better one. Each of its `--tries` (400) is a whole
-  season, and another `--seed` tries other moves. In the example it cuts 961 m³ of digging to 390.
+  season, and another `--seed` tries other moves. In the example it cuts 962 m³ of digging to 392.
   It also chooses which way each container's door faces, and turning one end for end is a move.
   If it finds no legal move to try, it says so, and the parking areas need checking.
   With `--lifts`, it keeps within [the crane's time](#the-cranes-time).
@@ -105,9 +105,9 @@ The search is the same as without it. If its layout takes too many lifts, contai
 one at a time, standing and facing as they started. Each time it's the one whose return leaves the
 least digging, or on a tie the first in site.json. Moves, the digging table and `--out` give the
 layout that's left, and one more line says what was given up. In the example, two lifts cut the
-digging to 510 m³, and the line is:
+digging to 507 m³, and the line is:
 
-    Without the limit: 5 lifts, and 389.7 m³ of digging.
+    Without the limit: 5 lifts, and 391.5 m³ of digging.
 
 Some moves depend on others, so the answer may take fewer than N lifts, or none:
 - A container isn't put back while that would break a rule for layouts, as when another has taken
@@ -121,7 +121,7 @@ seasons, which can be longer than the search.
 ## How the snow moves
 
 - Anything that stands up shelters up to ten times its height downwind, less if it's narrow, and a
-  short way upwind. That includes old drifts and the dumps.
+  short way upwind, back along the same path. That includes old drifts and the dumps.
 - Wind over 7 m/s lifts loose snow until it has all that it can carry, and drops snow where shelter
   slows it.
 - Loose snow hardens over a few days, and after that no wind lifts it.
@@ -205,6 +205,7 @@ Only tested:
 - The shapes and sizes of drifts, with the shelter from old ones and the heights of buildings and
   containers, and the wind's wandering and its `upwind_supply`. These are tested against the rules
   above, and not against real snow.
+- That level, empty ground far downwind changes no digging.
 - That the search finds improvements, tries doors each way, only moves a container to save 0.1 m³,
   and parks none in a closed courtyard, where it could block a door. It may miss the best layout.
 - Reading and writing the files, dividing the record into storms, and the tables and their ranking.

@@ -250,7 +250,7 @@ test "a door in a hut's lee fills again after each digging in a gale" with scena
 
         All snow so far, as each storm ends, in m³
         storm  fallen  + blown in  = lying  + airborne  + carried off
-        1        19.2       730.4    213.8         0.0          535.7
+        1        19.2       730.4    213.6         0.0          535.9
 
         Digging
         place  times  most m³  total m³
@@ -677,9 +677,9 @@ test "a door in its container's lee needs the most digging" with scenarios {
         Digging over the season in m³, best layout first
         place          across.csv  windward.csv  lee.csv
         Valve                 0.0           0.0      0.0
-        Food door             0.0           8.2     10.3
-        all                   0.0           8.2     10.3
-        over the best         0.0           8.2     10.3
+        Food door             0.0           8.1     10.1
+        all                   0.0           8.1     10.1
+        over the best         0.0           8.1     10.1
 
         """,
     }
@@ -837,8 +837,8 @@ test "with one lift, suggest prints and saves just one move" with scenarios {
       Main door            2.5    3.0
       Fuel valve           1.6    0.0
       Spares door          0.0    3.7
-      Waste door           0.0    0.0
-      all                  4.1    6.7
+      Waste door           0.1    0.1
+      all                  4.2    6.8
       over the best        0.0    2.6
 
       """
@@ -863,9 +863,9 @@ test "with two lifts, suggest gives up the move that saves the least" with scena
       Main door            1.5    3.0
       Fuel valve           1.6    0.0
       Spares door          0.0    3.7
-      Waste door           0.0    0.0
-      all                  3.2    6.7
-      over the best        0.0    3.5
+      Waste door           0.1    0.1
+      all                  3.2    6.8
+      over the best        0.0    3.6
 
       """
   })
@@ -881,16 +881,16 @@ test "a limit that the search's layout meets changes nothing" with scenarios {
       container  from                           to
       Food       15, 7 east-west                16, 8 east-west
       Spares     8, 5 east-west, door east      13, 8 north-south, door north
-      Waste      16, 3 north-south, door south  16, 2 north-south, door south
+      Waste      16, 3 north-south, door south  17, 2 north-south, door south
 
       Digging over the season in m³, best layout first
       place          suggested  l.csv
-      Main door            0.9    3.0
+      Main door            0.8    3.0
       Fuel valve           1.6    0.0
       Spares door          0.0    3.7
-      Waste door           0.0    0.0
-      all                  2.5    6.7
-      over the best        0.0    4.2
+      Waste door           0.0    0.1
+      all                  2.5    6.8
+      over the best        0.0    4.3
 
       """
   })
@@ -908,17 +908,17 @@ test "each return is judged with the other containers where they then are" with 
 
       Moves
       container  from                        to
-      Waste      13, 5 east-west, door west  17, 3 north-south, door south
-      Without the limit: 3 lifts, and 2.7 m³ of digging.
+      Waste      13, 5 east-west, door west  17, 3 north-south, door north
+      Without the limit: 3 lifts, and 2.8 m³ of digging.
 
       Digging over the season in m³, best layout first
       place          suggested  l.csv
       Main door            1.4    1.4
       Fuel valve           1.9    1.9
-      Waste door           0.5    3.7
+      Waste door           0.3    3.6
       Gas door             4.5    4.5
-      all                  8.3   11.5
-      over the best        0.0    3.2
+      all                  8.1   11.4
+      over the best        0.0    3.3
 
       """
   })
@@ -962,9 +962,9 @@ test "turning a container is a lift, and on a tie the first goes back" with scen
 }
 
 test "if every container has to go back, suggest says what the limit cost" with scenarios {
-  // With seed 5 the only legal return leaves more digging than the start, and the next is blocked.
+  // With seed 14 the only legal return leaves more digging than the start, and the next is blocked.
   // With seed 65 the last two containers are in each other's way.
-  (seed, limit, volume) = each((5, 2, "0.9"), (65, 1, "1.1"))
+  (seed, limit, volume) = each((14, 2, "2.5"), (65, 1, "1.1"))
   with_cargo(() => {
     expect answer_to("suggest s l.csv --tries 80 --seed {seed} --lifts {limit} --out o.csv") == """
       Tried 80 other layouts.
@@ -977,8 +977,8 @@ test "if every container has to go back, suggest says what the limit cost" with 
       Main door        3.0        3.0
       Fuel valve       0.0        0.0
       Spares door      3.7        3.7
-      Waste door       0.0        0.0
-      all              6.7        6.7
+      Waste door       0.1        0.1
+      all              6.8        6.8
       over the best    0.0        0.0
 
       """
@@ -1015,7 +1015,7 @@ test "whatever the seed, what's saved is within the limit, and is what was print
 
     compared = answer_to("compare s l.csv o.csv")
     for name in ["Main", "Fuel", "all", "over"] { expect row(printed, name) == row(compared, name) }
-    expect row(printed, "all").last() == "6.7"
+    expect row(printed, "all").last() == "6.8"
 
     if found.size <= limit {
       expect printed == free

@@ -14,8 +14,9 @@ const still_depth = 1.5
 // height of whatever is uppermost there.
 pub fn exposure(grid: Grid, surface: [F64], from: F64, phase: F64) -> List<F64> {
   var shares = List.filled(surface.size, 1.0)
-  cast_shadows(Sweep(grid, from, phase), lee_slope, surface, edit shares)
-  cast_shadows(Sweep(grid, from + 180.0, phase), windward_slope, surface, edit shares)
+  sweep = Sweep(grid, from, phase)
+  cast_shadows(sweep, lee_slope, surface, edit shares)
+  cast_shadows(sweep.reversed(), windward_slope, surface, edit shares)
   shares
 }
 

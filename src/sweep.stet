@@ -13,6 +13,7 @@ pub type Sweep {
   lane_stride: Int,
   slant: F64,  // Lanes crossed for each line, from -1 to 1.
   phase: F64,
+  is_upwind: Bool = false,
 }
 
 // How strongly eddies mix neighboring lanes, in metres.
@@ -44,6 +45,17 @@ pub fn Sweep.new(grid: Grid, from: F64, phase: F64) -> Sweep {
   }
 }
 
+// Walks back along the same path. The opposite wind's sweep wouldn't, since it counts its changes
+// of lane from the other edge of the map.
+pub fn Sweep.reversed(self) -> Sweep {
+  Sweep {
+    ..self,
+    first_cell: @cell(@lines - 1, 0),
+    line_stride: -@line_stride,
+    is_upwind: not @is_upwind,
+  }
+}
+
 // Returns none beyond the edge of the map.
 pub fn Sweep.find_cell(self, line: Int, lane: Int) -> Int? {
   if 0 <= line < @lines and 0 <= lane < @lanes { @cell(line, lane) } else { none }
@@ -55,6 +67,11 @@ pub fn Sweep.cell(self, line: Int, lane: Int) -> Int {
 
 // Returns the lanes that the wind crosses as it comes to this line from the one before.
 pub fn Sweep.shift_into(self, line: Int) -> Int {
-  crossed = (F64(line) * @slant + @phase).floor() - (F64(line - 1) * @slant + @phase).floor()
-  crossed.to_int() else panic("a slant is from -1 to 1")
+  (@offset(line) - @offset(line - 1)).to_int() else panic("a slant is from -1 to 1")
+}
+
+// The lanes that the wind has crossed between the map's upwind edge and this line.
+fn Sweep.offset(self, line: Int) -> F64 {
+  downwind = if @is_upwind { @lines - 1 - line } else { line }
+  (F64(downwind) * @slant + @phase).floor()
 }

@@ -43,12 +43,12 @@ grep -q '^place  *better.csv  *example/cargo-line.csv  *example/as-unloaded.csv$
 
 # README.md quotes these totals. They also show up any change to the wind's constants, so if one is
 # meant, update both.
-grep -q '^all  *389\.7  *426\.7  *960\.6$' out
+grep -q '^all  *391\.5  *427\.0  *961\.6$' out
 
 # README.md also quotes what two lifts can do.
 expect_exit 0 "$PROGRAM" suggest example example/as-unloaded.csv --lifts 2 --out two.csv
-expect_text out 'Without the limit: 5 lifts, and 389.7 m³ of digging.'
-grep -q '^all  *510\.2  *960\.6$' out
+expect_text out 'Without the limit: 5 lifts, and 391.5 m³ of digging.'
+grep -q '^all  *507\.4  *961\.6$' out
 [ "$(grep -cvxFf example/as-unloaded.csv two.csv)" -eq 2 ]
 
 # A wind that never drops makes the season one storm, and no less digging. Each lull blows from the
@@ -67,7 +67,7 @@ sed 1d example/weather.csv | {
   done
 } > windy/weather.csv
 expect_exit 0 "$PROGRAM" compare windy example/as-unloaded.csv
-grep -q '^all  *1012\.5$' out
+grep -q '^all  *1013\.2$' out
 
 # A dump that's 4 m square stops at about 5 m high. Snow that falls or drifts on it may add a little.
 cp -R example cramped
