@@ -961,6 +961,43 @@ test "turning a container is a lift, and on a tie the first goes back" with scen
   })
 }
 
+test "a layout that the search kept on its way is given, if putting back leaves a worse one"
+    with scenarios {
+  station = """
+    \{
+      "places": [\{"name": "Door", "corners": [[6, 1], [9, 7]]}],
+      "dumps": [\{"name": "Dump", "corners": [[0, 8], [10, 10]]}],
+      "containers": [
+        \{"name": "Spares", "length": 2, "width": 1, "door": \{}},
+        \{"name": "Food", "length": 2, "width": 1, "door": \{}}
+      ],
+      "parking": [\{"name": "Yard", "corners": [[2, 2], [6, 5]]}]
+    }
+    """
+  spots = door_header + "Spares,5,2,north-south,north\nFood,4,1,north-south,north\n"
+  with_station((10, 10), station, snowy_morning, "", () => {
+    write_file("l.csv", spots)
+    expect answer_to("suggest s l.csv --tries 80 --lifts 1 --out o.csv") == """
+      Tried 80 other layouts.
+
+      Moves
+      container  from                          to
+      Spares     5, 2 north-south, door north  2, 4 east-west, door east
+      Without the limit: 2 lifts, and 9.0 m³ of digging.
+
+      Digging over the season in m³, best layout first
+      place          suggested  l.csv
+      Door                 9.0    9.0
+      Spares door          1.0    1.0
+      Food door            0.5    1.0
+      all                 10.5   11.0
+      over the best        0.0    0.5
+
+      """
+    expect read_file("o.csv") == spots.replace("5,2,north-south,north", "2,4,east-west,east")
+  })
+}
+
 test "if every container has to go back, suggest says what the limit cost" with scenarios {
   // With seed 14 the only legal return leaves more digging than the start, and the next is blocked.
   // With seed 65 the last two containers are in each other's way.
