@@ -125,6 +125,13 @@ fn suggest(folder: Path, layout_path: Path, out: Path?, options: Suggest) {
       and if options.lifts is some(most) { lifts.count(first.spots, suggested.spots) <= most }
   }
 
+  // The crew is only told to leave everything if the search ended where it began.
+  claim before report.moves(first, suggested, _) {
+    any search.improve(_, _, _, _, _) returned found {
+      suggested.spots != first.spots or found.layout.spots == first.spots
+    }
+  }
+
   if out is some(destination) { refuse_to_replace_input(destination, folder, layout_path) }
   Station { site, storms } = read_station(folder)
   start = read_layout(layout_path, site)
