@@ -5,12 +5,6 @@
   taken to come first. A return that breaks rule 3, 4 or 7 is passed over, and if every one would,
   as when two containers have swapped places, they all go back. For rule 5, more go back for as long
   as what's left needs more digging than the start.
-- If that leaves no move, should `suggest` give the last layout within the limit that the search
-  kept on its way? There always is one, and it beats the start. It's taken not to, since only
-  putting containers back was asked for. So it prints its usual "None was better", and then the line
-  "Without the limit".
-- Should the layout that `--lifts` leaves have to save 0.1 m³, as each of the search's moves does?
-  It's taken not to, so it may save less, or nothing.
 
 ## Rules that must always hold
 1. No snow appears or vanishes. All that fell or blew in is lying, airborne or carried off the map.
@@ -30,6 +24,7 @@
 9. The moves and the digging that `suggest` prints are those of the layout that it saves.
 10. In even snow, a doorstep that overlaps nothing needs the same digging wherever it stands.
 11. Level, empty ground that's always far downwind changes no layout's digging.
+12. `suggest` says that none was better only if its search kept none.
 
 ## Other rules
 - Buildings, containers and places are rectangles along the map's axes, and stand on the ground.
@@ -71,8 +66,8 @@
 - `suggest` puts a container a whole number of cells from where it was, or from a parking area's
   south-west corner, and only to save at least 0.1 m³. One that it doesn't move may be outside the
   parking areas, but it's never turned end for end there. The same seed gives the same answer.
-- With `--lifts`, the 0.1 m³ and the progress on standard error are those of the search, before any
-  container is put back.
+- With `--lifts`, the progress on standard error is that of the search, before any container is put
+  back.
 - Layouts that tie are listed in the order they were given.
 - A time with no zone is taken as UTC, and times are printed in UTC.
 - A weather row lasts whole hours, up to a year. Rows that overlap, a record with no storm, and

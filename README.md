@@ -103,20 +103,20 @@ with a row in Moves is one lift, even if it's only turned end for end.
 
 The search is the same as without it. If its layout takes too many lifts, containers are put back
 one at a time, standing and facing as they started. Each time it's the one whose return leaves the
-least digging, or on a tie the first in site.json. Moves, the digging table and `--out` give the
-layout that's left, and one more line says what was given up. In the example, two lifts cut the
-digging to 507 m³, and the line is:
+least digging, or on a tie the first in site.json. What's left is compared with the last layout
+within the limit that the search kept on its way. The answer is whichever needs less digging before
+rounding, or on a tie what putting back left, so it always saves at least 0.1 m³. Moves, the digging
+table and `--out` give that layout, and one more line says what was given up. In the example, two
+lifts cut the digging to 507 m³, and the line is:
 
     Without the limit: 5 lifts, and 391.5 m³ of digging.
 
-Some moves depend on others, so the answer may take fewer than N lifts, or none:
+Some moves depend on others, so putting back may leave fewer than N lifts, or none:
 - A container isn't put back while that would break a rule for layouts, as when another has taken
   its place. If none can go back by itself, they all do.
 - More are put back for as long as what's left needs more digging than the start.
 
-If they all go back, `suggest` says that none was better, though a move that helps by itself does
-exist. Try another `--seed` or fewer `--tries`. Coming down from K lifts takes up to K²/2 more
-seasons, which can be longer than the search.
+Coming down from K lifts takes up to K²/2 more seasons, which can be longer than the search.
 
 ## How the snow moves
 
@@ -178,11 +178,15 @@ Proved for every input:
   overlaps no building, dump or container, and is no farther than `within` from a route.
 - A suggestion needs no more digging than its starting layout, as the program simulates them, and
   each container that it moves or turns ends up wholly inside a parking area.
-- A suggestion takes no more lifts than `--lifts` allows, and each container is where it started or
-  where the search put it. With no limit, or one that it meets, the search's layout is unchanged.
+- A suggestion takes no more lifts than `--lifts` allows. It's a layout that the search kept, or
+  else each container is where it started or where the search left it. With no limit, or one that
+  it meets, the search's layout is unchanged.
+- A suggestion leaves every container where it is only if the search kept no layout, and otherwise
+  saves at least 0.1 m³. What it prints in each case is only tested.
 - Of the containers that `--lifts` finds it can put back, it picks one that leaves the least
-  digging. Finding them, breaking ties and stopping as soon as it may are only tested. It isn't
-  promised to give the best layout within the limit, or to save anything.
+  digging. Finding them, breaking ties, stopping as soon as it may and comparing what's left with
+  the search's earlier layout are only tested. It isn't promised to give the best layout within the
+  limit.
 - The layout that `--out` saves is the one whose moves and digging were worked out for the answer.
   That the printed tables and the saved file then agree is only tested.
 - `suggest` tries to save `--out` before it prints its answer, and tries to print if that fails.

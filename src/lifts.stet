@@ -1,6 +1,8 @@
-// Keeps a suggestion within the crane's time, by putting containers back where they started.
+// Keeps a suggestion within the crane's time, by putting containers back where they started, or by
+// going back to a layout that the search passed on its way.
 import parallel
 import ./layout { Layout, Spot }
+import ./search { Found, is_worth_it }
 import ./season { total_digging }
 import ./weather { Storm }
 
@@ -27,28 +29,76 @@ pub spec fn count(before: [Spot], after: [Spot]) -> Int {
   range_list(0, before.size).count(i => before.get(i) != after.get(i))
 }
 
+// Each container has its spot from one layout or the other.
+spec fn is_mix(spots: [Spot], one: [Spot], other: [Spot]) -> Bool {
+  every i, spot in spots { spot == one.get(i) or spot == other.get(i) }
+}
+
+// Returns the better of what putting containers back leaves, and the last layout within the limit
+// that the search kept.
+pub fn choose(start: Layout, found: Found, storms: [Storm], limit: Limit?) -> Layout {
+  from start, found
+  proved require found.leads_from(start, storms)
+
+  // It's within the limit, and never needs more digging than the start.
+  claim identical(result.site, start.site)
+  claim if limit is some(most) { count(start.spots, result.spots) <= most }
+  claim total_digging(result, storms) <= total_digging(start, storms)
+
+  // Nothing moves if the search kept no layout, and otherwise the moves save at least 0.1 m³.
+  claim if found.kept.is_empty() {
+    result.spots == start.spots
+  } else {
+    result.spots != start.spots and is_worth_it(start, result, storms)
+  }
+
+  // The search kept it, or else each container is where it started or where the search left it.
+  claim is_mix(result.spots, start.spots, found.layout.spots)
+    or any each in found.kept { result.spots == each.spots }
+
+  // The search's layout is only changed if it's over the limit.
+  claim if limit is not some(most) or count(start.spots, found.layout.spots) <= most {
+    identical(result, found.layout)
+  }
+
+  most = limit else return found.layout
+  if between(start, found.layout).size <= most { return found.layout }
+
+  left = trim(start, found.layout, storms, most)
+  earlier = found.kept.last_where(each => between(start, each).size <= most)
+    else panic("the first layout that's kept takes one lift")
+  better_of(left, earlier, storms)
+}
+
+// Returns the one that needs less digging, or on a tie the first.
+fn better_of(take first: Layout, second: Layout, storms: [Storm]) -> Layout {
+  from first, second
+  claim identical(result, old first) or identical(result, second)
+  claim total_digging(result, storms)
+    == min(total_digging(old first, storms), total_digging(second, storms))
+
+  if total_digging(second, storms) < total_digging(first, storms) { second } else { first }
+}
+
 // Puts containers back one at a time, until what's left of `found` takes no more lifts than the
 // limit. Some moves only pay together, so it goes on while that needs more digging than the start.
-pub fn trim(start: Layout, found: Layout, storms: [Storm], limit: Limit?) -> Layout {
+fn trim(start: Layout, found: Layout, storms: [Storm], limit: Limit) -> Layout {
   from start, found
   proved require identical(found.site, start.site)
   proved require total_digging(found, storms) <= total_digging(start, storms)
 
   // What's left is within the limit, and never needs more digging than the start.
   claim identical(result.site, start.site)
-  claim if limit is some(most) { count(start.spots, result.spots) <= most }
+  claim count(start.spots, result.spots) <= limit
   claim total_digging(result, storms) <= total_digging(start, storms)
 
   // Each container is where it started, or where the search put it.
-  claim every i, spot in result.spots { spot == start.spots[i] or spot == found.spots[i] }
+  claim is_mix(result.spots, start.spots, found.spots)
 
   // Nothing is put back unless the search's layout is over the limit.
-  claim if limit is not some(most) or count(start.spots, found.spots) <= most {
-    identical(result, found)
-  }
+  claim if count(start.spots, found.spots) <= limit { identical(result, found) }
 
-  most = limit else return found
-  if between(start, found).size <= most { return found }
+  if between(start, found).size <= limit { return found }
 
   at_start = total_digging(start, storms)
   var left = found
@@ -56,7 +106,9 @@ pub fn trim(start: Layout, found: Layout, storms: [Storm], limit: Limit?) -> Lay
     // If the containers are all in each other's way, as after a swap, they can only go back
     // together.
     left = best_return(start, left, storms) else return start
-    if between(start, left).size <= most and total_digging(left, storms) <= at_start { return left }
+    if between(start, left).size <= limit and total_digging(left, storms) <= at_start {
+      return left
+    }
   }
 }
 

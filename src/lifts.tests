@@ -85,6 +85,39 @@ test "containers only go back until the digging is no more than at the start" {
   expect trimmed(start, found, 2) == [start[0], start[1], found[2]]
 }
 
+// `kept` has the layouts that the search went through, in order.
+fn chosen(start: [Spot], kept: [List<Spot>], limit: Limit) -> List<Spot> {
+  yard = site_of(yard_json)
+  layouts = kept.map(spots => Layout(yard, spots))
+  found = Found { layout: layouts[layouts.size - 1], kept: layouts, tried: 80 }
+  choose(Layout(yard, start), found, weather.parse(still_snow), limit).spots
+}
+
+test "a layout that the search kept is given only if it needs less than putting back leaves" {
+  // Each metre nearer the apron saves 0.5 m³, and putting back a and then b leaves c's move.
+  start = in_rows(5000, 5000, 5000)
+  kept = [in_rows(4000, 5000, 5000), in_rows(4000, 4000, 5000), in_rows(4000, 4000, 4000)]
+  expect chosen(start, kept, 1) == in_rows(5000, 5000, 4000)
+
+  // Here a's second move only pays with b's, as their doorsteps then share the same 2 m².
+  far = in_rows(6000, 6000, 6000)
+  (halfway, facing_b) = (in_rows(5000, 6000, 6000), facing(:east, 10_000, 0))
+  together = [facing_b, facing(:west, 14_000, 0), far[2]]
+  expect chosen(far, [halfway, together], 1) == halfway
+}
+
+test "it's the last layout within the limit that counts, even after one that was over it" {
+  start = in_rows(6000, 6000, 5000)
+  last_within = in_rows(4000, 6000, 5000)
+  together: List<Spot> = [
+    facing(:east, 10_000, 0),
+    facing(:west, 14_000, 0),
+    facing(:west, 4000, 6000),
+  ]
+  kept = [in_rows(5000, 6000, 5000), in_rows(5000, 5000, 5000), last_within, together]
+  expect chosen(start, kept, 1) == last_within
+}
+
 // Follows the rules for `--lifts` word for word.
 fn trimmed_by_hand(
   site: Site,
@@ -131,14 +164,18 @@ fn scatter(site: Site, edit rng: Rng) -> Layout {
   }
 }
 
-test "any two layouts are trimmed as they would be by hand" (seed: u64) {
-  yard = site_file.parse(
+fn crowded_yard() -> Site {
+  site_file.parse(
     yard_json.replace(
       `{"name": "a"`,
       `{"name": "d", "length": 2, "width": 1, "door": {}}, {"name": "a"`,
     ),
     terrain.parse("ncols 12\nnrows 12\ncellsize 1\n" + "0 ".repeat(144)),
   )
+}
+
+test "any two layouts are trimmed as they would be by hand" (seed: u64) {
+  yard = crowded_yard()
   storms = weather.parse(weather_header + "2026-05-01 00:00,2,90,{each(0, 18)},30")
   var rng = random.new(seed)
   pair = [scatter(yard, edit rng), scatter(yard, edit rng)]
@@ -147,5 +184,26 @@ test "any two layouts are trimmed as they would be by hand" (seed: u64) {
   for limit in 1..=4 {
     expect trim(start, found, storms, limit).spots
       == trimmed_by_hand(yard, start.spots, found.spots, storms, limit)
+  }
+}
+
+test "any search's answer is kept within the limit as it would be by hand" (seed: u64) {
+  yard = crowded_yard()
+  storms = weather.parse(weather_header + "2026-05-01 00:00,2,90,{each(0, 18)},30")
+  var rng = random.new(seed)
+  start = scatter(yard, edit rng)
+  found = search.improve(start, storms, 48, seed, (_, _) => {})
+  for limit in 1..=3 {
+    var best = trimmed_by_hand(yard, start.spots, found.layout.spots, storms, limit)
+    within = found.kept.filter(kept => {
+      List.filled_by(4, i => kept.spots[i] != start.spots[i]).count(is_moved => is_moved) <= limit
+    })
+
+    if within.last() is some(last)
+        and total_digging(last, storms) < total_digging(Layout(yard, best), storms) {
+      best = last.spots
+    }
+
+    expect choose(start, found, storms, limit).spots == best
   }
 }

@@ -142,7 +142,7 @@ fn suggest(folder: Path, layout_path: Path, out: Path?, options: Suggest) {
     )
   })
 
-  chosen = lifts.trim(start, found.layout, storms, options.lifts)
+  chosen = lifts.choose(start, found, storms, options.lifts)
   var moves = report.moves(start, chosen, found.tried)
   if chosen.spots != found.layout.spots {
     moves.add(report.without_limit(start, found.layout, season.total_digging(found.layout, storms)))

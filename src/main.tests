@@ -998,28 +998,22 @@ test "a layout that the search kept on its way is given, if putting back leaves 
   })
 }
 
-test "if every container has to go back, suggest says what the limit cost" with scenarios {
+test "if every container has to go back, suggest gives the layout of a shorter search"
+    with scenarios {
   // With seed 14 the only legal return leaves more digging than the start, and the next is blocked.
   // With seed 65 the last two containers are in each other's way.
-  (seed, limit, volume) = each((14, 2, "2.5"), (65, 1, "1.1"))
+  (seed, limit, volume, tries) = each((14, 2, "2.5", 16), (65, 1, "1.1", 8))
   with_cargo(() => {
-    expect answer_to("suggest s l.csv --tries 80 --seed {seed} --lifts {limit} --out o.csv") == """
-      Tried 80 other layouts.
-
-      None was better, so leave the containers where they are.
-      Without the limit: 3 lifts, and {volume} m³ of digging.
-
-      Digging over the season in m³, best layout first
-      place          l.csv  suggested
-      Main door        3.0        3.0
-      Fuel valve       0.0        0.0
-      Spares door      3.7        3.7
-      Waste door       0.1        0.1
-      all              6.8        6.8
-      over the best    0.0        0.0
-
-      """
-    expect read_file("o.csv") == cargo_layout
+    shorter = answer_to("suggest s l.csv --tries {tries} --seed {seed} --out shorter.csv")
+    expect changed_rows("shorter.csv").size == limit
+    expect answer_to("suggest s l.csv --tries 80 --seed {seed} --lifts {limit} --out o.csv")
+      == shorter
+        .replace("Tried {tries} ", "Tried 80 ")
+        .replace(
+          "\n\nDigging",
+          "\nWithout the limit: 3 lifts, and {volume} m³ of digging.\n\nDigging",
+        )
+    expect read_file("o.csv") == read_file("shorter.csv")
   })
 }
 
@@ -1038,7 +1032,13 @@ test "whatever the seed, what's saved is within the limit, and is what was print
     free = answer_to("suggest s l.csv --tries 24 --seed {seed} --out free.csv")
     printed = answer_to("suggest s l.csv --tries 24 --seed {seed} --lifts {limit} --out o.csv")
     (found, kept) = (changed_rows("free.csv"), changed_rows("o.csv"))
-    expect kept.size <= limit and kept.all(cells => found.has(cells))
+    expect kept.size <= limit and kept.is_empty() == found.is_empty()
+
+    // The search keeps at most one layout in each eight tries.
+    expect kept.all(cells => found.has(cells)) or [8, 16].any(tries => {
+      _ = answer_to("suggest s l.csv --tries {tries} --seed {seed} --out shorter.csv")
+      changed_rows("shorter.csv") == kept
+    })
 
     // Only the rows of Moves say which way a container lies.
     moves =

@@ -3,6 +3,7 @@
 import parallel
 import random { Rng }
 import ./layout { Axis, Layout, Spot, footprint }
+import ./lifts
 import ./season { total_digging }
 import ./site { Site }
 import ./way_out
@@ -23,11 +24,32 @@ const turning_share = 0.1
 // Nobody can walk into a courtyard through less than this, in millimetres.
 const narrowest_entrance = 500
 
-// Nobody would start the crane to save less than this, in cubic metres.
-const worthwhile_saving = 0.1
+// Nobody would start the crane to save less than this, which is 0.1 m³, in micrometres on a square
+// millimetre.
+const worthwhile_saving = 100_000_000_000
 
-// `tried` counts the other layouts that were taken through the season.
-pub data Found { layout: Layout, tried: Size }
+// `kept` has each layout that was the best so far, in order, without the start. `tried` counts the
+// other layouts that were taken through the season.
+pub data Found { layout: Layout, kept: List<Layout>, tried: Size }
+
+// The search's layout is the last that it kept, and the first takes just one lift.
+pub spec fn Found.leads_from(self, start: Layout, storms: [Storm]) -> Bool {
+  (every each in @kept {
+    identical(each.site, start.site) and is_worth_it(start, each, storms)
+  })
+    and if @kept.is_empty() {
+      identical(@layout, start)
+    } else {
+      identical(@layout, @kept[@kept.size - 1]) and lifts.count(start.spots, @kept[0].spots) <= 1
+    }
+}
+
+// The other layout saves at least 0.1 m³.
+pub spec fn is_worth_it(start: Layout, other: Layout, storms: [Storm]) -> Bool {
+  cell_mm = start.site.terrain.grid.cell_mm
+  saving = total_digging(start, storms) - total_digging(other, storms)
+  saving >= worthwhile_saving.ceil_div(cell_mm * cell_mm)
+}
 
 // `on_progress` gets the number of layouts tried so far and the digging, for each one that's kept.
 pub fn improve(
@@ -42,13 +64,16 @@ pub fn improve(
   // A suggestion is for the same site, and never needs more digging than the start.
   claim identical(result.layout.site, start.site)
   claim total_digging(result.layout, storms) <= total_digging(start, storms)
+  claim result.leads_from(start, storms)
 
   // Each container stays where it was, or goes wholly inside a parking area.
   claim moves_only_to_parking(start.site, start.spots, result.layout.spots)
+  claim every each in result.kept { moves_only_to_parking(start.site, start.spots, each.spots) }
 
-  cell_metres = start.site.terrain.grid.cell_metres()
-  worthwhile = worthwhile_saving * 1e6 / (cell_metres * cell_metres)
+  cell_mm = start.site.terrain.grid.cell_mm
+  worthwhile = worthwhile_saving.ceil_div(cell_mm * cell_mm)
   var best = start, least = total_digging(start, storms), tried = 0, rng = random.new(seed)
+  var kept = List<Layout>()
   for done in 0..tries by round_size {
     invariant least == total_digging(best, storms) and least <= total_digging(start, storms)
 
@@ -57,14 +82,15 @@ pub fn improve(
 
     needs = parallel.map(candidates, candidate => total_digging(candidate, storms))
     winner = needs.find_min_by(need => need) else continue
-    if needs[winner] < least and F64(least - needs[winner]) >= worthwhile {
+    if least - needs[winner] >= worthwhile {
       best = candidates[winner]
       least = needs[winner]
+      kept.push(best)
       on_progress(tried, least)
     }
   }
 
-  Found { layout: best, tried }
+  Found { layout: best, kept, tried }
 }
 
 spec fn moves_only_to_parking(site: Site, before: [Spot], after: [Spot]) -> Bool {
@@ -79,6 +105,7 @@ fn moves_from(site: Site, current: [Spot], count: Int, edit rng: Rng) -> List<La
   from site
   claim every each in result { identical(each.site, site) }
   claim every each in result { moves_only_to_parking(site, current, each.spots) }
+  claim every each in result { lifts.count(current, each.spots) <= 1 }
 
   var moves = List<Layout>()
   if current.is_empty() { return moves }
