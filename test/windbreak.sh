@@ -9,9 +9,10 @@ awk 'BEGIN {
 }' > s/heights.asc
 printf 'start,hours,wind_from,wind_m_s,snowfall_cm\n2026-05-01 00:00,20,90,3,5\n' > s/weather.csv
 
-# Writes a yard with walls on the sides that $1 names, and $2 containers in rough rows.
+# Writes a yard with walls on the sides that $1 names, and $2 containers in rough rows. $3 says
+# whether they have `doors`, or marked `places` beside them.
 write_yard() {
-  awk -v sides="$1" -v count="$2" 'BEGIN {
+  awk -v sides="$1" -v count="$2" -v kind="$3" 'BEGIN {
     wall["north"] = "[[10, 110], [190, 111]]"; wall["south"] = "[[10, 9], [190, 10]]"
     wall["east"] = "[[189, 9], [190, 111]]"; wall["west"] = "[[10, 9], [11, 111]]"
     printf "{\"dumps\": [{\"name\": \"Dump\", \"corners\": [[0, 112], [60, 120]]}], \"buildings\": ["
@@ -20,11 +21,14 @@ write_yard() {
     printf "], \"containers\": ["
     print "container,x,y,along,door" > "l.csv"
     for (i = 0; i < count; i++) {
-      printf "%s{\"name\": \"b%d\", \"door\": {}}", i ? "," : "", i
-      printf "b%d,%.2f,%.2f,east-west,east\n", i, 40 + i % 10 * 14 + i * 37 % 200 / 100,
-        14 + int(i / 10) * 9 + i * 53 % 200 / 100 > "l.csv"
+      x = 40 + i % 10 * 14 + i * 37 % 200 / 100
+      y = 14 + int(i / 10) * 9 + i * 53 % 200 / 100
+      printf "%s{\"name\": \"b%d\"%s}", i ? "," : "", i, kind == "doors" ? ", \"door\": {}" : ""
+      printf "b%d,%.2f,%.2f,east-west,%s\n", i, x, y, (kind == "doors" ? "east" : "") > "l.csv"
+      places = places sprintf("%s{\"name\": \"p%d\", \"corners\": [[%.2f, %.2f], [%.2f, %.2f]]}",
+        i ? "," : "", i, x + 7, y, x + 9, y + 2)
     }
-    print "]}"
+    print "], \"places\": [" (kind == "places" ? places : "") "]}"
   }' > s/site.json
 }
 
@@ -41,10 +45,19 @@ suggest_as_quickly() {
   cmp open walled
 }
 
-write_yard "" 60
+write_yard "" 60 doors
 suggest_in_the_open
-write_yard "north south east" 60
+write_yard "north south east" 60 doors
 suggest_as_quickly
 grep -q '^Tried 400 other layouts' walled
 grep -q '^None was better' walled
 [ "$(grep -c '^b[0-9]* door  *0\.0  *0\.0$' walled)" -eq 60 ]
+
+for kind in doors places; do
+  write_yard "" 100 $kind
+  suggest_in_the_open --tries 40
+  for sides in "north south east" "north south west" "north east west" "south east west"; do
+    write_yard "$sides" 100 $kind
+    suggest_as_quickly --tries 40
+  done
+done
