@@ -23,32 +23,91 @@ pub fn width(place: Rect, obstacles: [Rect]) -> Int? {
   widths.first_where(walker => exists(place, obstacles, walker))
 }
 
-// The person is a square that's `walker` millimetres wide.
+// The person is a square that's `walker` millimetres wide. They can get out unless they're inside a
+// ring of obstacles, each too close to the next to pass between. Looking for such a ring takes as
+// long whichever way the way out lies, and however it winds.
 pub fn exists(place: Rect, obstacles: [Rect], walker: Int) -> Bool {
-  // The walker's south-west corner only needs to travel on these lines. On each, it brushes an
-  // obstacle or a side of the place. The outermost lines are beyond every obstacle.
-  rects = obstacles + [place]
-  xs = lines(rects.flat_map(each => [each.west, each.east]), walker)
-  ys = lines(rects.flat_map(each => [each.south, each.north]), walker)
+  var solid = obstacles.map(each => in_micrometres(each))
+  solid.sort_by_int(each => each.west)
+  radius = 500 * walker
+  neighbors = close_neighbors(solid, 2 * radius)
+  starts(in_micrometres(place), solid, radius).any(start => not is_ringed(start, solid, neighbors))
+}
 
-  var pending = List<(Int, Int)>(), seen = Set<(Int, Int)>()
-  for i, x in xs {
-    if not starts_within(x, place.west, place.east, walker) { continue }
-    for j, y in ys {
-      if starts_within(y, place.south, place.north, walker)
-          and is_clear(swept(x, y, x, y, walker), obstacles) {
-        pending.push((i, j))
+// Millimetres would be too coarse for the middle of a gap, so all that follows is in micrometres.
+fn in_micrometres(rect: Rect) -> Rect {
+  Rect {
+    west: 1000 * rect.west,
+    south: 1000 * rect.south,
+    east: 1000 * rect.east,
+    north: 1000 * rect.north,
+  }
+}
+
+data Point { x: Int, y: Int }
+
+// Returns where the walker's centre may start, which is with their body wholly inside the place, or
+// astride it if it's narrower. Merely touching it wouldn't do, since a shoulder fits through a gap
+// that a body doesn't. Any way out crosses the edge of that ground, so one point is enough for each
+// clear stretch of the edge. Such a stretch begins at a corner, or just past an obstacle.
+fn starts(place: Rect, obstacles: [Rect], radius: Int) -> List<Point> {
+  centres = Rect {
+    west: min(place.west + radius, place.east - radius),
+    south: min(place.south + radius, place.north - radius),
+    east: max(place.west + radius, place.east - radius),
+    north: max(place.south + radius, place.north - radius),
+  }
+
+  near = obstacles.filter(each => is_closer(radius, each, centres))
+  var points = List<Point>()
+  for y in [centres.south, centres.north] {
+    points.push(Point { x: centres.west, y })
+    for each in near { points.push(Point { x: each.east + radius, y }) }
+  }
+
+  for x in [centres.west, centres.east] {
+    points.push(Point { x, y: centres.south })
+    for each in near { points.push(Point { x, y: each.north + radius }) }
+  }
+
+  points.filter(point => {
+    spot = Rect { west: point.x, south: point.y, east: point.x, north: point.y }
+    centres.contains(spot) and not near.any(each => is_closer(radius, each, spot))
+  })
+}
+
+// For each obstacle, lists those that are less than `gap` from it. They're in order from the west.
+fn close_neighbors(obstacles: [Rect], gap: Int) -> List<List<Int>> {
+  var neighbors = List.filled(obstacles.size, List<Int>())
+  for i, each in obstacles {
+    for j in i + 1..obstacles.size {
+      if obstacles[j].west >= each.east + gap { break }
+      if is_closer(gap, each, obstacles[j]) {
+        neighbors[i].push(j)
+        neighbors[j].push(i)
       }
     }
   }
 
-  while pending.pop() is some((i, j)) {
-    if i == 0 or j == 0 or i == xs.size - 1 or j == ys.size - 1 { return true }
-    for (next_i, next_j) in [(i - 1, j), (i + 1, j), (i, j - 1), (i, j + 1)] {
-      if seen.has((next_i, next_j)) { continue }
-      if is_clear(swept(xs[i], ys[j], xs[next_i], ys[next_j], walker), obstacles) {
-        seen.add((next_i, next_j))
-        pending.push((next_i, next_j))
+  neighbors
+}
+
+// A ring goes round the point if it passes north of it an odd number of times. There's such a ring
+// if two chains lead to the same obstacle, and one has passed an odd number of times and one
+// hasn't.
+fn is_ringed(point: Point, obstacles: [Rect], neighbors: [List<Int>]) -> Bool {
+  var is_odd: List<Bool?> = List.filled(obstacles.size, none), pending = List<(Int, Bool)>()
+  for first in 0..obstacles.size {
+    if is_odd[first] is none { pending.push((first, false)) }
+    while pending.pop() is some((i, odd)) {
+      if is_odd[i] is some(before) {
+        if before != odd { return true }
+        continue
+      }
+
+      is_odd[i] = odd
+      for j in neighbors[i] {
+        pending.push((j, odd != passes_north(point, obstacles[i], obstacles[j])))
       }
     }
   }
@@ -56,29 +115,15 @@ pub fn exists(place: Rect, obstacles: [Rect], walker: Int) -> Bool {
   false
 }
 
-fn lines(sides: [Int], walker: Int) -> List<Int> {
-  var positions = sides.flat_map(side => [side - walker, side])
-  positions.sort()
-  positions.dedup()
-  positions
+// Whether a chain crosses the line due north of the point, as it goes from one obstacle's west side
+// to a neighbor's, by way of the middle of the gap between them.
+fn passes_north(point: Point, a: Rect, b: Rect) -> Bool {
+  middle = (max(a.south, b.south) + min(a.north, b.north)) / 2
+  (a.west > point.x) != (b.west > point.x) and middle > point.y
 }
 
-// The walker starts wholly inside the place, or astride it if it's narrower. Merely touching it
-// wouldn't do, since a shoulder fits through a gap that a body doesn't.
-fn starts_within(position: Int, start: Int, end: Int, walker: Int) -> Bool {
-  min(start, end - walker) <= position <= max(start, end - walker)
-}
-
-// Returns the ground that the walker covers in one straight step.
-fn swept(x1: Int, y1: Int, x2: Int, y2: Int, walker: Int) -> Rect {
-  Rect {
-    west: min(x1, x2),
-    south: min(y1, y2),
-    east: max(x1, x2) + walker,
-    north: max(y1, y2) + walker,
-  }
-}
-
-fn is_clear(area: Rect, obstacles: [Rect]) -> Bool {
-  not obstacles.any(each => each.overlaps(area))
+fn is_closer(distance: Int, a: Rect, b: Rect) -> Bool {
+  east = max(max(a.west, b.west) - min(a.east, b.east), 0)
+  north = max(max(a.south, b.south) - min(a.north, b.north), 0)
+  east < distance and north < distance
 }
