@@ -436,6 +436,47 @@ test "a container may stand a metre from the only way out that crosses no dump" 
   })
 }
 
+// The yard's north wall ends at 27, 19, and its east side is open.
+const walled_json = """
+  \{
+    "buildings": [
+      \{"name": "West", "corners": [[10, 10], [11, 20]], "height": 3},
+      \{"name": "South", "corners": [[10, 10], [30, 11]], "height": 3},
+      \{"name": "North", "corners": [[10, 19], [27, 20]], "height": 3}
+    ],
+    "places": [\{"name": "Door", "corners": [[11, 14], [13, 16]]}],
+    "dumps": [\{"name": "Dump", "corners": [[0, 0], [4, 4]]}],
+    "containers": [\{"name": "Box", "length": 7.1}]
+  }
+  """
+
+test "a slanting gate of 1.06 m doesn't let a container leave 0.7 m" with scenarios {
+  east_wall = `{"name": "East", "corners": [[27.75, 10], [30, 18.25]], "height": 3}, `
+  station =
+    walled_json.replace(`"buildings": [`, `"buildings": [` + east_wall).replace("7.1", "7.3")
+  with_station((40, 30), station, snowy_morning, "Box,14,11,north-south", () => {
+    expect run_command("compare s l.csv") == CommandResult {
+      exit_code: 1,
+      stderr: "snowdrift: l.csv: the containers leave no way out from \"Door\"\n",
+    }
+  })
+}
+
+test "a container may leave 1.27 m, or just a metre, from corner to corner" with scenarios {
+  with_station((40, 30), walled_json, snowy_morning, "", () => {
+    write_file("a.csv", "container,x,y,along\nBox,27.9,11,north-south\n")
+    write_file("b.csv", "container,x,y,along\nBox,27.6,11.1,north-south\n")
+    expect answer_to("compare s a.csv b.csv") == """
+      Digging over the season in m³, best layout first
+      place          a.csv  b.csv
+      Door             2.0    2.0
+      all              2.0    2.0
+      over the best    0.0    0.0
+
+      """
+  })
+}
+
 fn box_and_yard(corners: Str) -> Text {
   door_and_dump(
     `"containers": [{"name": "Box"}], "parking": [{"name": "Yard", "corners": ` + corners + "}],"
