@@ -203,6 +203,22 @@ test "a doorstep needs a full metre to get out by, whatever narrows the way" {
   }
 }
 
+test "a doorstep's way out is measured from corner to corner" {
+  // The container stands against a wing, and the gap is from its north-east corner to the hut's
+  // south-west one, which is 0.6 m to the east and 0.8 m to the north.
+  station = with_door("").replace(
+    `"buildings": [`,
+    """
+      "buildings": [
+        \{"name": "west wing", "corners": [[15.4, 1], [17.4, 14]], "height": 3},
+        \{"name": "north wing", "corners": [[15.4, 12], [20, 14]], "height": 3},
+      """,
+  )
+  expect complaint(station, facing(:north, 17_400, 3200)) == "none"
+  expect complaint(station, facing(:north, 17_400, 3201))
+    == `the doorstep of "blue" has no way out that's a metre wide and crosses no dump`
+}
+
 // The camp has a second route, which is 2 m wide and isn't dug.
 fn with_road(points: Str, within: Str) -> Text {
   road = "\{\"name\": \"road\", \"points\": {points}, \"width\": 2}"

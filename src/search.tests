@@ -192,6 +192,27 @@ test "no move keeps a person from crossing a courtyard, whatever way there is ou
   expect crack < 500 or moves.any(move => move.spots[0].y > 17_000)
 }
 
+test "a courtyard is used if its entrance is half a metre from corner to corner" {
+  // The north wing ends at 27, 19, which is 0.4 m north of the east wing's end.
+  (east_wing, is_used) = each(("27.3", true), ("27.299", false))
+  station = site_of("""
+    \{
+      "buildings": [
+        \{"name": "west", "corners": [[10, 10], [11, 20]], "height": 3},
+        \{"name": "south", "corners": [[10, 10], [30, 11]], "height": 3},
+        \{"name": "north", "corners": [[10, 19], [27, 20]], "height": 3},
+        \{"name": "east", "corners": [[{east_wing}, 10], [30, 18.6]], "height": 3}
+      ],
+      "containers": [\{"name": "red"}],
+      "parking": [\{"name": "yard", "corners": [[11, 11], [27, 19]]}],
+      "dumps": [\{"name": "tip", "corners": [[34, 24], [40, 30]]}]
+    }
+    """)
+  var rng = random.new(1)
+  moves = moves_from(station, [Spot { x: 0, y: 0, along: :east_west }], 8, edit rng)
+  expect moves.is_empty() != is_used
+}
+
 test "no move leaves a door only the way out over a dump" (seed: u64) {
   // The yard opens to the north over the dump, and to the east through a gap beside the lot.
   station = site_of("""

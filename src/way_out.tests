@@ -106,3 +106,97 @@ test "it agrees with the flood fill for narrow places and narrow walkers" {
 
   expect 60 < open_count < 540  // Both answers are tried.
 }
+
+type Reach = Int where 0 <= it <= 1100
+type QuarterTurns = Int where 0 <= it <= 3
+
+// The walls stop short of the yard's north-east corner, and their ends are this far apart.
+fn yard_with_gate(east: Int, north: Int) -> List<Rect> {
+  yard(0)[..2] + [rect(0, 9000, 8000, 10_000), rect(8000 + east, 0, 10_000, 9000 - north)][..]
+}
+
+// Turns it about the middle of the door.
+fn turned(area: Rect, turns: Int) -> Rect {
+  if turns == 0 { return area }
+  turned(rect(10_000 - area.north, area.west, 10_000 - area.south, area.east), turns - 1)
+}
+
+test "a gap is as wide as the straight line across it, whichever way that slants" (
+  east: Reach,
+  north: Reach,
+  turns: QuarterTurns,
+) {
+  walls = yard_with_gate(east, north).map(each => turned(each, turns))
+  gap = (east * east + north * north).isqrt()
+  expect gap == 0 or exists(door, walls, gap)
+  expect not exists(door, walls, gap + 1)
+}
+
+// Floods a lattice of 10 cm with the centre of a round walker, who starts anywhere in `centres`.
+fn can_roll_out(centres: Rect, obstacles: [Rect], walker: Int) -> Bool {
+  var is_closed = List.filled(70 * 70, false), pending = List<(Int, Int)>()
+  for x in 0..70 {
+    for y in 0..70 {
+      centre = rect(100 * x, 100 * y, 100 * x, 100 * y)
+      if centres.contains(centre) { pending.push((x, y)) }
+    }
+  }
+
+  while pending.pop() is some((x, y)) {
+    if not (0 <= x < 70 and 0 <= y < 70) { return true }
+    if is_closed[70 * y + x] { continue }
+    is_closed[70 * y + x] = true
+    is_clear = obstacles.all(each => {
+      east = 100 * x - (100 * x).clamp(each.west, each.east)
+      north = 100 * y - (100 * y).clamp(each.south, each.north)
+      4 * (east * east + north * north) >= walker * walker
+    })
+
+    if is_clear {
+      pending.extend([(x + 1, y), (x - 1, y), (x, y + 1), (x, y - 1)])
+    }
+  }
+
+  false
+}
+
+test "it agrees with a round walker's flood fill among posts, to within the flood's steps" {
+  var rng = random.new(3), open_count = 0, shut_count = 0
+  for _ in 0..400 {
+    (half_width, half_length) = (100 * rng.between(1, 8), 100 * rng.between(1, 8))
+    place = rect(3500 - half_width, 3500 - half_length, 3500 + half_width, 3500 + half_length)
+    posts = List
+      .filled_by(rng.between(10, 30), _ => {
+        (x, y) = (rng.between(700, 5300), rng.between(700, 5300))
+        rect(x, y, x + rng.between(100, 1000), y + rng.between(100, 1000))
+      })
+      .filter(each => not each.overlaps(place))
+
+    (east, north) = ((half_width - 500).abs(), (half_length - 500).abs())
+    centres = rect(3500 - east, 3500 - north, 3500 + east, 3500 + north)
+
+    // No path is more than 71 mm from the lattice, and no step cuts a corner by 3 mm.
+    if exists(place, posts, 1000) {
+      expect can_roll_out(centres, posts, 1000 - 2 * 71)
+      open_count += 1
+    } else {
+      expect not can_roll_out(centres, posts, 1000 + 2 * 3)
+      shut_count += 1
+    }
+  }
+
+  expect open_count > 80 and shut_count > 80  // Both answers are tried.
+}
+
+test "a narrow place is left from wherever the walker fits, however far from its ends" {
+  // The place is 20 cm deep, against a wall. Another stands 90 cm off, with a gap in it.
+  place = rect(0, 0, 5000, 200)
+  (gap, is_open) = each((1000, true), (999, false))
+  walls = [
+    rect(-1000, -1000, 6000, 0),
+    rect(-1000, 900, 2000, 1000),
+    rect(2000 + gap, 900, 6000, 1000),
+  ]
+  ends = [rect(-1000, 0, 0, 900), rect(5000, 0, 6000, 900)]
+  expect exists(place, walls[..] + ends[..], 1000) == is_open
+}
