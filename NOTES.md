@@ -47,6 +47,8 @@
   they leave that much, rounded down to 10 cm, and never close the gap. A place with no gap needs
   none. By the same rule, with dumps counted as buildings, they also leave one that crosses no dump.
   A way out isn't dug, and it may leave the map, even to get round a dump at the edge.
+- The walker starts wholly inside a place or a doorstep, or astride it where it's narrower than
+  they are.
 - All snow has one density, so hardening doesn't shrink it, and hard snow costs no more to dig. Dug
   snow is hard at once. Snow doesn't slump.
 - Distances to dumps are from the middle of a place's, a route's or a doorstep's cells to the middle

@@ -199,9 +199,12 @@ Ways out are checked for every layout, read or suggested:
   buildings.
 - Each doorstep has one that's a full metre wide and crosses no dump.
 
+Every gap is measured in a straight line, whichever way it slants, as for a round walker. That goes
+for the entrance to a courtyard too.
+
 It's proved that these checks leave out no place, doorstep or obstacle, and that a layout is
 accepted if it passes them and keeps the rules above. The search for a way out is itself only
-tested, against a flood fill.
+tested, against flood fills and against gates of every slant.
 
 Only tested:
 - Working out the ground that a route covers, from its points and width, and leaving out the parts

@@ -23,7 +23,7 @@ pub fn width(place: Rect, obstacles: [Rect]) -> Int? {
   widths.first_where(walker => exists(place, obstacles, walker))
 }
 
-// The person is a square that's `walker` millimetres wide. They can get out unless they're inside a
+// The person is round, and `walker` millimetres across. They can get out unless they're inside a
 // ring of obstacles, each too close to the next to pass between. Looking for such a ring takes as
 // long whichever way the way out lies, and however it winds.
 pub fn exists(place: Rect, obstacles: [Rect], walker: Int) -> Bool {
@@ -62,18 +62,30 @@ fn starts(place: Rect, obstacles: [Rect], radius: Int) -> List<Point> {
   var points = List<Point>()
   for y in [centres.south, centres.north] {
     points.push(Point { x: centres.west, y })
-    for each in near { points.push(Point { x: each.east + radius, y }) }
+    for each in near {
+      points.push(Point { x: each.east + clearance(radius, y, each.south, each.north), y })
+    }
   }
 
   for x in [centres.west, centres.east] {
     points.push(Point { x, y: centres.south })
-    for each in near { points.push(Point { x, y: each.north + radius }) }
+    for each in near {
+      points.push(Point { x, y: each.north + clearance(radius, x, each.west, each.east) })
+    }
   }
 
   points.filter(point => {
     spot = Rect { west: point.x, south: point.y, east: point.x, north: point.y }
     centres.contains(spot) and not near.any(each => is_closer(radius, each, spot))
   })
+}
+
+// A walker goes along the line `at`, past an obstacle that reaches from `low` to `high` across it.
+// Returns how far beyond the obstacle their centre has to be.
+fn clearance(radius: Int, at: Int, low: Int, high: Int) -> Int {
+  aside = (at - at.clamp(low, high)).abs()
+  if aside >= radius { return 0 }
+  (radius * radius - aside * aside - 1).isqrt() + 1
 }
 
 // For each obstacle, lists those that are less than `gap` from it. They're in order from the west.
@@ -122,8 +134,10 @@ fn passes_north(point: Point, a: Rect, b: Rect) -> Bool {
   (a.west > point.x) != (b.west > point.x) and middle > point.y
 }
 
+// Whether the shortest straight line between the two is shorter than this. The first two tests keep
+// the squares from overflowing.
 fn is_closer(distance: Int, a: Rect, b: Rect) -> Bool {
   east = max(max(a.west, b.west) - min(a.east, b.east), 0)
   north = max(max(a.south, b.south) - min(a.north, b.north), 0)
-  east < distance and north < distance
+  east < distance and north < distance and east * east + north * north < distance * distance
 }

@@ -42,7 +42,8 @@ test "a place that's narrower than a person can still be left" {
   expect not exists(rect(4000, 1000, 4500, 1500), yard(999), 1000)
 }
 
-// Floods a lattice of half metres, from the walker's south-west corner at these points of it.
+// Floods a lattice of half metres, from the walker's south-west corner at these points of it. Among
+// walls on that lattice, a square walker gets through the same gaps as a round one.
 fn can_flood_out(starts: [(Int, Int)], obstacles: [Rect], walker: Int) -> Bool {
   var reached = Set.of(starts), pending = copy starts
   while pending.pop() is some((x, y)) {
