@@ -267,8 +267,16 @@ test "a door is turned out of the lee, to save digging its doorstep" {
 test "moves face a door every way, and keep its doorstep clear and near a route" (seed: u64) {
   station = site_of(with_door(`"clear": 3, "within": 4`))
   var rng = random.new(seed)
-  moves = moves_from(station, blue_facing(:north, 3000, 18_000), 400, edit rng)
-  expect End.all.all(end => moves.any(move => move.spots[1].door == end))
+
+  // Only about one legal move in a hundred faces south, so 400 may have none.
+  var moves = List<Layout>()
+  while not End.all.all(end => moves.any(move => move.spots[1].door == end)) {
+    expect moves.size < 4000
+    more = moves_from(station, blue_facing(:north, 3000, 18_000), 400, edit rng)
+    expect more.size == 400
+    moves.append(more)
+  }
+
   for move in moves {
     step = move.doorsteps()[0].area
     solid = [station.buildings[0].area, station.dumps[0].area] + move.footprints()[..]
