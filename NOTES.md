@@ -1,10 +1,7 @@
 # Notes
 
 ## Open questions
-- What should `--lifts` do where putting containers back would break a rule below? The rules are
-  taken to come first. A return that breaks rule 3, 4 or 7 is passed over, and if every one would,
-  as when two containers have swapped places, they all go back. For rule 5, more go back for as long
-  as what's left needs more digging than the start.
+None.
 
 ## Rules that must always hold
 1. No snow appears or vanishes. All that fell or blew in is lying, airborne or carried off the map.
@@ -68,6 +65,7 @@
 - `suggest` puts a container a whole number of cells from where it was, or from a parking area's
   south-west corner, and only to save at least 0.1 m³. One that it doesn't move may be outside the
   parking areas, but it's never turned end for end there. The same seed gives the same answer.
+- The rules for layouts come before putting containers back for `--lifts`.
 - With `--lifts`, the progress on standard error is that of the search, before any container is put
   back.
 - Layouts that tie are listed in the order they were given.

@@ -149,6 +149,12 @@ Coming down from K lifts takes up to K²/2 more seasons, which can be longer tha
   than with 2 m. That doesn't affect the depths or the digging.
 - A slanting road is dug by whole cells, so its figure is approximate. At 45°, a road 4 m wide on
   1 m cells is charged about a tenth too little.
+- One narrow gate allows as narrow a gap anywhere on that way out.
+- Containers that take each other's ground count one lift each, though one must be set aside first.
+  Moves isn't in working order.
+- Ground that falls more than 1 in 10 downwind is all sheltered, so its figures depend on where the
+  map is cut.
+- The wind sees containers as whole cells, so close layouts need finer ones.
 
 ## What's proved, and what's only tested
 
