@@ -29,6 +29,11 @@ pub spec fn count(before: [Spot], after: [Spot]) -> Int {
   range_list(0, before.size).count(i => before.get(i) != after.get(i))
 }
 
+pub proof fn one_move_is_one_lift(before: [Spot], after: [Spot], moved: Int) {
+  require every i in 0..before.size { i == moved or before.get(i) == after.get(i) }
+  claim count(before, after) <= 1
+}
+
 // Each container has its spot from one layout or the other.
 spec fn is_mix(spots: [Spot], one: [Spot], other: [Spot]) -> Bool {
   every i, spot in spots { spot == one.get(i) or spot == other.get(i) }

@@ -122,6 +122,7 @@ fn moves_from(site: Site, current: [Spot], count: Int, edit rng: Rng) -> List<La
 
     var spots = copy current
     spots[index] = spot
+    proof lifts.one_move_is_one_lift(current, spots, index)
     moves.push(Layout(site, spots) catch _ { continue })
     if moves.size == count { break }
   }
