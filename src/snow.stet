@@ -170,6 +170,7 @@ fn fill(piles: [Frozen<Pile>], loose: [Amount], edit hard: [Amount], amount: Amo
 
   var left = amount
   for done, pile in piles {
+    // Snow that isn't on a pile yet is still in `left`.
     invariant hard.sum() + left == (old hard).sum() + amount
     invariant left == 0 or every each in piles[..done] { each.load(loose, hard) >= each.capacity() }
 
