@@ -13,11 +13,18 @@ pub data Job {
   cells: List<Int>,
   max_depth: Amount,
   piles: List<Frozen<Pile>>,
-  scale: Scale = Scale { area: 1, cells_area: 1 },
+  measure: Measure,
 }
 
-// A job's digging is the snow that's taken for it, times `area` and divided by `cells_area`.
-pub data Scale { area: Int, cells_area: Int }
+// How the snow that's taken for a job counts as effort.
+pub type Measure =
+  | whole_cells       // A place's or a route's counts as it is.
+  | true_area(Areas)  // A doorstep's is scaled from the area of its cells to its own.
+
+pub data Areas { doorstep: Int, cells: Int }  // In square millimetres.
+
+// The snow that one digging really moved for each job, in the order of the jobs.
+pub type SnowTaken = List<Amount>
 
 // Every layout of a site has jobs of the same names, in the same order.
 pub fn jobs_for(layout: Layout) -> List<Job> {
@@ -36,9 +43,12 @@ fn jobs_at(site: Site, doorsteps: [Place]) -> List<Job> {
   proved require every dump in site.dumps { dump.keeps_clear_of(doorsteps, []) }
   claim are_jobs_at(site, doorsteps, result)
 
-  var jobs = site.places.map(place => job(site, place.name, place.cells, place.max_depth))
+  var jobs =
+    site.places.map(place => job(site, place.name, place.cells, place.max_depth, :whole_cells))
   for route in site.routes {
-    if route.max_depth is some(depth) { jobs.push(job(site, route.name, route.cells, depth)) }
+    if route.max_depth is some(depth) {
+      jobs.push(job(site, route.name, route.cells, depth, :whole_cells))
+    }
   }
 
   jobs.append(doorsteps.map(step => doorstep_job(site, step)))
@@ -96,7 +106,7 @@ spec fn is_asked_for(site: Site, doorsteps: [Place], asked: Job) -> Bool {
 }
 
 // Dumps are measured from middle to middle, and those that tie keep their order.
-fn job(site: Site, name: Str, cells: [Int], max_depth: Amount) -> Job {
+fn job(site: Site, name: Str, cells: [Int], max_depth: Amount, measure: Measure) -> Job {
   claim result.name == name and result.digs(cells, max_depth)
   claim is_permutation(result.piles, site.piles())
 
@@ -104,18 +114,17 @@ fn job(site: Site, name: Str, cells: [Int], max_depth: Amount) -> Job {
   here = middle(grid, cells)
   var ranked = site.dumps.map(dump => (middle(grid, dump.pile.cells), dump.pile))
   ranked.sort_with((a, b) => is_nearer(a.0, b.0, here))
-  Job { name, cells, max_depth, piles: ranked.map(each => each.1) }
+  Job { name, cells, max_depth, piles: ranked.map(each => each.1), measure }
 }
 
-// A doorstep covers more cells in some layouts than in others, so it counts by its true area.
 fn doorstep_job(site: Site, step: Place) -> Job {
   cell_mm = site.terrain.grid.cell_mm
-  scale = Scale {
-    area: (step.area.east - step.area.west) * (step.area.north - step.area.south),
-    cells_area: step.cells.size * cell_mm * cell_mm,
+  areas = Areas {
+    doorstep: (step.area.east - step.area.west) * (step.area.north - step.area.south),
+    cells: step.cells.size * cell_mm * cell_mm,
   }
 
-  Job { ..job(site, step.name, step.cells, step.max_depth), scale }
+  job(site, step.name, step.cells, step.max_depth, :true_area(areas))
 }
 
 // The point at `columns / count` and `rows / count`. Dividing would round some ties apart.
@@ -142,8 +151,8 @@ fn scaled_square(from: Middle, to: Middle, scale: Int) -> Integer {
 
 fn product(a: Int, b: Int) -> Integer { Integer.from_int(a).mul_int(b) }
 
-// Returns the amount that each job took. Where two overlap, the first is charged for the snow.
-pub fn dig(edit snow: Snow, jobs: [Job]) -> List<Amount> {
+// Where two jobs overlap, the first takes the snow.
+pub fn dig(edit snow: Snow, jobs: [Job]) -> SnowTaken {
   proved require piles_keep_clear(jobs)
 
   // Digging only moves snow elsewhere.
@@ -172,11 +181,11 @@ pub fn dig(edit snow: Snow, jobs: [Job]) -> List<Amount> {
   }
 
   claim result.size == jobs.size
-  claim every i in 0..jobs.size { result[i] == charge(old snow, jobs[..i], jobs[i]) }
+  claim every i in 0..jobs.size { result[i] == snow_left_for(old snow, jobs[..i], jobs[i]) }
 
-  var amounts = List<Amount>()
+  var taken = List<Amount>()
   for done, each in jobs {
-    invariant is_rearranged(old snow, snow) and amounts.size == done
+    invariant is_rearranged(old snow, snow) and taken.size == done
     invariant every cell: Int {
       before = (old snow).lying_on(cell)
       if is_piled_on(jobs, cell) {
@@ -190,9 +199,9 @@ pub fn dig(edit snow: Snow, jobs: [Job]) -> List<Amount> {
       every pile in earlier.piles { snow.room_on(pile) == 0 }
     }
 
-    prove excess_on(snow, each.cells, each.max_depth) == charge(old snow, jobs[..done], each)
+    prove excess_on(snow, each.cells, each.max_depth) == snow_left_for(old snow, jobs[..done], each)
     spec earlier_snow = snow
-    amounts.push(snow.shovel(each.cells, each.max_depth, each.piles))
+    taken.push(snow.shovel(each.cells, each.max_depth, each.piles))
     prove every other in jobs {
       every pile in other.piles { snow.room_on(pile) <= earlier_snow.room_on(pile) }
     } by {
@@ -200,23 +209,7 @@ pub fn dig(edit snow: Snow, jobs: [Job]) -> List<Amount> {
     }
   }
 
-  amounts
-}
-
-// Returns what these diggings count as for each job, given the snow that each one took. Fractions
-// are carried on to the next job, so that rounding can't part two totals that tie.
-pub fn count(jobs: [Job], diggings: [List<Amount>]) -> List<Amount> {
-  var counts = List<Amount>(), carried = Integer.from_int(0), divisor = Integer.from_int(1)
-  for i, each in jobs {
-    scaled = product(diggings.sum(taken => taken[i]), each.scale.area)
-    due = scaled.mul(divisor).add(carried.mul_int(each.scale.cells_area))
-    divisor = divisor.mul_int(each.scale.cells_area)
-    division = due.div_rem_floor(divisor) else panic("a doorstep covers a cell")
-    counts.push(division.quotient.to_int() else panic("a count is at most four times the snow"))
-    carried = division.remainder
-  }
-
-  counts
+  taken
 }
 
 spec fn is_piled_on(jobs: [Job], cell: Int) -> Bool {
@@ -242,10 +235,10 @@ spec fn left_after(jobs: [Job], cell: Int, depth: Int) -> Int {
   if last.cells.has(cell) { min(rest, last.max_depth) } else { rest }
 }
 
-// A job is charged for the snow above its limit that the earlier jobs have left on its cells.
-spec fn charge(snow: Snow, earlier: [Job], charged: Job) -> Int {
+// A job takes the snow above its limit that the earlier jobs have left on its cells.
+spec fn snow_left_for(snow: Snow, earlier: [Job], next: Job) -> Int {
   range_list(0, snow.loose.size).sum(cell => {
     rest = left_after(earlier, cell, snow.lying_on(cell))
-    if charged.cells.has(cell) { max(rest - charged.max_depth, 0) } else { 0 }
+    if next.cells.has(cell) { max(rest - next.max_depth, 0) } else { 0 }
   })
 }

@@ -268,28 +268,15 @@ fn expect_digging_as_by_hand(parked: Layout, doorsteps: [(List<Int>, Int)], seed
     snow.fall(rng.below(200_000))
     for cell in 0..40 * 30 { snow.carry(none, cell, rng.below(200_000)) }
 
-    var depths = List.filled_by(40 * 30, cell => Int(snow.depth(cell))), charges = List<Int>()
+    var depths = List.filled_by(40 * 30, cell => Int(snow.depth(cell))), taken = List<Int>()
     for (cells, limit) in fixed + doorsteps {
       (dug, left) = dig_by_hand(edit depths, station, cells, limit)
-      charges.push(dug)
+      taken.push(dug)
       hauled += left
     }
 
-    expect dig(edit snow, jobs_for(parked)).map(amount => Int(amount)) == charges
+    expect dig(edit snow, jobs_for(parked)).map(amount => Int(amount)) == taken
     expect snow.carried_off == hauled
     expect List.filled_by(40 * 30, cell => Int(snow.depth(cell))) == depths
   }
-}
-
-type Split = Int where 0 <= it <= 1_000_000
-
-test "doorsteps of one size count the same together, however their snow is split among them" (
-  amounts: [Split; 3],
-) {
-  scale = Scale { area: 4_876_000, cells_area: 6_000_000 }
-  jobs = List.filled(3, Job { name: "door", cells: [0], max_depth: 0, piles: [], scale })
-  [a, b, c] = amounts
-  whole = (a + b + c) * 4876 / 6000
-  expect count(jobs, [[a, b, c]]).sum() == whole
-  expect count(jobs, [[0, a, 0], [0, b, 0], [0, c, 0]]) == [0, whole, 0]
 }

@@ -1,4 +1,5 @@
 import random { Rng }
+import ./effort { Effort }
 import ./fixtures { site_of, weather_header }
 import ./layout { End, Spot }
 import ./site { Site }
@@ -133,7 +134,7 @@ fn trimmed_by_hand(
 
   while lifts > limit
       or total_digging(Layout(site, spots), storms) > total_digging(Layout(site, start), storms) {
-    var best: (Int, Int)? = none
+    var best: (Int, Effort)? = none
     for i, home in start {
       if spots[i] == home { continue }
       var tried = copy spots

@@ -138,7 +138,7 @@ fn suggest(folder: Path, layout_path: Path, out: Path?, options: Suggest) {
   grid = site.terrain.grid
   found = search.improve(start, storms, options.tries, options.seed, (tried, least) => {
     io.print_error(
-      "{tried} of {options.tries} tried: down to {report.cubic_metres(grid, least)} m³"
+      "{tried} of {options.tries} tried: down to {report.effort_volume(grid, least)} m³"
     )
   })
 

@@ -1,17 +1,20 @@
 // The tables that the commands print.
 import unicode { Align }
 import ./digging { Job }
+import ./effort { Effort, Summary, Tally }
 import ./geometry
 import ./layout { Layout, Spot }
 import ./lifts
 import ./season { Aftermath }
-import ./snow { Amount }
 import ./terrain { Grid }
 import ./weather { Storm }
 
-pub fn cubic_metres(grid: Grid, amount: Int) -> Text {
+// Returns an amount of snow in cubic metres.
+fn snow_volume(grid: Grid, amount: Int) -> Text {
   (F64(amount) * 1e-6 * grid.cell_metres().powi(2)).to_fixed(1)
 }
+
+pub fn effort_volume(grid: Grid, dug: Effort) -> Text { snow_volume(grid, Int(dug)) }
 
 pub fn map_title(index: Int, storm: Storm) -> Text {
   "After storm {index + 1}, {weather.format_time(storm.end())}, before digging"
@@ -25,19 +28,20 @@ fn tabulate(title: Str, rows: [List<Text>]) -> Text {
 }
 
 pub fn season_tables(grid: Grid, jobs: [Job], storms: [Storm], aftermaths: [Aftermath]) -> Text {
+  dug = effort.summarize(jobs, aftermaths.map(each => each.diggings))
   var parts: List<Text> = [
-    storm_table(grid, jobs, storms, aftermaths),
+    storm_table(grid, storms, dug),
     balance_table(grid, aftermaths),
-    digging_table(grid, jobs, aftermaths),
+    digging_table(grid, jobs, dug),
   ]
   if aftermaths.last() is some(last) and last.hauled > 0 {
-    parts.push("Hauled off the map, as the dumps were full: {cubic_metres(grid, last.hauled)} m³\n")
+    parts.push("Hauled off the map, as the dumps were full: {snow_volume(grid, last.hauled)} m³\n")
   }
 
   parts.join("\n")
 }
 
-fn storm_table(grid: Grid, jobs: [Job], storms: [Storm], aftermaths: [Aftermath]) -> Text {
+fn storm_table(grid: Grid, storms: [Storm], dug: Summary) -> Text {
   var rows: List<List<Text>> = [
     ["storm", "start", "hours", "peak m/s", "from", "snowfall cm", "dug m³"],
   ]
@@ -50,7 +54,7 @@ fn storm_table(grid: Grid, jobs: [Job], storms: [Storm], aftermaths: [Aftermath]
       wind.speed.to_fixed(1),
       "{wind.from.to_fixed(0)}°",
       (F64(storm.snowfall()) / 10_000.0).to_fixed(1),
-      cubic_metres(grid, digging.count(jobs, aftermaths[index].diggings).sum()),
+      effort_volume(grid, dug.by_storm[index]),
     ])
   }
 
@@ -64,33 +68,26 @@ fn balance_table(grid: Grid, aftermaths: [Aftermath]) -> Text {
   for index, aftermath in aftermaths {
     books = aftermath.balance
     amounts = [books.fallen, books.blown_in, books.lying, books.airborne, books.carried_off]
-    rows.push(["{index + 1}"] + amounts.map(amount => cubic_metres(grid, amount)))
+    rows.push(["{index + 1}"] + amounts.map(amount => snow_volume(grid, amount)))
   }
 
   tabulate("All snow so far, as each storm ends, in m³", rows)
 }
 
-fn digging_table(grid: Grid, jobs: [Job], aftermaths: [Aftermath]) -> Text {
-  diggings = aftermaths.flat_map(each => each.diggings)
-  counts = diggings.map(taken => digging.count(jobs, [taken]))
-  totals = digging.count(jobs, diggings)
+fn digging_table(grid: Grid, jobs: [Job], dug: Summary) -> Text {
   var rows: List<List<Text>> = [["place", "times", "most m³", "total m³"]]
-  for index, job in jobs {
-    times = diggings.count(taken => taken[index] > 0)
-    rows.push(digging_row(grid, job.name, times, counts.map(each => each[index]), totals[index]))
-  }
+  for index, job in jobs { rows.push(digging_row(grid, job.name, dug.by_job[index])) }
 
-  times = diggings.count(taken => taken.sum() > 0)
-  rows.push(digging_row(grid, "all", times, counts.map(each => each.sum()), totals.sum()))
+  rows.push(digging_row(grid, "all", dug.all))
   tabulate("Digging", rows)
 }
 
-fn digging_row(grid: Grid, name: Str, times: Int, by_digging: [Int], total: Int) -> List<Text> {
-  [name, "{times}", cubic_metres(grid, by_digging.max() else 0), cubic_metres(grid, total)]
+fn digging_row(grid: Grid, name: Str, tally: Tally) -> List<Text> {
+  [name, "{tally.times}", effort_volume(grid, tally.most), effort_volume(grid, tally.total)]
 }
 
 // The digging that a layout needs over the season, for each job.
-pub data Score { name: Text, by_job: List<Amount> }
+pub data Score { name: Text, by_job: List<Effort> }
 
 // Has a column for each layout, with the least digging first. Equal layouts keep their order.
 pub fn comparison(grid: Grid, jobs: [Job], scores: [Score]) -> Text {
@@ -101,11 +98,13 @@ pub fn comparison(grid: Grid, jobs: [Job], scores: [Score]) -> Text {
   var rows: List<List<Text>> = [["place"]]
   rows[0].append(ranked.map(score => score.name))
   for index, job in jobs {
-    rows.push([job.name] + ranked.map(score => cubic_metres(grid, score.by_job[index])))
+    rows.push([job.name] + ranked.map(score => effort_volume(grid, score.by_job[index])))
   }
 
-  rows.push(["all"] + ranked.map(score => cubic_metres(grid, score.by_job.sum())))
-  rows.push(["over the best"] + ranked.map(score => cubic_metres(grid, score.by_job.sum() - least)))
+  rows.push(["all"] + ranked.map(score => effort_volume(grid, score.by_job.sum())))
+  rows.push(
+    ["over the best"] + ranked.map(score => effort_volume(grid, score.by_job.sum() - least))
+  )
   tabulate("Digging over the season in m³, best layout first", rows)
 }
 
@@ -127,10 +126,10 @@ pub fn moves(before: Layout, after: Layout, tried: Size) -> Text {
 }
 
 // `found` is the search's own layout, before any container was put back, and `need` is its digging.
-pub fn without_limit(start: Layout, found: Layout, need: Int) -> Text {
+pub fn without_limit(start: Layout, found: Layout, need: Effort) -> Text {
   proved require identical(start.site, found.site)
 
-  volume = cubic_metres(start.site.terrain.grid, need)
+  volume = effort_volume(start.site.terrain.grid, need)
   "Without the limit: {lifts.between(start, found).size} lifts, and {volume} m³ of digging.\n"
 }
 

@@ -1,16 +1,24 @@
 import ./fixtures { bad_layout, camp, weather_header }
 import ./layout_file
-import ./snow { Balance }
+import ./snow { Amount, Balance }
 
 // A cell is 4 m², so 250,000 micrometres on one is a cubic metre.
 const grid = Grid { columns: 10, rows: 10, cell_mm: 2000 }
 const cubic_metre = 250_000
 
 fn jobs() -> List<Job> {
-  ["door", "valve", "road"].map(name => Job { name, cells: [0], max_depth: 0, piles: [] })
+  ["door", "valve", "road"].map(name => Job {
+    name,
+    cells: [0],
+    max_depth: 0,
+    piles: [],
+    measure: :whole_cells,
+  })
 }
 
 fn amounts(volumes: [Int]) -> List<Amount> { volumes.map(volume => Amount(volume * cubic_metre)) }
+
+fn efforts(volumes: [Int]) -> List<Effort> { volumes.map(volume => Effort(volume * cubic_metre)) }
 
 fn balance(volumes: [Int]) -> Balance {
   [fallen, blown_in, lying, airborne, carried_off] = amounts(volumes) else panic("there are five")
@@ -54,9 +62,9 @@ test "each of a season's figures is in its own row and column, in cubic metres" 
 test "a storm's total is of all its diggings, and `times` and `most` are of single ones" {
   storms = weather.parse(weather_header + "2026-05-01 00:00,96,80,12,1")
   diggings = [amounts([3, 0, 1]), amounts([0, 0, 0]), amounts([2, 0, 4]), amounts([0, 1, 0])]
-  aftermaths = [Aftermath { balance: balance([4, 0, 4, 0, 0]), diggings, hauled: 0 }]
-  expect storm_table(grid, jobs(), storms, aftermaths).ends_with(" 11.0\n")
-  expect digging_table(grid, jobs(), aftermaths) == """
+  dug = effort.summarize(jobs(), [diggings])
+  expect storm_table(grid, storms, dug).ends_with(" 11.0\n")
+  expect digging_table(grid, jobs(), dug) == """
     Digging
     place  times  most m³  total m³
     door       2      3.0       5.0
@@ -69,10 +77,10 @@ test "a storm's total is of all its diggings, and `times` and `most` are of sing
 
 test "layouts are ranked by their digging at all places together" {
   scores = [
-    Score { name: "worst", by_job: amounts([1, 9, 2]) },
-    Score { name: "tied", by_job: amounts([2, 3, 4]) },
-    Score { name: "best", by_job: amounts([4, 0, 3]) },
-    Score { name: "also", by_job: amounts([0, 8, 1]) },
+    Score { name: "worst", by_job: efforts([1, 9, 2]) },
+    Score { name: "tied", by_job: efforts([2, 3, 4]) },
+    Score { name: "best", by_job: efforts([4, 0, 3]) },
+    Score { name: "also", by_job: efforts([0, 8, 1]) },
   ]
   expect comparison(grid, jobs(), scores) == """
     Digging over the season in m³, best layout first

@@ -2,6 +2,7 @@
 // takes each through the whole season, and keeps the best of them if it's an improvement.
 import parallel
 import random { Rng }
+import ./effort { Effort }
 import ./layout { Axis, Layout, Spot, footprint }
 import ./lifts
 import ./season { total_digging }
@@ -48,7 +49,7 @@ pub spec fn Found.leads_from(self, start: Layout, storms: [Storm]) -> Bool {
 pub spec fn is_worth_it(start: Layout, other: Layout, storms: [Storm]) -> Bool {
   cell_mm = start.site.terrain.grid.cell_mm
   saving = total_digging(start, storms) - total_digging(other, storms)
-  saving >= worthwhile_saving.ceil_div(cell_mm * cell_mm)
+  Int(saving) >= worthwhile_saving.ceil_div(cell_mm * cell_mm)
 }
 
 // `on_progress` gets the number of layouts tried so far and the digging, for each one that's kept.
@@ -57,7 +58,7 @@ pub fn improve(
   storms: [Storm],
   tries: Size,
   seed: u64,
-  on_progress: fn(Int, Int),
+  on_progress: fn(Int, Effort),
 ) -> Found {
   from start
 
@@ -71,7 +72,7 @@ pub fn improve(
   claim every each in result.kept { moves_only_to_parking(start.site, start.spots, each.spots) }
 
   cell_mm = start.site.terrain.grid.cell_mm
-  worthwhile = worthwhile_saving.ceil_div(cell_mm * cell_mm)
+  worthwhile = Effort(worthwhile_saving.ceil_div(cell_mm * cell_mm))
   var best = start, least = total_digging(start, storms), tried = 0, rng = random.new(seed)
   var kept = List<Layout>()
   for done in 0..tries by round_size {

@@ -36,7 +36,7 @@ test "each layout that was the best so far is kept, in order" (seed: u64) {
   station = site_of(with_door(""))
   start = Layout(station, blue_facing(:east, 10_000, 18_000))
   storms = weather.parse(weather_header + "2026-05-01 00:00,2,270,20,20")
-  var progress = List<Int>()
+  var progress = List<Effort>()
   found = improve(start, storms, 24, seed, (_, least) => progress.push(least))
   expect found.kept.map(each => total_digging(each, storms)) == progress
 }

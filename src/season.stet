@@ -1,6 +1,7 @@
 // Takes one layout through all of the storms, an hour at a time, digging during and after each.
-import ./digging { Job }
+import ./digging { Job, SnowTaken }
 import ./drift
+import ./effort { Effort }
 import ./geometry { Rect }
 import ./layout { Layout, doorstep }
 import ./site { Site }
@@ -13,10 +14,9 @@ import ./weather { Period, Storm, Wind }
 const wander = 10.0
 
 // What one storm left. The balance counts from the start of the season to the storm's last hour.
-// `diggings` ends with the one after the storm, and each is in the order of `digging.jobs_for`.
-// They're of snow really moved, which `digging.count` turns into figures for digging.
-// `hauled` counts from the start of the season too, but takes in that last digging.
-pub data Aftermath { balance: Balance, diggings: List<List<Amount>>, hauled: Amount }
+// `diggings` ends with the one after the storm. `hauled` counts from the start of the season too,
+// but takes in that last digging.
+pub data Aftermath { balance: Balance, diggings: List<SnowTaken>, hauled: Amount }
 
 // `look` gets each storm's index, and the snow as the storm leaves it, before its last digging.
 pub fn run<E>(layout: Layout, storms: [Storm], look: fn(Int, Snow) fails E) -> List<Aftermath> {
@@ -42,7 +42,7 @@ pub fn run<E>(layout: Layout, storms: [Storm], look: fn(Int, Snow) fails E) -> L
     invariant snow.loose.size == ground.size and aftermaths.size == index
     invariant snow.fallen == snowfall_of(storms[..index]) * ground.size
 
-    var diggings = List<List<Amount>>(), waiting_since = storm.start()
+    var diggings = List<SnowTaken>(), waiting_since = storm.start()
     for done, period in storm.periods {
       invariant snow.fallen
         == (snowfall_of(storms[..index]) + storm.periods[..done].sum(each => each.snowfall))
@@ -79,7 +79,7 @@ pub fn run<E>(layout: Layout, storms: [Storm], look: fn(Int, Snow) fails E) -> L
 }
 
 // Every digging is done here, during a storm or after it.
-fn dig_out(edit snow: Snow, layout: Layout, jobs: [Job]) -> List<Amount> {
+fn dig_out(edit snow: Snow, layout: Layout, jobs: [Job]) -> SnowTaken {
   proved require digging.are_jobs_for(layout, jobs)
   claim is_rearranged(old snow, snow) and is_dug_out(layout, snow)
 
@@ -119,12 +119,12 @@ spec fn is_dug_out(layout: Layout, snow: Snow) -> Bool {
 }
 
 // Returns what each job needs over the whole season.
-pub fn digging_by_job(layout: Layout, storms: [Storm]) -> List<Amount> {
+pub fn digging_by_job(layout: Layout, storms: [Storm]) -> List<Effort> {
   diggings = run(layout, storms, (_, _) => {}).flat_map(each => each.diggings)
-  digging.count(digging.jobs_for(layout), diggings)
+  effort.by_job(digging.jobs_for(layout), diggings)
 }
 
-pub fn total_digging(layout: Layout, storms: [Storm]) -> Int {
+pub fn total_digging(layout: Layout, storms: [Storm]) -> Effort {
   digging_by_job(layout, storms).sum()
 }
 

@@ -8,7 +8,7 @@ fn aftermaths_of(layout_text: Str, record: Str) -> List<Aftermath> {
   run(layout_file.parse(layout_text, camp()), weather.parse(record), (_, _) => {})
 }
 
-fn door_digging(layout_text: Str, record: Str) -> Amount {
+fn door_digging(layout_text: Str, record: Str) -> Effort {
   digging_by_job(layout_file.parse(layout_text, camp()), weather.parse(record))[0]
 }
 
@@ -187,7 +187,7 @@ test "a slanting road needs as much digging as a straight one of its size" {
     }
     """)
   storms = weather.parse(weather_header + "2026-05-01 00:00,1,0,0,100")
-  cubic_metres = total_digging(Layout(station, []), storms) / 1_000_000
+  cubic_metres = Int(total_digging(Layout(station, []), storms)) / 1_000_000
   expect (cubic_metres - 4 * 29).abs() <= 6
 }
 
@@ -287,7 +287,7 @@ test "in even snow, a doorstep needs its area times the depth dug, wherever it s
   })
 
   // A need is in whole micrometres on one cell.
-  by_hand = width * clear * Int(centimetres) * 10_000 / (cell_mm * cell_mm)
+  by_hand = Effort(width * clear * Int(centimetres) * 10_000 / (cell_mm * cell_mm))
   expect needs == [by_hand, by_hand]
 }
 
@@ -295,7 +295,7 @@ type Margin = Int where 0 <= it <= 9
 
 // The wind is `from` a side or a corner of a map that's 30 m square, and the margins are added
 // along the sides that it leaves by. The container has a place on every side.
-fn digging_with_margins(from: Int, east_west: Int, north_south: Int, day: Int) -> List<Amount> {
+fn digging_with_margins(from: Int, east_west: Int, north_south: Int, day: Int) -> List<Effort> {
   (columns, rows) = (30 + east_west, 30 + north_south)
   x = if 0 < from < 180 { east_west } else { 0 }
   y = if 90 < from < 270 { 0 } else { north_south }
