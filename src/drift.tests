@@ -1,11 +1,10 @@
+import ./fixtures { Bearing }
 import ./geometry { Rect }
 import ./terrain { CellSize }
 
 const grid = Grid { columns: 41, rows: 41, cell_mm: 1000 }
 const flat: List<F64> = List.filled(41 * 41, 0.0)
 const westerly = Wind { from: 270.0, speed: 20.0 }
-
-type Bearing = Int where 0 <= it <= 360
 
 // Returns the cell that's this many metres east and north of the middle.
 fn at(east: Int, north: Int) -> Int { (20 + north) * 41 + 20 + east }

@@ -1,4 +1,4 @@
-import ./fixtures { camp_json, site_of, with_door }
+import ./fixtures { camp_json, facing, site_of, with_door }
 
 const door = `{"name": "door", "corners": [[23, 14], [26, 17]]}`
 
@@ -139,8 +139,6 @@ test "a way over a dump is still kept a metre wide, if there's no other or it's 
     message: `the containers leave no way out from "door"`,
   }
 }
-
-fn facing(end: End, x: Int, y: Int) -> Spot { Spot { x, y, along: end.along, door: end } }
 
 // The blue container, which has a door, stands here, and the red one is at 0, 0.
 fn complaint(site_json: Str, blue: Spot) -> Text {

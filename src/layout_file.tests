@@ -1,9 +1,7 @@
-import ./fixtures { camp, camp_json, site_of, with_door }
-
-const header = "container,x,y,along\n"
+import ./fixtures { camp, camp_json, door_header, layout_header, site_of, with_door }
 
 fn complaint(rows: Str) -> Text {
-  _ = parse(header + rows, camp()) catch e { return e.message }
+  _ = parse(layout_header + rows, camp()) catch e { return e.message }
   "none"
 }
 
@@ -12,7 +10,7 @@ fn with_blue_at(position: Str) -> Text { complaint("red,0,0,east-west\nblue,{pos
 
 test "rows may come in any order" {
   station = camp()
-  expect parse(header + "blue, 10.5, 2, north-south\nred,0,0,east-west", station).spots
+  expect parse(layout_header + "blue, 10.5, 2, north-south\nred,0,0,east-west", station).spots
     == [Spot { x: 0, y: 0, along: :east_west }, Spot { x: 10_500, y: 2000, along: :north_south }]
 }
 
@@ -52,8 +50,6 @@ test "a container may stand beside a route, but not on it" {
   expect with_blue_at("9,20,east-west") == "none"
 }
 
-const door_header = "container,x,y,along,door\n"
-
 // The blue container has a door, and the red one has none.
 fn door_complaint(text: Str) -> Text {
   _ = parse(text, site_of(with_door(""))) catch e { return e.message }
@@ -81,12 +77,12 @@ test "anything else in the door column is refused" {
 }
 
 test "the door column may only be left out if no container has a door" {
-  expect door_complaint(header + "red,0,0,east-west\nblue,10,10,east-west")
+  expect door_complaint(layout_header + "red,0,0,east-west\nblue,10,10,east-west")
     == `"blue" lies east-west, so its door must be east or west`
 
   station = camp()
   expect format(parse(door_header + "red,0,0,east-west,\nblue,10,10,east-west,", station))
-    == header + "red,0,0,east-west\nblue,10,10,east-west\n"
+    == layout_header + "red,0,0,east-west\nblue,10,10,east-west\n"
 }
 
 test "a layout with a door is written with that column last" {

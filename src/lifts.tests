@@ -1,10 +1,8 @@
 import random { Rng }
 import ./effort { Effort }
-import ./fixtures { site_of, weather_header }
+import ./fixtures { facing, flat_heights, site_of, weather_header }
 import ./layout { End, Spot }
 import ./site { Site }
-import ./site_file
-import ./terrain
 
 // Every container is 2 m by 1 m, and so is its doorstep, which costs nothing where it's on the
 // apron.
@@ -22,8 +20,6 @@ const yard_json = """
 
 // In still air, each square metre of doorstep that's dug costs 0.5 m³.
 const still_snow = weather_header + "2026-05-01 00:00,1,0,0,60"
-
-fn facing(end: End, x: Int, y: Int) -> Spot { Spot { x, y, along: end.along, door: end } }
 
 fn trimmed(start: [Spot], found: [Spot], limit: Limit) -> List<Spot> {
   yard = site_of(yard_json)
@@ -166,12 +162,12 @@ fn scatter(site: Site, edit rng: Rng) -> Layout {
 }
 
 fn crowded_yard() -> Site {
-  site_file.parse(
+  site_of(
     yard_json.replace(
       `{"name": "a"`,
       `{"name": "d", "length": 2, "width": 1, "door": {}}, {"name": "a"`,
     ),
-    terrain.parse("ncols 12\nnrows 12\ncellsize 1\n" + "0 ".repeat(144)),
+    flat_heights(12, 12),
   )
 }
 

@@ -1,11 +1,14 @@
 // These tests run the real main on a simulated machine.
 import time
 import server/scenarios { CommandResult, read_file, run_command, write_file }
-import ./fixtures { bad_layout, camp_json, flat_heights, good_layout, weather_header, westerlies }
+import ./fixtures {
+  bad_layout, camp_heights, camp_json, door_header, flat_heights, good_layout, layout_header,
+  weather_header, westerlies,
+}
 
 fn with_camp(scene: fn()) {
   scenarios.run(main, autostart: false, scene: () => {
-    write_file("camp/heights.asc", flat_heights())
+    write_file("camp/heights.asc", camp_heights)
     write_file("camp/site.json", camp_json)
     write_file("camp/weather.csv", westerlies)
     write_file("bad.csv", bad_layout)
@@ -163,12 +166,11 @@ test "a mistake is reported with its file" with scenarios {
 // The station s is flat, with cells of 1 m, and its layout is l.csv.
 fn with_station(size: (Int, Int), site_json: Str, record: Str, spots: Str, scene: fn()) {
   (columns, rows) = size
-  header = "ncols {columns}\nnrows {rows}\nxllcorner 0\nyllcorner 0\ncellsize 1\n"
   scenarios.run(main, autostart: false, scene: () => {
-    write_file("s/heights.asc", header + ("0 ".repeat(columns) + "\n").repeat(rows))
+    write_file("s/heights.asc", flat_heights(columns, rows))
     write_file("s/site.json", site_json)
     write_file("s/weather.csv", weather_header + record)
-    write_file("l.csv", "container,x,y,along\n" + spots)
+    write_file("l.csv", layout_header + spots)
     scene()
   })
 }
@@ -464,8 +466,8 @@ test "a slanting gate of 1.06 m doesn't let a container leave 0.7 m" with scenar
 
 test "a container may leave 1.27 m, or just a metre, from corner to corner" with scenarios {
   with_station((40, 30), walled_json, snowy_morning, "", () => {
-    write_file("a.csv", "container,x,y,along\nBox,27.9,11,north-south\n")
-    write_file("b.csv", "container,x,y,along\nBox,27.6,11.1,north-south\n")
+    write_file("a.csv", layout_header + "Box,27.9,11,north-south\n")
+    write_file("b.csv", layout_header + "Box,27.6,11.1,north-south\n")
     expect answer_to("compare s a.csv b.csv") == """
       Digging over the season in m³, best layout first
       place          a.csv  b.csv
@@ -528,7 +530,6 @@ test "suggest only advises leaving the containers if it tried another layout" (
   })
 }
 
-const door_header = "container,x,y,along,door\n"
 const snowy_morning = "2026-05-01 00:00,10,90,3,60"
 
 test "a container may not stand on another's doorstep" with scenarios {
@@ -1131,7 +1132,7 @@ test "a damaged file is refused or simulated, and never causes a panic" (
     ),
   )
   var texts: List<Text> = [
-    flat_heights(),
+    camp_heights,
     site_json,
     spots,
     weather_header + "2026-05-01 00:00,2,70,18,2",

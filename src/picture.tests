@@ -1,9 +1,10 @@
 // These tests read the picture as a person does: they find a position by the marks on the axes, and
 // a depth by its color in the key.
 import random
-import ./fixtures { camp, camp_json, good_layout }
+import ./fixtures {
+  camp, camp_json, door_header, flat_heights, good_layout, rect, site_of, with_door,
+}
 import ./layout_file
-import ./site_file
 
 const westerly = Wind { from: 265.0, speed: 22.0 }
 
@@ -102,8 +103,7 @@ const key_labels: List<Text> = ["0", "0.25", "0.5", "1", "1.5", "2", "3", "4"]
 test "each cell has the key's color for its depth, unless something stands on it" (seed: u64) {
   // One map is wide, and the other is tall and has larger cells.
   (columns, rows, cell_mm) = each((40, 30, 1000), (27, 30, 1500))
-  header = "ncols {columns}\nnrows {rows}\ncellsize {F64(cell_mm) / 1000.0}\n"
-  station = site_file.parse(camp_json, terrain.parse(header + "0 ".repeat(columns * rows)))
+  station = site_of(camp_json, flat_heights(columns, rows, cell_mm))
   parked = layout_file.parse(good_layout, station)
 
   // Depths are at the start of a band or just short of it, and some of the snow is hard.
@@ -139,8 +139,6 @@ test "each cell has the key's color for its depth, unless something stands on it
 fn camp_picture() -> Text {
   draw(layout_file.parse(good_layout, camp()), Snow(40 * 30), "After storm 2", westerly)
 }
-
-fn rect(west: Int, south: Int, east: Int, north: Int) -> Rect { Rect { west, south, east, north } }
 
 test "things are drawn where the files put them, to the millimetre" {
   shapes = shapes_of(camp_picture())
@@ -183,7 +181,7 @@ test "each name is on the thing that it names" {
 }
 
 test "a route is outlined round its cells" {
-  station = fixtures.site_of(
+  station = site_of(
     camp_json.replace(`[[0, 27], [12, 27], [18, 21]], "width": 3`, `[[3, 26], [5, 26]], "width": 2`)
   )
   svg = draw(layout_file.parse(good_layout, station), Snow(40 * 30), "title", westerly)
@@ -218,8 +216,8 @@ test "a route is outlined round its cells" {
 }
 
 test "a doorstep is outlined and named as a place is" {
-  station = fixtures.site_of(fixtures.with_door(""))
-  spots = "container,x,y,along,door\nred,32,4,north-south,\nblue,10,3,east-west,west"
+  station = site_of(with_door(""))
+  spots = door_header + "red,32,4,north-south,\nblue,10,3,east-west,west"
   svg = draw(layout_file.parse(spots, station), Snow(40 * 30), "title", westerly)
   expect shapes_of(svg).filter(shape => shape.stroke == place_color).map(shape => shape.area)
     == [rect(23_000, 14_000, 26_000, 17_000), rect(8000, 3000, 10_000, 5000)]

@@ -1,9 +1,10 @@
-import ./fixtures { bad_layout, camp, camp_json, site_of, weather_header, westerlies, with_door }
+import ./fixtures {
+  bad_layout, camp, camp_json, facing, flat_heights, layout_header, site_of, weather_header,
+  westerlies, with_door,
+}
 import ./geometry
 import ./layout { End }
 import ./layout_file
-import ./site_file
-import ./terrain
 import ./way_out
 
 fn search(start: Layout, record: Str, tries: Size, seed: u64) -> Found {
@@ -85,11 +86,11 @@ test "every container and every parking area is tried, and one move builds on an
 }
 
 test "a container is only moved to save 0.1 m³, whatever the size of the cells" {
-  cell_metres = each(0.5, 2.0)
-  (columns, rows) = ((40.0 / cell_metres).to_int_clamped(), (30.0 / cell_metres).to_int_clamped())
+  cell_mm = each(500, 2000)
+  cell_metres = F64(cell_mm) / 1000.0
 
   // The only move that there's room for is the red container's, to one spot.
-  station = site_file.parse(
+  station = site_of(
     camp_json
       .replace(`"width": 2`, `"width": 3`)
       .replace("[26, 17]]", `[26, 17]], "max_depth": 0`)
@@ -97,9 +98,7 @@ test "a container is only moved to save 0.1 m³, whatever the size of the cells"
         `"dumps"`,
         `"parking": [{"name": "lot", "corners": [[31, 4], [33.438, 10.058]]}], "dumps"`,
       ),
-    terrain.parse(
-      "ncols {columns}\nnrows {rows}\ncellsize {cell_metres}\n" + "0 ".repeat(columns * rows)
-    ),
+    flat_heights(40_000 / cell_mm, 30_000 / cell_mm, cell_mm),
   )
   start = layout_file.parse(bad_layout, station)
   moved = layout_file.parse(bad_layout.replace("20,14", "31,4"), station)
@@ -146,7 +145,7 @@ test "a door into a closed courtyard isn't blocked" {
       "dumps": [\{"name": "tip", "corners": [[34, 24], [40, 30]]}]
     }
     """)
-  start = layout_file.parse("container,x,y,along\nred,2,4,north-south", station)
+  start = layout_file.parse(layout_header + "red,2,4,north-south", station)
   expect search(start, westerlies, 16, 1).layout.spots == start.spots
 }
 
@@ -237,7 +236,7 @@ test "no move leaves a door only the way out over a dump" (seed: u64) {
 
 // The blue container has a door, and the red one is at 0, 0.
 fn blue_facing(end: End, x: Int, y: Int) -> List<Spot> {
-  [Spot { x: 0, y: 0, along: :east_west }, Spot { x, y, along: end.along, door: end }]
+  [Spot { x: 0, y: 0, along: :east_west }, facing(end, x, y)]
 }
 
 fn doors_with_parking(corners: Str) -> Site {

@@ -1,8 +1,10 @@
-import ./fixtures { bad_layout, camp, camp_json, good_layout, site_of, weather_header, westerlies }
+import ./fixtures {
+  Bearing, bad_layout, camp, camp_json, facing, flat_heights, good_layout, layout_header, site_of,
+  weather_header, westerlies,
+}
 import ./geometry { format_metres }
 import ./layout { End, Spot }
 import ./layout_file
-import ./site_file
 
 fn aftermaths_of(layout_text: Str, record: Str) -> List<Aftermath> {
   run(layout_file.parse(layout_text, camp()), weather.parse(record), (_, _) => {})
@@ -62,7 +64,7 @@ test "each building and container stands at its own height, on the highest groun
     for column in 0..6 { heights.add("{100 * row + column} ") }
   }
 
-  station = site_file.parse(
+  station = site_of(
     """
       \{
         "buildings": [
@@ -76,10 +78,9 @@ test "each building and container stands at its own height, on the highest groun
         "dumps": [\{"name": "tip", "corners": [[5, 3], [6, 4]]}]
       }
       """,
-    terrain.parse(heights),
+    heights,
   )
-  parked =
-    layout_file.parse("container,x,y,along\ntall,4,0,north-south\nlow,1,1,east-west", station)
+  parked = layout_file.parse(layout_header + "tall,4,0,north-south\nlow,1,1,east-west", station)
   expect ground_of(parked).chunks(6).map(row => row.map(height => "{height}").join(" ")) == [
     "0 1 2 3 206.25 5",
     "100 102.5 102.5 103 206.25 105",
@@ -145,7 +146,6 @@ test "every layout meets the same wind" {
     == aftermaths_of(good_layout, westerlies).map(each => each.balance.blown_in)
 }
 
-type Bearing = Int where 0 <= it <= 360
 type Speed = Int where 0 <= it <= 95
 type Spells = List<(Bearing, Speed, u8)> where it.size <= 4
 
@@ -264,7 +264,7 @@ test "in even snow, a doorstep needs its area times the depth dug, wherever it s
 ) {
   (length, width, clear) = (cell_mm + sizes.length, cell_mm + sizes.width, cell_mm + sizes.clear)
   (side, cell) = (20_000 / cell_mm, format_metres(cell_mm))
-  station = site_file.parse(
+  station = site_of(
     """
       \{
         "containers": [\{
@@ -276,13 +276,13 @@ test "in even snow, a doorstep needs its area times the depth dug, wherever it s
         "dumps": [\{"name": "tip", "corners": [[0, 0], [{cell}, {cell}]]}]
       }
       """,
-    terrain.parse("ncols {side}\nnrows {side}\ncellsize {cell}\n" + "0 ".repeat(side * side)),
+    flat_heights(side, side, cell_mm),
   )
 
   // There are two diggings, which leave 10 cm.
   storms = weather.parse(weather_header + "2026-05-01 00:00,31,0,0,{Int(centimetres) + 10}")
   needs = [stances.0, stances.1].map(at => {
-    spot = Spot { x: 5000 + at.east, y: 5000 + at.north, along: at.end.along, door: at.end }
+    spot = facing(at.end, 5000 + at.east, 5000 + at.north)
     total_digging(Layout(station, [spot]), storms)
   })
 
@@ -299,7 +299,7 @@ fn digging_with_margins(from: Int, east_west: Int, north_south: Int, day: Int) -
   (columns, rows) = (30 + east_west, 30 + north_south)
   x = if 0 < from < 180 { east_west } else { 0 }
   y = if 90 < from < 270 { 0 } else { north_south }
-  station = site_file.parse(
+  station = site_of(
     """
       \{
         "containers": [\{"name": "box", "length": 4, "width": 2}],
@@ -312,7 +312,7 @@ fn digging_with_margins(from: Int, east_west: Int, north_south: Int, day: Int) -
         "dumps": [\{"name": "tip", "corners": [[{x}, {y}], [{x + 1}, {y + 1}]]}]
       }
       """,
-    terrain.parse("ncols {columns}\nnrows {rows}\ncellsize 1\n" + "0 ".repeat(columns * rows)),
+    flat_heights(columns, rows),
   )
   spot = Spot { x: 1000 * (x + 13), y: 1000 * (y + 14), along: :east_west }
   storms = weather.parse(weather_header + "2026-05-{day + 10} 00:00,3,{from},18,3")

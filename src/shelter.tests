@@ -1,6 +1,6 @@
-const grid = Grid { columns: 61, rows: 61, cell_mm: 1000 }
+import ./fixtures { Bearing }
 
-type Bearing = Int where 0 <= it <= 360
+const grid = Grid { columns: 61, rows: 61, cell_mm: 1000 }
 
 // Flat ground, with a block 3 m high in the middle.
 fn with_block(half_width: Int) -> List<F64> {

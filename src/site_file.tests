@@ -1,5 +1,4 @@
-import ./fixtures { camp, camp_json, site_of, with_door }
-import ./terrain
+import ./fixtures { camp, camp_json, flat_heights, site_of, with_door }
 
 // Returns the message for the camp's file after one change.
 fn complaint(text: Str, replacement: Str) -> Text {
@@ -102,14 +101,12 @@ test "a route covers every leg to its full width, but not beyond the map" (point
 // Returns a map 24 m square with one route, which has these fields.
 fn site_with_road(cell_mm: Int, fields: Str) -> Site {
   side = 24_000 / cell_mm
-  parse(
+  site_of(
     `{"routes": [{"name": "road", `
       + fields
       + `}], `
       + `"dumps": [{"name": "tip", "corners": [[23, 23], [24, 24]]}]}`,
-    terrain.parse(
-      "ncols {side}\nnrows {side}\ncellsize {F64(cell_mm) / 1000.0}\n" + "0 ".repeat(side * side)
-    ),
+    flat_heights(side, side, cell_mm),
   )
 }
 
@@ -257,8 +254,8 @@ test "a door's clear can't be less than a cell, even by default" {
   expect complaint(camp_json, with_door(`"clear": 0.999`))
     == "the door of \"blue\" needs `clear` to be at least a cell, which is 1 m"
 
-  coarse = terrain.parse("ncols 20\nnrows 15\ncellsize 2.001\n" + "0 ".repeat(20 * 15))
-  expect parse(with_door("").replace(`"width": 2`, `"width": 3`), coarse) fails BadInput {
+  coarse = flat_heights(20, 15, cell_mm: 2001)
+  expect site_of(with_door("").replace(`"width": 2`, `"width": 3`), coarse) fails BadInput {
     message: "the door of \"blue\" needs `clear` to be at least a cell, which is 2.001 m",
   }
 }

@@ -1,3 +1,5 @@
+import ./fixtures { flat_heights }
+
 const two_by_two = "ncols 2\nnrows 2\ncellsize 1\n"
 
 fn complaint(text: Str) -> Text {
@@ -37,8 +39,8 @@ test "a map that would mark its gaps by nan is read if it has none" {
 }
 
 test "every position on a map can be written in a layout" {
-  expect complaint("ncols 10000\nnrows 1\ncellsize 100\n" + "0 ".repeat(10_000)) == "none"
-  expect complaint("ncols 10001\nnrows 1\ncellsize 100\n" + "0 ".repeat(10_001))
+  expect complaint(flat_heights(10_000, 1, cell_mm: 100_000)) == "none"
+  expect complaint(flat_heights(10_001, 1, cell_mm: 100_000))
     == "the map is over 1000000 metres across"
 }
 

@@ -1,6 +1,5 @@
-import ./fixtures { camp, camp_json, good_layout }
+import ./fixtures { camp, camp_json, flat_heights, good_layout, site_of }
 import ./layout_file
-import ./site_file
 
 test "north is up, and each character shows the deeper of its two cells" {
   var snow = Snow(40 * 30)
@@ -41,8 +40,7 @@ test "north is up, and each character shows the deeper of its two cells" {
 test "a large map is shrunk to fit, and a character shows the deepest of its cells" {
   // Each character stands for 2 by 4 cells, on a map that's too wide or else too tall.
   (columns, rows) = each((119, 31), (41, 121))
-  heights = "ncols {columns}\nnrows {rows}\ncellsize 1\n" + "0 ".repeat(columns * rows)
-  station = site_file.parse(camp_json, terrain.parse(heights))
+  station = site_of(camp_json, flat_heights(columns, rows))
   var snow = Snow(columns * rows)
   for (column, row, depth) in [
     (4, 0, 500_000),

@@ -1,6 +1,5 @@
 import random
-
-fn rect(west: Int, south: Int, east: Int, north: Int) -> Rect { Rect { west, south, east, north } }
+import ./fixtures { rect }
 
 const door = Rect { west: 4000, south: 4000, east: 6000, north: 6000 }
 

@@ -1,13 +1,13 @@
-const header = "start,hours,wind_from,wind_m_s,snowfall_cm\n"
+import ./fixtures { weather_header }
 
 fn complaint(rows: Str) -> Text {
-  _ = parse(header + rows) catch e { return e.message }
+  _ = parse(weather_header + rows) catch e { return e.message }
   "none"
 }
 
 test "twelve quiet hours end a storm, whether they're recorded or left out" {
   storms = parse(
-    header + """
+    weather_header + """
       2026-05-01 00:00,6,90,15,1.5
       2026-05-01 17:00,1,100,20,0
       2026-05-01 18:00,12,100,7,0
