@@ -163,17 +163,22 @@ test "a mistake is reported with its file" with scenarios {
   })
 }
 
-// The station s is flat, with cells of 1 m, and its layout is l.csv.
-fn with_station(size: (Int, Int), site_json: Str, record: Str, spots: Str, scene: fn()) {
-  (columns, rows) = size
+// Writes the three files of the station s, and its layout l.csv.
+fn with_station(heights: Str, site_json: Str, record: Str, spots: Str, scene: fn()) {
   scenarios.run(main, autostart: false, scene: () => {
-    write_file("s/heights.asc", flat_heights(columns, rows))
+    write_file("s/heights.asc", heights)
     write_file("s/site.json", site_json)
-    write_file("s/weather.csv", weather_header + record)
-    write_file("l.csv", layout_header + spots)
+    write_file("s/weather.csv", record)
+    write_file("l.csv", spots)
     scene()
   })
 }
+
+// 60 cm of snow falls, and the wind is too light to move it.
+const snowy_morning = weather_header + "2026-05-01 00:00,10,90,3,60"
+
+// For a station with no containers, or a test that writes several layouts of its own.
+const empty_layout = layout_header
 
 // The door is 10 m², so each centimetre that's dug from it is 0.1 m³.
 fn door_and_dump(more_fields: Str) -> Text {
@@ -187,7 +192,8 @@ fn door_and_dump(more_fields: Str) -> Text {
 }
 
 test "the crew digs each day of a long storm, which still has one map" with scenarios {
-  with_station((10, 10), door_and_dump(""), "2026-05-01 00:00,60,90,3,60", "", () => {
+  record = weather_header + "2026-05-01 00:00,60,90,3,60"
+  with_station(flat_heights(10, 10), door_and_dump(""), record, empty_layout, () => {
     expect run_command("run s l.csv --maps m") == CommandResult {
       stdout: """
         Storms
@@ -213,8 +219,9 @@ test "the crew digs each day of a long storm, which still has one map" with scen
 }
 
 test "a lull counts towards the next digging, which waits for the storm to resume" with scenarios {
-  record = "2026-05-01 00:00,6,90,3,18\n2026-05-01 17:00,12,90,2,24"
-  with_station((10, 10), door_and_dump(`"dig_every_hours": 10,`), record, "", () => {
+  record = weather_header + "2026-05-01 00:00,6,90,3,18\n2026-05-01 17:00,12,90,2,24"
+  station = door_and_dump(`"dig_every_hours": 10,`)
+  with_station(flat_heights(10, 10), station, record, empty_layout, () => {
     expect run_command("run s l.csv --maps m") == CommandResult {
       stdout: """
         Storms
@@ -243,7 +250,8 @@ test "a door in a hut's lee fills again after each digging in a gale" with scena
       "dumps": [\{"name": "Dump", "corners": [[0, 0], [5, 12]]}]
     }
     """
-  with_station((20, 12), station, "2026-05-01 00:00,96,90,18,8", "", () => {
+  record = weather_header + "2026-05-01 00:00,96,90,18,8"
+  with_station(flat_heights(20, 12), station, record, empty_layout, () => {
     expect run_command("run s l.csv --maps m") == CommandResult {
       stdout: """
         Storms
@@ -292,7 +300,7 @@ test "however storms and lulls fall, the crew digs when it's due, and all of it 
   spells: Spells,
   wait: Few,
 ) with scenarios {
-  var record = "", snowy_hours = List<(Int, Int)>(), minute = 0
+  var record = copy weather_header, snowy_hours = List<(Int, Int)>(), minute = 0
   for spell in [Spell { pause_half_hours: 0, hours: 4, cm_each_hour: 3 }] + spells[..] {
     minute += 30 * spell.pause_half_hours
     start = time.format(Moment.from_seconds(60 * minute))
@@ -307,7 +315,8 @@ test "however storms and lulls fall, the crew digs when it's due, and all of it 
   times = "{taken.count(centimetres => centimetres > 0)}"
   most = (F64(taken.max() else 0) / 10.0).to_fixed(1)
   total = (F64(taken.sum()) / 10.0).to_fixed(1)
-  with_station((10, 10), door_and_dump("\"dig_every_hours\": {wait + 1},"), record, "", () => {
+  station = door_and_dump("\"dig_every_hours\": {wait + 1},")
+  with_station(flat_heights(10, 10), station, record, empty_layout, () => {
     expect row(run_command("run s l.csv").stdout, "Door") == ["Door", times, most, total]
     expect row(run_command("compare s l.csv").stdout, "Door") == ["Door", total]
     expect row(run_command("suggest s l.csv").stdout, "Door") == ["Door", total, total]
@@ -315,8 +324,8 @@ test "however storms and lulls fall, the crew digs when it's due, and all of it 
 }
 
 test "a crew can't dig every 0 hours" with scenarios {
-  record = "2026-05-01 00:00,10,90,3,60"
-  with_station((10, 10), door_and_dump(`"dig_every_hours": 0,`), record, "", () => {
+  station = door_and_dump(`"dig_every_hours": 0,`)
+  with_station(flat_heights(10, 10), station, snowy_morning, empty_layout, () => {
     expect run_command("compare s l.csv") == CommandResult {
       exit_code: 1,
       stderr: "snowdrift: s/site.json: \"dig_every_hours\": must be from 1 to 8784, which is a year\n",
@@ -327,8 +336,8 @@ test "a crew can't dig every 0 hours" with scenarios {
 test "a dump fills up, at 5 m unless the site says otherwise" with scenarios {
   // The dump is 1 m², and 9 m³ are dug in the first storm.
   station = door_and_dump("").replace("[[0, 6], [10, 10]]", "[[0, 3], [1, 4]]")
-  record = "2026-05-01 00:00,10,90,3,100\n2026-05-05 04:00,10,90,3,20"
-  with_station((10, 10), station, record, "", () => {
+  record = weather_header + "2026-05-01 00:00,10,90,3,100\n2026-05-05 04:00,10,90,3,20"
+  with_station(flat_heights(10, 10), station, record, empty_layout, () => {
     expect run_command("run s l.csv --maps m").exit_code == 0
     expect terrain.parse(read_file("m/storm-02.asc") else "").heights[3 * 10] == 5.2
   })
@@ -344,8 +353,8 @@ test "snow goes on to the next dump, and is hauled away when they're all full" w
       ]
     }
     """
-  record = "2026-05-01 00:00,10,90,3,100\n2026-05-05 04:00,10,90,3,20"
-  with_station((10, 10), station, record, "", () => {
+  record = weather_header + "2026-05-01 00:00,10,90,3,100\n2026-05-05 04:00,10,90,3,20"
+  with_station(flat_heights(10, 10), station, record, empty_layout, () => {
     expect run_command("run s l.csv --maps m") == CommandResult {
       stdout: """
         Storms
@@ -372,7 +381,8 @@ test "snow goes on to the next dump, and is hauled away when they're all full" w
 
 test "snow that's hauled away during a storm is in that storm's balance" with scenarios {
   station = door_and_dump("").replace(`"Dump"`, `"Dump", "max_depth": 0`)
-  with_station((10, 10), station, "2026-05-01 00:00,60,90,3,60", "", () => {
+  record = weather_header + "2026-05-01 00:00,60,90,3,60"
+  with_station(flat_heights(10, 10), station, record, empty_layout, () => {
     // The three diggings take 1.4, 2.4 and 1.2 m³, and the last comes after the balance.
     printed = run_command("run s l.csv --maps m").stdout
     expect printed.contains("\n1        60.0         0.0     56.2         0.0            3.8\n")
@@ -391,7 +401,7 @@ test "dumps that overlap are a mistake in site.json" with scenarios {
       ]
     }
     """
-  with_station((10, 10), station, "2026-05-01 00:00,10,90,3,60", "", () => {
+  with_station(flat_heights(10, 10), station, snowy_morning, empty_layout, () => {
     expect run_command("compare s l.csv") == CommandResult {
       exit_code: 1,
       stderr: "snowdrift: s/site.json: the dumps \"Near\" and \"Far\" overlap\n",
@@ -414,8 +424,8 @@ const yard_json = """
   """
 
 test "a container may not leave a door only the way out over a dump" with scenarios {
-  record = "2026-05-01 00:00,10,90,3,60"
-  with_station((24, 20), yard_json, record, "Box,18.999,7,north-south", () => {
+  spots = layout_header + "Box,18.999,7,north-south"
+  with_station(flat_heights(24, 20), yard_json, snowy_morning, spots, () => {
     expect run_command(each("compare s l.csv", "run s l.csv", "suggest s l.csv")) == CommandResult {
       exit_code: 1,
       stderr: "snowdrift: l.csv: the containers leave no way out from \"Door\"\n",
@@ -424,7 +434,8 @@ test "a container may not leave a door only the way out over a dump" with scenar
 }
 
 test "a container may stand a metre from the only way out that crosses no dump" with scenarios {
-  with_station((24, 20), yard_json, "2026-05-01 00:00,10,90,3,60", "Box,19,7,north-south", () => {
+  spots = layout_header + "Box,19,7,north-south"
+  with_station(flat_heights(24, 20), yard_json, snowy_morning, spots, () => {
     expect run_command("compare s l.csv") == CommandResult {
       stdout: """
         Digging over the season in m³, best layout first
@@ -456,7 +467,8 @@ test "a slanting gate of 1.06 m doesn't let a container leave 0.7 m" with scenar
   east_wall = `{"name": "East", "corners": [[27.75, 10], [30, 18.25]], "height": 3}, `
   station =
     walled_json.replace(`"buildings": [`, `"buildings": [` + east_wall).replace("7.1", "7.3")
-  with_station((40, 30), station, snowy_morning, "Box,14,11,north-south", () => {
+  spots = layout_header + "Box,14,11,north-south"
+  with_station(flat_heights(40, 30), station, snowy_morning, spots, () => {
     expect run_command("compare s l.csv") == CommandResult {
       exit_code: 1,
       stderr: "snowdrift: l.csv: the containers leave no way out from \"Door\"\n",
@@ -465,7 +477,7 @@ test "a slanting gate of 1.06 m doesn't let a container leave 0.7 m" with scenar
 }
 
 test "a container may leave 1.27 m, or just a metre, from corner to corner" with scenarios {
-  with_station((40, 30), walled_json, snowy_morning, "", () => {
+  with_station(flat_heights(40, 30), walled_json, snowy_morning, empty_layout, () => {
     write_file("a.csv", layout_header + "Box,27.9,11,north-south\n")
     write_file("b.csv", layout_header + "Box,27.6,11.1,north-south\n")
     expect answer_to("compare s a.csv b.csv") == """
@@ -487,7 +499,8 @@ fn box_and_yard(corners: Str) -> Text {
 
 test "suggest says so when it had nothing to compare the layout with" with scenarios {
   station = box_and_yard("[[7, 0], [9, 2]]")
-  with_station((10, 10), station, "2026-05-01 00:00,10,90,3,60", "Box,0,3,east-west", () => {
+  spots = layout_header + "Box,0,3,east-west"
+  with_station(flat_heights(10, 10), station, snowy_morning, spots, () => {
     expect run_command("suggest s l.csv") == CommandResult {
       stdout: """
         Tried 0 other layouts.
@@ -513,11 +526,12 @@ test "suggest only advises leaving the containers if it tried another layout" (
   north: Edge,
 ) with scenarios {
   (station, spots) = each(
-    (box_and_yard("[[0, 0], [{east}, {north}]]"), "Box,0,3,east-west"),
-    (box_and_yard("[[0, 0], [10, 10]]"), "Box,0,3,east-west"),
-    (door_and_dump(""), ""),
+    (box_and_yard("[[0, 0], [{east}, {north}]]"), layout_header + "Box,0,3,east-west"),
+    (box_and_yard("[[0, 0], [10, 10]]"), layout_header + "Box,0,3,east-west"),
+    (door_and_dump(""), empty_layout),
   )
-  with_station((10, 10), station, "2026-05-01 00:00,1,90,3,60", spots, () => {
+  record = weather_header + "2026-05-01 00:00,1,90,3,60"
+  with_station(flat_heights(10, 10), station, record, spots, () => {
     lines =
       run_command("suggest s l.csv --tries 2 --out new.csv").stdout.lines().map(line => "{line}")
     if lines[0] == "Tried 0 other layouts." {
@@ -526,11 +540,9 @@ test "suggest only advises leaving the containers if it tried another layout" (
       expect lines[2] == "None was better, so leave the containers where they are."
     }
 
-    expect read_file("new.csv") is some(saved) and saved.trim().ends_with(spots)
+    expect read_file("new.csv") is some(saved) and saved.trim() == spots.trim()
   })
 }
-
-const snowy_morning = "2026-05-01 00:00,10,90,3,60"
 
 test "a container may not stand on another's doorstep" with scenarios {
   station = """
@@ -540,8 +552,8 @@ test "a container may not stand on another's doorstep" with scenarios {
       "containers": [\{"name": "Waste"}, \{"name": "Food", "door": \{}}]
     }
     """
-  with_station((20, 16), station, snowy_morning, "", () => {
-    write_file("l.csv", door_header + "Waste,9.057,2,north-south,\nFood,1,3,east-west,east\n")
+  spots = door_header + "Waste,9.057,2,north-south,\nFood,1,3,east-west,east\n"
+  with_station(flat_heights(20, 16), station, snowy_morning, spots, () => {
     expect run_command(each("compare s l.csv", "run s l.csv", "suggest s l.csv")) == CommandResult {
       exit_code: 1,
       stderr: "snowdrift: l.csv: the doorstep of \"Food\" is blocked by \"Waste\"\n",
@@ -561,8 +573,8 @@ test "a container may not leave its own door only the way out over a dump" with 
       "containers": [\{"name": "Food", "door": \{}}]
     }
     """
-  with_station((20, 16), station, snowy_morning, "", () => {
-    write_file("l.csv", door_header + "Food,4,5,east-west,east\n")
+  spots = door_header + "Food,4,5,east-west,east\n"
+  with_station(flat_heights(20, 16), station, snowy_morning, spots, () => {
     expect run_command("compare s l.csv") == CommandResult {
       exit_code: 1,
       stderr: "snowdrift: l.csv: the doorstep of \"Food\" has no way out that's a metre wide and crosses no dump\n",
@@ -580,8 +592,8 @@ const road_json = """
   """
 
 test "a doorstep may not be a millimetre farther from a route than was asked" with scenarios {
-  with_station((20, 16), road_json, snowy_morning, "", () => {
-    write_file("l.csv", door_header + "Food,15.001,6,east-west,west\n")
+  spots = door_header + "Food,15.001,6,east-west,west\n"
+  with_station(flat_heights(20, 16), road_json, snowy_morning, spots, () => {
     expect run_command("compare s l.csv") == CommandResult {
       exit_code: 1,
       stderr: "snowdrift: l.csv: the doorstep of \"Food\" is over 5 m from any route\n",
@@ -598,8 +610,8 @@ test "a doorstep isn't near a route for being near its part under a building" wi
       "containers": [\{"name": "Food", "length": 2, "width": 1, "door": \{"within": 2}}]
     }
     """
-  with_station((10, 10), station, snowy_morning, "", () => {
-    write_file("l.csv", door_header + "Food,0,4,east-west,east\n")
+  spots = door_header + "Food,0,4,east-west,east\n"
+  with_station(flat_heights(10, 10), station, snowy_morning, spots, () => {
     expect run_command("compare s l.csv") == CommandResult {
       exit_code: 1,
       stderr: "snowdrift: l.csv: the doorstep of \"Food\" is over 2 m from any route\n",
@@ -608,7 +620,7 @@ test "a doorstep isn't near a route for being near its part under a building" wi
 }
 
 test "a doorstep is only charged for what a place or a route has left on it" with scenarios {
-  with_station((20, 16), road_json, snowy_morning, "", () => {
+  with_station(flat_heights(20, 16), road_json, snowy_morning, empty_layout, () => {
     write_file("far.csv", door_header + "Food,15,6,east-west,west\n")
     write_file("road.csv", door_header + "Food,4,2,north-south,south\n")
     write_file("door.csv", door_header + "Food,0,3,north-south,north\n")
@@ -637,7 +649,8 @@ const food_json = """
 fn food_at(x: Str) -> Text { door_header + "Food,{x},20,north-south,south\n" }
 
 test "a doorstep needs the same digging on four cells as on six" with scenarios {
-  with_station((60, 40), food_json, "2026-05-01 00:00,20,90,0,110", "", () => {
+  record = weather_header + "2026-05-01 00:00,20,90,0,110"
+  with_station(flat_heights(60, 40), food_json, record, empty_layout, () => {
     write_file("a.csv", food_at("30"))
     write_file("b.csv", food_at("30.3"))
     expect answer_to("compare s b.csv a.csv") == """
@@ -661,8 +674,9 @@ test "a doorstep's digging is by its true area, but the balance and the hauling 
       "containers": [\{"name": "Food", "door": \{}}]
     }
     """
-  with_station((60, 40), station, "2026-05-01 00:00,30,90,0,150", "", () => {
-    write_file("l.csv", food_at("30.3"))
+  record = weather_header + "2026-05-01 00:00,30,90,0,150"
+  spots = food_at("30.3")
+  with_station(flat_heights(60, 40), station, record, spots, () => {
     expect answer_to("run s l.csv --maps m") == """
       Storms
       storm             start  hours  peak m/s  from  snowfall cm  dug m³
@@ -687,7 +701,8 @@ test "a doorstep's digging is by its true area, but the balance and the hauling 
 test "3 m more of empty map downwind doesn't change which layout is best" with scenarios {
   more = each(0, 3)
   station = food_json.replace("[10, 10]", "[{10 + more}, 10]")
-  with_station((60 + more, 40), station, "2026-05-01 00:00,240,90,18,30", "", () => {
+  record = weather_header + "2026-05-01 00:00,240,90,18,30"
+  with_station(flat_heights(60 + more, 40), station, record, empty_layout, () => {
     write_file("a.csv", food_at("{36 + more}"))
     write_file("b.csv", food_at("{39 + more}"))
     write_file("c.csv", food_at("{42 + more}"))
@@ -710,7 +725,8 @@ test "a door in its container's lee needs the most digging" with scenarios {
       "containers": [\{"name": "Food", "door": \{}}]
     }
     """
-  with_station((30, 16), station, "2026-05-01 00:00,48,90,18,8", "", () => {
+  record = weather_header + "2026-05-01 00:00,48,90,18,8"
+  with_station(flat_heights(30, 16), station, record, empty_layout, () => {
     write_file("lee.csv", door_header + "Food,14,4,east-west,west\n")
     write_file("windward.csv", door_header + "Food,14,4,east-west,east\n")
     write_file("across.csv", door_header + "Food,14,3,north-south,south\n")
@@ -743,10 +759,10 @@ test "run marks each doorstep on its maps, and counts it in every total" with sc
       ]
     }
     """
-  record = "2026-05-01 00:00,30,90,3,60\n2026-05-05 04:00,10,90,3,10"
-  spots = "Food,8,6,east-west,east\nWaste,10,0,east-west,\nGas,4,6,north-south,south\n"
-  with_station((20, 12), station, record, "", () => {
-    write_file("l.csv", door_header + spots)
+  record = weather_header + "2026-05-01 00:00,30,90,3,60\n2026-05-05 04:00,10,90,3,10"
+  spots =
+    door_header + "Food,8,6,east-west,east\nWaste,10,0,east-west,\nGas,4,6,north-south,south\n"
+  with_station(flat_heights(20, 12), station, record, spots, () => {
     expect run_command("run s l.csv") == CommandResult {
       stdout: """
         After storm 1, 2026-05-02 06:00, before digging
@@ -805,8 +821,8 @@ test "suggest turns a door to share a place's digging, and saves which way it fa
       "parking": [\{"name": "Yard", "corners": [[4, 4], [6, 5]]}]
     }
     """
-  with_station((10, 10), station, snowy_morning, "", () => {
-    write_file("l.csv", door_header + "Food,4,4,east-west,west\n")
+  spots = door_header + "Food,4,4,east-west,west\n"
+  with_station(flat_heights(10, 10), station, snowy_morning, spots, () => {
     expect run_command("suggest s l.csv --tries 1 --out o.csv") == CommandResult {
       stdout: """
         Tried 1 other layout.
@@ -851,10 +867,8 @@ const cargo_layout =
 
 // In 80 tries, the search moves all three containers.
 fn with_cargo(scene: fn()) {
-  with_station((24, 14), cargo_json, "2026-05-01 00:00,20,90,18,30", "", () => {
-    write_file("l.csv", cargo_layout)
-    scene()
-  })
+  record = weather_header + "2026-05-01 00:00,20,90,18,30"
+  with_station(flat_heights(24, 14), cargo_json, record, cargo_layout, scene)
 }
 
 // Returns what a command that has to succeed prints.
@@ -942,9 +956,10 @@ test "each return is judged with the other containers where they then are" with 
   station = cargo_json
     .replace(`"Waste"`, `"Gas"`)
     .replace(`{"name": "Spares"`, `{"name": "Spares", "length": 4, "width": 2}, {"name": "Waste"`)
-  spots = "Food,10,3,east-west,\nSpares,18,10,north-south,\nWaste,13,5,east-west,west\nGas,12,11,east-west,east\n"
-  with_station((24, 14), station, "2026-05-01 00:00,20,70,18,30", "", () => {
-    write_file("l.csv", door_header + spots)
+  spots = door_header
+    + "Food,10,3,east-west,\nSpares,18,10,north-south,\nWaste,13,5,east-west,west\nGas,12,11,east-west,east\n"
+  record = weather_header + "2026-05-01 00:00,20,70,18,30"
+  with_station(flat_heights(24, 14), station, record, spots, () => {
     expect answer_to("suggest s l.csv --tries 80 --lifts 1") == """
       Tried 80 other layouts.
 
@@ -981,8 +996,8 @@ test "turning a container is a lift, and on a tie the first goes back" with scen
       ]
     }
     """
-  with_station((10, 10), station, snowy_morning, "", () => {
-    write_file("l.csv", door_header + "Spares,4,5,east-west,west\nFood,4,2,east-west,west\n")
+  spots = door_header + "Spares,4,5,east-west,west\nFood,4,2,east-west,west\n"
+  with_station(flat_heights(10, 10), station, snowy_morning, spots, () => {
     expect answer_to("suggest s l.csv --tries 16 --lifts 1") == """
       Tried 16 other layouts.
 
@@ -1017,8 +1032,7 @@ test "a layout that the search kept on its way is given, if putting back leaves 
     }
     """
   spots = door_header + "Spares,5,2,north-south,north\nFood,4,1,north-south,north\n"
-  with_station((10, 10), station, snowy_morning, "", () => {
-    write_file("l.csv", spots)
+  with_station(flat_heights(10, 10), station, snowy_morning, spots, () => {
     expect answer_to("suggest s l.csv --tries 80 --lifts 1 --out o.csv") == """
       Tried 80 other layouts.
 
