@@ -1,12 +1,12 @@
-// These tests run the real main on a simulated machine.
-import time
+// The helpers that run the real main on a simulated machine, and tests of how it treats its files.
+// The tests in end_to_end/ use them too, and have a file for each subject.
 import server/scenarios { CommandResult, read_file, run_command, write_file }
 import ./fixtures {
   bad_layout, camp_heights, camp_json, door_header, flat_heights, good_layout, layout_header,
   weather_header, westerlies,
 }
 
-fn with_camp(scene: fn()) {
+pub fn with_camp(scene: fn()) {
   scenarios.run(main, autostart: false, scene: () => {
     write_file("camp/heights.asc", camp_heights)
     write_file("camp/site.json", camp_json)
@@ -18,92 +18,49 @@ fn with_camp(scene: fn()) {
 }
 
 // With no wind, every figure can be worked out by hand: the map is 1200 m², and the door 9 m².
-const still_snow = weather_header + "2026-05-01 00:00,7,0,0,30\n2026-06-01 12:00,2,45,3,10\n"
+pub const still_snow = weather_header + "2026-05-01 00:00,7,0,0,30\n2026-06-01 12:00,2,45,3,10\n"
 
-test "run accounts for the snow and the digging" with scenarios {
-  with_camp(() => {
-    write_file("camp/weather.csv", still_snow)
-    ran = run_command("run camp good.csv")
-    expect ran.exit_code == 0 and ran.stderr == ""
-    expect ran.stdout.starts_with("After storm 1, 2026-05-01 07:00, before digging\n+---")
-    expect ran.stdout.contains("m wide.\n\nAfter storm 2, 2026-06-01 14:00, before digging\n+---")
-    expect ran.stdout.ends_with("""
-        m wide.
-
-        Storms
-        storm             start  hours  peak m/s  from  snowfall cm  dug m³
-        1      2026-05-01 00:00      7       0.0    0°         30.0     1.8
-        2      2026-06-01 12:00      2       3.0   45°         10.0     0.9
-
-        All snow so far, as each storm ends, in m³
-        storm  fallen  + blown in  = lying  + airborne  + carried off
-        1       360.0         0.0    360.0         0.0            0.0
-        2       480.0         0.0    480.0         0.0            0.0
-
-        Digging
-        place  times  most m³  total m³
-        door       2      1.8       2.7
-        all        2      1.8       2.7
-
-        """)
+// Writes the three files of the station s, and its layout l.csv.
+pub fn with_station(heights: Str, site_json: Str, record: Str, spots: Str, scene: fn()) {
+  scenarios.run(main, autostart: false, scene: () => {
+    write_file("s/heights.asc", heights)
+    write_file("s/site.json", site_json)
+    write_file("s/weather.csv", record)
+    write_file("l.csv", spots)
+    scene()
   })
 }
 
-test "--maps saves each storm's depths, as they were before digging" with scenarios {
-  with_camp(() => {
-    write_file("camp/weather.csv", still_snow)
-    write_file("camp/site.json", camp_json.replace("hut", "<hut & co>"))
-    expect run_command("run camp good.csv --maps out/maps").stdout.starts_with("Storms\n")
+// The door is 10 m², so each centimetre that's dug from it is 0.1 m³.
+pub fn door_and_dump(more_fields: Str) -> Text {
+  """
+    \{
+      {more_fields}
+      "places": [\{"name": "Door", "corners": [[0, 0], [5, 2]]}],
+      "dumps": [\{"name": "Dump", "corners": [[0, 6], [10, 10]]}]
+    }
+    """
+}
 
-    header = "ncols 40\nnrows 30\nxllcorner 500\nyllcorner 700\ncellsize 1\n"
-    expect read_file("out/maps/storm-01.asc")
-      == header + ("0.300 ".repeat(39) + "0.300\n").repeat(30)
+// 60 cm of snow falls, and the wind is too light to move it.
+pub const snowy_morning = weather_header + "2026-05-01 00:00,10,90,3,60"
 
-    // The first storm's 1.8 m³ has gone from the door to the 36 m² of the dump.
-    second = terrain.parse(read_file("out/maps/storm-02.asc") else "").heights
-    expect [second[0], second[15 * 40 + 24], second[29 * 40 + 39]] == [0.4, 0.2, 0.45]
-    drawing = read_file("out/maps/storm-02.svg") else ""
-    expect drawing.contains(">&lt;hut &amp; co&gt;</text>")
-    expect drawing.contains(
-      ">After storm 2, 2026-06-01 14:00, before digging. Peak wind 3 m/s from 45°.<"
-    )
-  })
+// For a station with no containers, or a test that writes several layouts of its own.
+pub const empty_layout = layout_header
+
+// Returns what a command that has to succeed prints.
+pub fn answer_to(command: Str) -> Text {
+  ran = run_command(command)
+  expect ran.exit_code == 0
+  ran.stdout
 }
 
 // Returns the words of the first line that starts with this one.
-fn row(text: Str, first_word: Str) -> List<Text> {
+pub fn row(text: Str, first_word: Str) -> List<Text> {
   line = text.lines().first_where(each => each.starts_with("{first_word} ")) else return []
   var words = List<Text>()
   for word in line.words() { words.push(word) }
   words
-}
-
-test "compare puts the least digging first, and agrees with run" with scenarios {
-  with_camp(() => {
-    good = row(run_command("run camp good.csv").stdout, "all")[3]
-    bad = row(run_command("run camp bad.csv").stdout, "all")[3]
-    compared = run_command("compare camp bad.csv good.csv").stdout
-    expect row(compared, "place") == ["place", "good.csv", "bad.csv"]
-    expect row(compared, "door") == ["door", good, bad]
-      and row(compared, "all") == ["all", good, bad]
-    expect run_command("compare camp").exit_code == 2
-  })
-}
-
-test "layouts that tie keep their order" with scenarios {
-  with_camp(() => {
-    write_file("camp/weather.csv", still_snow)
-    expect run_command("compare camp bad.csv good.csv") == CommandResult {
-      stdout: """
-        Digging over the season in m³, best layout first
-        place          bad.csv  good.csv
-        door               2.7       2.7
-        all                2.7       2.7
-        over the best      0.0       0.0
-
-        """,
-    }
-  })
 }
 
 test "suggest saves a layout that needs the digging that it promised" with scenarios {
@@ -159,252 +116,6 @@ test "a mistake is reported with its file" with scenarios {
     expect run_command("run camp good.csv") == CommandResult {
       exit_code: 1,
       stderr: "snowdrift: camp/heights.asc: the header has no ncols\n",
-    }
-  })
-}
-
-// Writes the three files of the station s, and its layout l.csv.
-fn with_station(heights: Str, site_json: Str, record: Str, spots: Str, scene: fn()) {
-  scenarios.run(main, autostart: false, scene: () => {
-    write_file("s/heights.asc", heights)
-    write_file("s/site.json", site_json)
-    write_file("s/weather.csv", record)
-    write_file("l.csv", spots)
-    scene()
-  })
-}
-
-// 60 cm of snow falls, and the wind is too light to move it.
-const snowy_morning = weather_header + "2026-05-01 00:00,10,90,3,60"
-
-// For a station with no containers, or a test that writes several layouts of its own.
-const empty_layout = layout_header
-
-// The door is 10 m², so each centimetre that's dug from it is 0.1 m³.
-fn door_and_dump(more_fields: Str) -> Text {
-  """
-    \{
-      {more_fields}
-      "places": [\{"name": "Door", "corners": [[0, 0], [5, 2]]}],
-      "dumps": [\{"name": "Dump", "corners": [[0, 6], [10, 10]]}]
-    }
-    """
-}
-
-test "the crew digs each day of a long storm, which still has one map" with scenarios {
-  record = weather_header + "2026-05-01 00:00,60,90,3,60"
-  with_station(flat_heights(10, 10), door_and_dump(""), record, empty_layout, () => {
-    expect run_command("run s l.csv --maps m") == CommandResult {
-      stdout: """
-        Storms
-        storm             start  hours  peak m/s  from  snowfall cm  dug m³
-        1      2026-05-01 00:00     60       3.0   90°         60.0     5.0
-
-        All snow so far, as each storm ends, in m³
-        storm  fallen  + blown in  = lying  + airborne  + carried off
-        1        60.0         0.0     60.0         0.0            0.0
-
-        Digging
-        place  times  most m³  total m³
-        Door       3      2.4       5.0
-        all        3      2.4       5.0
-
-        """,
-    }
-
-    // The door has the 10 cm that was left after 48 hours, and the 12 cm that fell since.
-    expect terrain.parse(read_file("m/storm-01.asc") else "").heights[0] == 0.22
-    expect read_file("m/storm-02.asc") is none
-  })
-}
-
-test "a lull counts towards the next digging, which waits for the storm to resume" with scenarios {
-  record = weather_header + "2026-05-01 00:00,6,90,3,18\n2026-05-01 17:00,12,90,2,24"
-  station = door_and_dump(`"dig_every_hours": 10,`)
-  with_station(flat_heights(10, 10), station, record, empty_layout, () => {
-    expect run_command("run s l.csv --maps m") == CommandResult {
-      stdout: """
-        Storms
-        storm             start  hours  peak m/s  from  snowfall cm  dug m³
-        1      2026-05-01 00:00     29       3.0   90°         42.0     3.2
-
-        All snow so far, as each storm ends, in m³
-        storm  fallen  + blown in  = lying  + airborne  + carried off
-        1        42.0         0.0     42.0         0.0            0.0
-
-        Digging
-        place  times  most m³  total m³
-        Door       3      2.0       3.2
-        all        3      2.0       3.2
-
-        """,
-    }
-  })
-}
-
-test "a door in a hut's lee fills again after each digging in a gale" with scenarios {
-  station = """
-    \{
-      "buildings": [\{"name": "Hut", "corners": [[12, 2], [16, 10]], "height": 3}],
-      "places": [\{"name": "Door", "corners": [[9, 5], [12, 7]]}],
-      "dumps": [\{"name": "Dump", "corners": [[0, 0], [5, 12]]}]
-    }
-    """
-  record = weather_header + "2026-05-01 00:00,96,90,18,8"
-  with_station(flat_heights(20, 12), station, record, empty_layout, () => {
-    expect run_command("run s l.csv --maps m") == CommandResult {
-      stdout: """
-        Storms
-        storm             start  hours  peak m/s  from  snowfall cm  dug m³
-        1      2026-05-01 00:00     96      18.0   90°          8.0    23.9
-
-        All snow so far, as each storm ends, in m³
-        storm  fallen  + blown in  = lying  + airborne  + carried off
-        1        19.2       730.4    213.6         0.0          535.9
-
-        Digging
-        place  times  most m³  total m³
-        Door       4      7.0      23.9
-        all        4      7.0      23.9
-
-        """,
-    }
-  })
-}
-
-// Steady snow in still air, after a pause. With no snow, it's a calm that's in the record.
-type Spell { pause_half_hours: Few, hours: Few, cm_each_hour: Rate } where hours > 0
-type Few = Int where 0 <= it <= 30
-type Rate = Int where 0 <= it <= 3
-type Spells = List<Spell> where it.size <= 6
-
-// Follows the crew from one snowy hour to the next, given the minute at which each ends and its
-// snowfall. Returns the centimetres that each digging takes from the door.
-fn diggings_by_hand(snowy_hours: [(Int, Int)], every_hours: Int) -> List<Int> {
-  var depth = 0, waiting_since = snowy_hours[0].0 - 60, taken = List<Int>()
-  for i, (end, centimetres) in snowy_hours {
-    depth += centimetres
-    next_start = snowy_hours.get(i + 1).map(next => next.0 - 60)
-    is_over = next_start is not some(start) or start - end >= 12 * 60
-    if is_over or end - waiting_since >= 60 * every_hours {
-      taken.push(max(depth - 10, 0))
-      depth = min(depth, 10)
-      waiting_since = if is_over { next_start else end } else { end }
-    }
-  }
-
-  taken
-}
-
-test "however storms and lulls fall, the crew digs when it's due, and all of it is counted" (
-  spells: Spells,
-  wait: Few,
-) with scenarios {
-  var record = copy weather_header, snowy_hours = List<(Int, Int)>(), minute = 0
-  for spell in [Spell { pause_half_hours: 0, hours: 4, cm_each_hour: 3 }] + spells[..] {
-    minute += 30 * spell.pause_half_hours
-    start = time.format(Moment.from_seconds(60 * minute))
-    record.add("{start},{spell.hours},90,7,{spell.hours * spell.cm_each_hour}\n")
-    for _ in 0..spell.hours {
-      minute += 60
-      if spell.cm_each_hour > 0 { snowy_hours.push((minute, spell.cm_each_hour)) }
-    }
-  }
-
-  taken = diggings_by_hand(snowy_hours, wait + 1)
-  times = "{taken.count(centimetres => centimetres > 0)}"
-  most = (F64(taken.max() else 0) / 10.0).to_fixed(1)
-  total = (F64(taken.sum()) / 10.0).to_fixed(1)
-  station = door_and_dump("\"dig_every_hours\": {wait + 1},")
-  with_station(flat_heights(10, 10), station, record, empty_layout, () => {
-    expect row(run_command("run s l.csv").stdout, "Door") == ["Door", times, most, total]
-    expect row(run_command("compare s l.csv").stdout, "Door") == ["Door", total]
-    expect row(run_command("suggest s l.csv").stdout, "Door") == ["Door", total, total]
-  })
-}
-
-test "a crew can't dig every 0 hours" with scenarios {
-  station = door_and_dump(`"dig_every_hours": 0,`)
-  with_station(flat_heights(10, 10), station, snowy_morning, empty_layout, () => {
-    expect run_command("compare s l.csv") == CommandResult {
-      exit_code: 1,
-      stderr: "snowdrift: s/site.json: \"dig_every_hours\": must be from 1 to 8784, which is a year\n",
-    }
-  })
-}
-
-test "a dump fills up, at 5 m unless the site says otherwise" with scenarios {
-  // The dump is 1 m², and 9 m³ are dug in the first storm.
-  station = door_and_dump("").replace("[[0, 6], [10, 10]]", "[[0, 3], [1, 4]]")
-  record = weather_header + "2026-05-01 00:00,10,90,3,100\n2026-05-05 04:00,10,90,3,20"
-  with_station(flat_heights(10, 10), station, record, empty_layout, () => {
-    expect run_command("run s l.csv --maps m").exit_code == 0
-    expect terrain.parse(read_file("m/storm-02.asc") else "").heights[3 * 10] == 5.2
-  })
-}
-
-test "snow goes on to the next dump, and is hauled away when they're all full" with scenarios {
-  station = """
-    \{
-      "places": [\{"name": "Door", "corners": [[0, 0], [5, 2]]}],
-      "dumps": [
-        \{"name": "Far", "corners": [[8, 8], [10, 10]], "max_depth": 1.5},
-        \{"name": "Near", "corners": [[0, 3], [1, 4]]}
-      ]
-    }
-    """
-  record = weather_header + "2026-05-01 00:00,10,90,3,100\n2026-05-05 04:00,10,90,3,20"
-  with_station(flat_heights(10, 10), station, record, empty_layout, () => {
-    expect run_command("run s l.csv --maps m") == CommandResult {
-      stdout: """
-        Storms
-        storm             start  hours  peak m/s  from  snowfall cm  dug m³
-        1      2026-05-01 00:00     10       3.0   90°        100.0     9.0
-        2      2026-05-05 04:00     10       3.0   90°         20.0     2.0
-
-        All snow so far, as each storm ends, in m³
-        storm  fallen  + blown in  = lying  + airborne  + carried off
-        1       100.0         0.0    100.0         0.0            0.0
-        2       120.0         0.0    117.0         0.0            3.0
-
-        Digging
-        place  times  most m³  total m³
-        Door       2      9.0      11.0
-        all        2      9.0      11.0
-
-        Hauled off the map, as the dumps were full: 5.0 m³
-
-        """,
-    }
-  })
-}
-
-test "snow that's hauled away during a storm is in that storm's balance" with scenarios {
-  station = door_and_dump("").replace(`"Dump"`, `"Dump", "max_depth": 0`)
-  record = weather_header + "2026-05-01 00:00,60,90,3,60"
-  with_station(flat_heights(10, 10), station, record, empty_layout, () => {
-    // The three diggings take 1.4, 2.4 and 1.2 m³, and the last comes after the balance.
-    printed = run_command("run s l.csv --maps m").stdout
-    expect printed.contains("\n1        60.0         0.0     56.2         0.0            3.8\n")
-    expect printed.ends_with("  5.0\n\nHauled off the map, as the dumps were full: 5.0 m³\n")
-    expect row(run_command("compare s l.csv").stdout, "all") == ["all", "5.0"]
-  })
-}
-
-test "dumps that overlap are a mistake in site.json" with scenarios {
-  station = """
-    \{
-      "places": [\{"name": "Door", "corners": [[0, 0], [5, 2]]}],
-      "dumps": [
-        \{"name": "Near", "corners": [[0, 3], [2, 5]]},
-        \{"name": "Far", "corners": [[1.999, 3], [4, 6]]}
-      ]
-    }
-    """
-  with_station(flat_heights(10, 10), station, snowy_morning, empty_layout, () => {
-    expect run_command("compare s l.csv") == CommandResult {
-      exit_code: 1,
-      stderr: "snowdrift: s/site.json: the dumps \"Near\" and \"Far\" overlap\n",
     }
   })
 }
@@ -869,13 +580,6 @@ const cargo_layout =
 fn with_cargo(scene: fn()) {
   record = weather_header + "2026-05-01 00:00,20,90,18,30"
   with_station(flat_heights(24, 14), cargo_json, record, cargo_layout, scene)
-}
-
-// Returns what a command that has to succeed prints.
-fn answer_to(command: Str) -> Text {
-  ran = run_command(command)
-  expect ran.exit_code == 0
-  ran.stdout
 }
 
 test "with one lift, suggest prints and saves just one move" with scenarios {
