@@ -1,8 +1,9 @@
 // The helpers that run the real main on a simulated machine, and tests of how it treats its files.
 // The tests in end_to_end/ use them too, and have a file for each subject.
-import server/scenarios { CommandResult, run_command, write_file }
+import server/scenarios { CommandResult, read_file, run_command, write_file }
 import ./fixtures {
-  bad_layout, camp_heights, camp_json, good_layout, layout_header, weather_header, westerlies,
+  bad_layout, camp_heights, camp_json, flat_heights, good_layout, layout_header, weather_header,
+  westerlies,
 }
 
 pub fn with_camp(scene: fn()) {
@@ -72,6 +73,19 @@ test "suggest won't save over an input" with scenarios {
   })
 }
 
+test "a layout that --out would have replaced is left as it was" with scenarios {
+  station = door_and_dump(`"containers": [{"name": "Box"}],`)
+  spots = layout_header + "Box,0,3,east-west\n"
+  with_station(flat_heights(10, 10), station, snowy_morning, spots, () => {
+    expect run_command("suggest s l.csv --out ./l.csv") == CommandResult {
+      exit_code: 1,
+      stderr: "snowdrift: ./l.csv: --out would replace one of the inputs\n",
+    }
+
+    expect read_file("l.csv") == spots
+  })
+}
+
 test "a mistake is reported with its file" with scenarios {
   with_camp(() => {
     write_file("blocked.csv", good_layout.replace("32,4", "24,15"))
@@ -85,6 +99,21 @@ test "a mistake is reported with its file" with scenarios {
     expect run_command("run camp good.csv") == CommandResult {
       exit_code: 1,
       stderr: "snowdrift: camp/heights.asc: the header has no ncols\n",
+    }
+  })
+}
+
+test "a gap in the height map is refused, with its line" with scenarios {
+  level = "0 0 0 0 0 0 0 0 0 0\n"
+  heights = "ncols 10\nnrows 10\nxllcorner 0\nyllcorner 0\ncellsize 1\n"
+    + level.repeat(6)
+    + "0 0 0 0 0 0 0 -9999 0 0\n"
+    + level.repeat(3)
+  station = door_and_dump(`"containers": [{"name": "Box"}],`)
+  with_station(heights, station, snowy_morning, layout_header + "Box,0,3,east-west", () => {
+    expect run_command("run s l.csv") == CommandResult {
+      exit_code: 1,
+      stderr: "snowdrift: s/heights.asc: line 12: -9999 is a gap, and every cell needs a height\n",
     }
   })
 }

@@ -2,7 +2,7 @@
 import time
 import server/scenarios { CommandResult, read_file, run_command }
 import ../fixtures { flat_heights, weather_header }
-import ../main { door_and_dump, empty_layout, row, snowy_morning, with_station }
+import ../main { answer_to, door_and_dump, empty_layout, row, snowy_morning, with_station }
 import ../terrain
 
 test "the crew digs each day of a long storm, which still has one map" with scenarios {
@@ -144,5 +144,29 @@ test "a crew can't dig every 0 hours" with scenarios {
       exit_code: 1,
       stderr: "snowdrift: s/site.json: \"dig_every_hours\": must be from 1 to 8784, which is a year\n",
     }
+  })
+}
+
+test "a slanting road is dug outside its garage, and a track with no limit isn't dug"
+    with scenarios {
+  station = """
+    \{
+      "buildings": [\{"name": "Garage", "corners": [[0, 0], [4, 4]], "height": 3}],
+      "routes": [
+        \{"name": "Road", "points": [[2, 2], [8, 2], [14, 10]], "width": 2, "max_depth": 0.2},
+        \{"name": "Track", "points": [[1, 6], [6, 6]], "width": 2}
+      ],
+      "dumps": [\{"name": "Dump", "corners": [[0, 8], [6, 12]]}]
+    }
+    """
+  with_station(flat_heights(32, 24, cell_mm: 500), station, snowy_morning, empty_layout, () => {
+    expect answer_to("compare s l.csv") == """
+      Digging over the season in m³, best layout first
+      place          l.csv
+      Road            11.9
+      all             11.9
+      over the best    0.0
+
+      """
   })
 }

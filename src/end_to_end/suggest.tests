@@ -2,7 +2,7 @@
 import server/scenarios { CommandResult, read_file, run_command, write_file }
 import ../fixtures { door_header, flat_heights, good_layout, layout_header, weather_header }
 import ../main {
-  door_and_dump, empty_layout, row, snowy_morning, still_snow, with_camp, with_station,
+  answer_to, door_and_dump, empty_layout, row, snowy_morning, still_snow, with_camp, with_station,
 }
 
 test "suggest saves a layout that needs the digging that it promised" with scenarios {
@@ -94,6 +94,39 @@ test "suggest says so when it had nothing to compare the layout with" with scena
 
         """,
     }
+  })
+}
+
+test "suggest finds no move if the only parking is in a courtyard with a gate of 0.4 m"
+    with scenarios {
+  station = """
+    \{
+      "buildings": [
+        \{"name": "South", "corners": [[8, 2], [20, 3]], "height": 3},
+        \{"name": "West", "corners": [[8, 3], [9, 14]], "height": 3},
+        \{"name": "East", "corners": [[19, 3], [20, 13]], "height": 3},
+        \{"name": "North", "corners": [[9, 13], [18.6, 14]], "height": 3}
+      ],
+      "places": [\{"name": "Door", "corners": [[0, 0], [5, 2]]}],
+      "dumps": [\{"name": "Dump", "corners": [[0, 12], [6, 16]]}],
+      "containers": [\{"name": "Box"}],
+      "parking": [\{"name": "Court", "corners": [[9, 3], [19, 13]]}]
+    }
+    """
+  spots = layout_header + "Box,0,5,east-west"
+  with_station(flat_heights(20, 16), station, snowy_morning, spots, () => {
+    expect answer_to("suggest s l.csv") == """
+      Tried 0 other layouts.
+
+      No legal move was found. Check the parking areas.
+
+      Digging over the season in m³, best layout first
+      place          l.csv  suggested
+      Door             5.0        5.0
+      all              5.0        5.0
+      over the best    0.0        0.0
+
+      """
   })
 }
 

@@ -84,3 +84,41 @@ test "a container may leave 1.27 m, or just a metre, from corner to corner" with
       """
   })
 }
+
+// The door is at the end of a passage 0.95 m wide, whose mouth is at 8 m north.
+const passage_json = """
+  \{
+    "buildings": [
+      \{"name": "Hut", "corners": [[2, 2], [12, 5]], "height": 3},
+      \{"name": "West wing", "corners": [[2, 5], [6, 8]], "height": 3},
+      \{"name": "East wing", "corners": [[6.95, 5], [12, 8]], "height": 3}
+    ],
+    "places": [\{"name": "Door", "corners": [[6, 5], [6.95, 7]]}],
+    "dumps": [\{"name": "Dump", "corners": [[13, 0], [16, 4]]}],
+    "containers": [\{"name": "Box"}]
+  }
+  """
+
+test "a container may leave 0.9 m at the mouth of a passage that's 0.95 m wide" with scenarios {
+  spots = layout_header + "Box,4,8.9,east-west"
+  with_station(flat_heights(16, 14), passage_json, snowy_morning, spots, () => {
+    expect answer_to("compare s l.csv") == """
+      Digging over the season in m³, best layout first
+      place          l.csv
+      Door             1.0
+      all              1.0
+      over the best    0.0
+
+      """
+  })
+}
+
+test "a container may not leave a millimetre less at the mouth of that passage" with scenarios {
+  spots = layout_header + "Box,4,8.899,east-west"
+  with_station(flat_heights(16, 14), passage_json, snowy_morning, spots, () => {
+    expect run_command("compare s l.csv") == CommandResult {
+      exit_code: 1,
+      stderr: "snowdrift: l.csv: the containers leave no way out from \"Door\"\n",
+    }
+  })
+}
