@@ -14,6 +14,7 @@ import ./search
 import ./season
 import ./site { Site }
 import ./site_file
+import ./suggestion
 import ./terrain
 import ./text_map
 import ./weather { Storm }
@@ -142,7 +143,7 @@ fn suggest(folder: Path, layout_path: Path, out: Path?, options: Suggest) {
     )
   })
 
-  chosen = lifts.choose(start, found, storms, options.lifts)
+  chosen = suggestion.choose(start, found, storms, options.lifts)
   var moves = report.moves(start, chosen, found.tried)
   if chosen.spots != found.layout.spots {
     moves.add(report.without_limit(start, found.layout, season.total_digging(found.layout, storms)))

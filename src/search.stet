@@ -131,7 +131,8 @@ fn moves_from(site: Site, current: [Spot], count: Int, edit rng: Rng) -> List<La
   moves
 }
 
-// A container with no door draws no numbers for one, so a seed's answer for such a site stays put.
+// Returns a random spot for a container, which may break a rule. One with a door is either turned
+// end for end where it stands, or moved with its door at either end.
 fn propose(site: Site, spot: Spot, edit rng: Rng) -> Spot {
   end = spot.door else return relocate(site, spot, edit rng)
   if rng.chance(turning_share) { return Spot { ..spot, door: end.opposite() } }

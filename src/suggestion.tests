@@ -123,12 +123,12 @@ fn trimmed_by_hand(
   storms: [Storm],
   limit: Int,
 ) -> List<Spot> {
-  var spots = copy found, lifts = 0
+  var spots = copy found, lifted = 0
   for i, spot in found {
-    if spot != start[i] { lifts += 1 }
+    if spot != start[i] { lifted += 1 }
   }
 
-  while lifts > limit
+  while lifted > limit
       or total_digging(Layout(site, spots), storms) > total_digging(Layout(site, start), storms) {
     var best: (Int, Effort)? = none
     for i, home in start {
@@ -141,7 +141,7 @@ fn trimmed_by_hand(
 
     (index, _) = best else return start
     spots[index] = start[index]
-    lifts -= 1
+    lifted -= 1
   }
 
   spots
