@@ -129,7 +129,7 @@ fn suggest(folder: Path, layout_path: Path, out: Path?, options: Suggest) {
   // The crew is only told to leave everything if the search ended where it began.
   claim before report.moves(first, suggested, _) {
     any search.improve(_, _, _, _, _) returned found {
-      suggested.spots != first.spots or found.layout.spots == first.spots
+      suggested.spots != first.spots or found.best().spots == first.spots
     }
   }
 
@@ -143,10 +143,10 @@ fn suggest(folder: Path, layout_path: Path, out: Path?, options: Suggest) {
     )
   })
 
-  chosen = suggestion.choose(start, found, storms, options.lifts)
+  chosen = suggestion.choose(found, storms, options.lifts)
   var moves = report.moves(start, chosen, found.tried)
-  if chosen.spots != found.layout.spots {
-    moves.add(report.without_limit(start, found.layout, season.total_digging(found.layout, storms)))
+  if chosen.spots != found.best().spots {
+    moves.add(report.without_limit(start, found.best(), season.total_digging(found.best(), storms)))
   }
 
   scores = [score_of("{layout_path}", start, storms), score_of("suggested", chosen, storms)]

@@ -31,18 +31,16 @@ const worthwhile_saving = 100_000_000_000
 
 // `kept` has each layout that was the best so far, in order, without the start. `tried` counts the
 // other layouts that were taken through the season.
-pub data Found { layout: Layout, kept: List<Layout>, tried: Size }
+pub data Found { start: Layout, kept: List<Layout>, tried: Size }
 
-// The search's layout is the last that it kept, and the first takes just one lift.
-pub spec fn Found.leads_from(self, start: Layout, storms: [Storm]) -> Bool {
+// Returns the layout that the search ended with.
+pub fn Found.best(self) -> read Layout { @kept.last() else @start }
+
+// Each layout that was kept is worth moving to, and the first takes just one lift.
+pub spec fn Found.has_only_gains(self, storms: [Storm]) -> Bool {
   (every each in @kept {
-    identical(each.site, start.site) and is_worth_it(start, each, storms)
-  })
-    and if @kept.is_empty() {
-      identical(@layout, start)
-    } else {
-      identical(@layout, @kept[@kept.size - 1]) and lifts.count(start.spots, @kept[0].spots) <= 1
-    }
+    identical(each.site, @start.site) and is_worth_it(@start, each, storms)
+  }) and (@kept.is_empty() or lifts.count(@start.spots, @kept[0].spots) <= 1)
 }
 
 // The other layout saves at least 0.1 m³.
@@ -61,14 +59,15 @@ pub fn improve(
   on_progress: fn(Int, Effort),
 ) -> Found {
   from start
+  claim identical(result.start, start)
 
   // A suggestion is for the same site, and never needs more digging than the start.
-  claim identical(result.layout.site, start.site)
-  claim total_digging(result.layout, storms) <= total_digging(start, storms)
-  claim result.leads_from(start, storms)
+  claim identical(result.best().site, start.site)
+  claim total_digging(result.best(), storms) <= total_digging(start, storms)
+  claim result.has_only_gains(storms)
 
   // Each container stays where it was, or goes wholly inside a parking area.
-  claim moves_only_to_parking(start.site, start.spots, result.layout.spots)
+  claim moves_only_to_parking(start.site, start.spots, result.best().spots)
   claim every each in result.kept { moves_only_to_parking(start.site, start.spots, each.spots) }
 
   cell_mm = start.site.terrain.grid.cell_mm
@@ -91,7 +90,7 @@ pub fn improve(
     }
   }
 
-  Found { layout: best, kept, tried }
+  Found { start, kept, tried }
 }
 
 spec fn moves_only_to_parking(site: Site, before: [Spot], after: [Spot]) -> Bool {

@@ -29,8 +29,8 @@ test "the badly parked container is moved away, and a seed repeats its answer" {
   seed = each(1, 2, 3)
   found = search(start, westerlies, 20, u64(seed))
   expect found.tried == 20
-  expect total_digging(found.layout, storms) * 10 < total_digging(start, storms)
-  expect search(start, westerlies, 20, u64(seed)).layout.spots == found.layout.spots
+  expect total_digging(found.best(), storms) * 10 < total_digging(start, storms)
+  expect search(start, westerlies, 20, u64(seed)).best().spots == found.best().spots
 }
 
 test "each layout that was the best so far is kept, in order" (seed: u64) {
@@ -45,21 +45,21 @@ test "each layout that was the best so far is kept, in order" (seed: u64) {
 test "nothing is moved for no gain" {
   station = camp()
   start = layout_file.parse(bad_layout, station)
-  expect search(start, weather_header + "2026-05-01 00:00,1,0,0,30", 16, 1).layout.spots
+  expect search(start, weather_header + "2026-05-01 00:00,1,0,0,30", 16, 1).best().spots
     == start.spots
 }
 
 test "a container that's moved goes to a parking area" {
   station = camp_with_parking("[[31, 4], [34, 10.5]]")
   found = search(layout_file.parse(bad_layout, station), westerlies, 16, 1)
-  expect found.layout.spots[0] == Spot { x: 31_000, y: 4000, along: :north_south }
+  expect found.best().spots[0] == Spot { x: 31_000, y: 4000, along: :north_south }
 }
 
 test "with nowhere to go, the start is the answer" {
   station = camp_with_parking("[[0, 0], [1, 1]]")
   start = layout_file.parse(bad_layout, station)
   found = search(start, westerlies, 16, 1)
-  expect found.tried == 0 and found.layout.spots == start.spots
+  expect found.tried == 0 and found.best().spots == start.spots
 }
 
 test "every container and every parking area is tried, and one move builds on another" {
@@ -79,7 +79,7 @@ test "every container and every parking area is tried, and one move builds on an
       )
   )
   start = layout_file.parse(bad_layout.replace("30,1,east-west", "2,10,north-south"), station)
-  expect search(start, westerlies, 32, 1).layout.spots == [
+  expect search(start, westerlies, 32, 1).best().spots == [
     Spot { x: 31_000, y: 4000, along: :north_south },
     Spot { x: 30_000, y: 1000, along: :east_west },
   ]
@@ -109,7 +109,7 @@ test "a container is only moved to save 0.1 m³, whatever the size of the cells"
     storms = weather.parse(record)
     saved = total_digging(start, storms) - total_digging(moved, storms)
     saving = F64(saved) * 1e-6 * cell_metres * cell_metres
-    expect search(start, record, 24, 1).layout.spots
+    expect search(start, record, 24, 1).best().spots
       == if saving >= 0.1 { moved.spots } else { start.spots }
     savings.push(saving)
   }
@@ -146,7 +146,7 @@ test "a door into a closed courtyard isn't blocked" {
     }
     """)
   start = layout_file.parse(layout_header + "red,2,4,north-south", station)
-  expect search(start, westerlies, 16, 1).layout.spots == start.spots
+  expect search(start, westerlies, 16, 1).best().spots == start.spots
 }
 
 type Crack = Int where 0 <= it <= 1200
@@ -260,7 +260,7 @@ test "a container is turned end for end where it stands, but only in a parking a
 test "a door is turned out of the lee, to save digging its doorstep" {
   station = doors_with_parking("[[10, 18], [14, 20]]")
   start = Layout(station, blue_facing(:east, 10_000, 18_000))
-  expect search(start, westerlies, 8, 1).layout.spots == blue_facing(:west, 10_000, 18_000)
+  expect search(start, westerlies, 8, 1).best().spots == blue_facing(:west, 10_000, 18_000)
 }
 
 test "moves face a door every way, and keep its doorstep clear and near a route" (seed: u64) {

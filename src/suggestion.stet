@@ -14,9 +14,10 @@ spec fn is_mix(spots: [Spot], one: [Spot], other: [Spot]) -> Bool {
 
 // Returns the better of what putting containers back leaves, and the last layout within the limit
 // that the search kept.
-pub fn choose(start: Layout, found: Found, storms: [Storm], limit: Limit?) -> Layout {
-  from start, found
-  proved require found.leads_from(start, storms)
+pub fn choose(found: Found, storms: [Storm], limit: Limit?) -> Layout {
+  from found
+  proved require found.has_only_gains(storms)
+  spec start = found.start
 
   // It's within the limit, and never needs more digging than the start.
   claim identical(result.site, start.site)
@@ -31,19 +32,19 @@ pub fn choose(start: Layout, found: Found, storms: [Storm], limit: Limit?) -> La
   }
 
   // The search kept it, or else each container is where it started or where the search left it.
-  claim is_mix(result.spots, start.spots, found.layout.spots)
+  claim is_mix(result.spots, start.spots, found.best().spots)
     or any each in found.kept { result.spots == each.spots }
 
   // The search's layout is only changed if it's over the limit.
-  claim if limit is not some(most) or lifts.count(start.spots, found.layout.spots) <= most {
-    identical(result, found.layout)
+  claim if limit is not some(most) or lifts.count(start.spots, found.best().spots) <= most {
+    identical(result, found.best())
   }
 
-  most = limit else return found.layout
-  if lifts.between(start, found.layout).size <= most { return found.layout }
+  most = limit else return found.best()
+  if lifts.between(found.start, found.best()).size <= most { return found.best() }
 
-  left = trim(start, found.layout, storms, most)
-  earlier = found.kept.last_where(each => lifts.between(start, each).size <= most)
+  left = trim(found.start, found.best(), storms, most)
+  earlier = found.kept.last_where(each => lifts.between(found.start, each).size <= most)
     else panic("the first layout that's kept takes one lift")
   better_of(left, earlier, storms)
 }
@@ -76,18 +77,15 @@ fn trim(start: Layout, found: Layout, storms: [Storm], limit: Limit) -> Layout {
   // Nothing is put back unless the search's layout is over the limit.
   claim if lifts.count(start.spots, found.spots) <= limit { identical(result, found) }
 
-  if lifts.between(start, found).size <= limit { return found }
-
   at_start = total_digging(start, storms)
   var left = found
-  loop {
+  while lifts.between(start, left).size > limit or total_digging(left, storms) > at_start {
     // If the containers are all in each other's way, as after a swap, they can only go back
     // together.
     left = best_return(start, left, storms) else return start
-    if lifts.between(start, left).size <= limit and total_digging(left, storms) <= at_start {
-      return left
-    }
   }
+
+  left
 }
 
 // Puts back the container whose return leaves the least digging, or the first of those that tie.

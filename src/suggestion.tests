@@ -86,8 +86,8 @@ test "containers only go back until the digging is no more than at the start" {
 fn chosen(start: [Spot], kept: [List<Spot>], limit: Limit) -> List<Spot> {
   yard = site_of(yard_json)
   layouts = kept.map(spots => Layout(yard, spots))
-  found = Found { layout: layouts[layouts.size - 1], kept: layouts, tried: 80 }
-  choose(Layout(yard, start), found, weather.parse(still_snow), limit).spots
+  found = Found { start: Layout(yard, start), kept: layouts, tried: 80 }
+  choose(found, weather.parse(still_snow), limit).spots
 }
 
 test "a layout that the search kept is given only if it needs less than putting back leaves" {
@@ -191,7 +191,7 @@ test "any search's answer is kept within the limit as it would be by hand" (seed
   start = scatter(yard, edit rng)
   found = search.improve(start, storms, 48, seed, (_, _) => {})
   for limit in 1..=3 {
-    var best = trimmed_by_hand(yard, start.spots, found.layout.spots, storms, limit)
+    var best = trimmed_by_hand(yard, start.spots, found.best().spots, storms, limit)
     within = found.kept.filter(kept => {
       List.filled_by(4, i => kept.spots[i] != start.spots[i]).count(is_moved => is_moved) <= limit
     })
@@ -201,6 +201,6 @@ test "any search's answer is kept within the limit as it would be by hand" (seed
       best = last.spots
     }
 
-    expect choose(start, found, storms, limit).spots == best
+    expect choose(found, storms, limit).spots == best
   }
 }
