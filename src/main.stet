@@ -9,12 +9,12 @@ import ./layout { Layout }
 import ./layout_file
 import ./lifts
 import ./picture
-import ./report { Score }
+import ./report
 import ./search
-import ./season
+import ./season { Score }
 import ./site { Site }
 import ./site_file
-import ./suggestion
+import ./suggestion { Suggestion }
 import ./terrain
 import ./text_map
 import ./weather { Storm }
@@ -104,9 +104,9 @@ fn compare(folder: Path, files: [cli.File]) {
   print(report.comparison(site.terrain.grid, digging.jobs_for(layouts[0]), scores))
 }
 
-fn suggest(folder: Path, layout_path: Path, out: Path?, options: Suggest) {
+fn suggest(folder: Path, layout_path: Path, options: Suggest) {
   // Printing can end the program, so it mustn't come between a long search and saving its answer.
-  claim before print(_) { out is none or io.save called }
+  claim before print(_) { options.out is none or io.save called }
 
   // If the answer can't be saved, it's still printed.
   claim after io.save(_, _) failed { print called }
@@ -117,22 +117,23 @@ fn suggest(folder: Path, layout_path: Path, out: Path?, options: Suggest) {
   }
 
   claim before layout_file.format(saved) {
-    report.moves(after: saved) returned _ and score_of("suggested", saved, _) returned _
+    report.moves(after: saved) returned _ and season.score_of("suggested", saved, _) returned _
   }
 
   // The moves are from the layout that was given, and within the limit.
-  claim before report.moves(first, suggested, _) {
+  claim before report.moves(first, last, _) {
     read_layout returned first
-      and if options.lifts is some(most) { lifts.count(first.spots, suggested.spots) <= most }
+      and if options.lifts is some(most) { lifts.count(first.spots, last.spots) <= most }
   }
 
   // The crew is only told to leave everything if the search ended where it began.
-  claim before report.moves(first, suggested, _) {
+  claim before report.moves(first, last, _) {
     any search.improve(_, _, _, _, _) returned found {
-      suggested.spots != first.spots or found.best().spots == first.spots
+      last.spots != first.spots or found.best().spots == first.spots
     }
   }
 
+  out = options.out?.path()
   if out is some(destination) { refuse_to_replace_input(destination, folder, layout_path) }
   Station { site, storms } = read_station(folder)
   start = read_layout(layout_path, site)
@@ -143,31 +144,16 @@ fn suggest(folder: Path, layout_path: Path, out: Path?, options: Suggest) {
     )
   })
 
-  chosen = suggestion.choose(found, storms, options.lifts)
-  var moves = report.moves(start, chosen, found.tried)
-  if chosen.spots != found.best().spots {
-    moves.add(report.without_limit(start, found.best(), season.total_digging(found.best(), storms)))
-  }
-
-  scores = [score_of("{layout_path}", start, storms), score_of("suggested", chosen, storms)]
-  answer = [
-    "Tried {found.tried.with_noun("other layout", "other layouts")}.\n",
-    moves,
-    report.comparison(grid, digging.jobs_for(start), scores),
-  ].join("\n")
-
+  suggested = Suggestion(found, "{layout_path}", storms, options.lifts)
+  answer = report.advice(suggested)
   if out is some(destination) {
-    io.save(destination, layout_file.format(chosen)) catch e {
+    io.save(destination, layout_file.format(suggested.layout)) catch e {
       print(answer)
       fail e
     }
   }
 
   print(answer)
-}
-
-fn score_of(name: Str, chosen: Layout, storms: [Storm]) -> Score {
-  Score { name, by_job: season.digging_by_job(chosen, storms) }
 }
 
 fn refuse_to_replace_input(destination: Path, folder: Path, layout_path: Path) {
@@ -182,9 +168,7 @@ fn perform(command: Command) {
     :run(station, layout_path, options) =>
       run(station.path(), layout_path.path(), options.maps?.path())
     :compare(station, files) => compare(station.path(), files)
-    :suggest(station, layout_path, options) => {
-      suggest(station.path(), layout_path.path(), options.out?.path(), options)
-    }
+    :suggest(station, layout_path, options) => suggest(station.path(), layout_path.path(), options)
   }
 }
 

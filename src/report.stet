@@ -5,7 +5,8 @@ import ./effort { Effort, Summary, Tally }
 import ./geometry
 import ./layout { Layout, Spot }
 import ./lifts
-import ./season { Aftermath }
+import ./season { Aftermath, Score }
+import ./suggestion { GivenUp, Suggestion }
 import ./terrain { Grid }
 import ./weather { Storm }
 
@@ -86,9 +87,6 @@ fn digging_row(grid: Grid, name: Str, tally: Tally) -> List<Text> {
   [name, "{tally.times}", effort_volume(grid, tally.most), effort_volume(grid, tally.total)]
 }
 
-// The digging that a layout needs over the season, for each job.
-pub data Score { name: Text, by_job: List<Effort> }
-
 // Has a column for each layout, with the least digging first. Equal layouts keep their order.
 pub fn comparison(grid: Grid, jobs: [Job], scores: [Score]) -> Text {
   require scores.size > 0
@@ -108,6 +106,17 @@ pub fn comparison(grid: Grid, jobs: [Job], scores: [Score]) -> Text {
   tabulate("Digging over the season in m³, best layout first", rows)
 }
 
+// Returns all that `suggest` prints.
+pub fn advice(suggested: Suggestion) -> Text {
+  grid = suggested.start.site.terrain.grid
+  [
+    "Tried {suggested.tried.with_noun("other layout", "other layouts")}.\n",
+    moves(suggested.start, suggested.layout, suggested.tried)
+      + without_limit(grid, suggested.given_up),
+    comparison(grid, digging.jobs_for(suggested.start), suggested.scores),
+  ].join("\n")
+}
+
 // `tried` counts the other layouts that `before` was compared with.
 pub fn moves(before: Layout, after: Layout, tried: Size) -> Text {
   proved require identical(before.site, after.site)
@@ -125,12 +134,9 @@ pub fn moves(before: Layout, after: Layout, tried: Size) -> Text {
   "Moves\n{unicode.format_table(rows, [])}"
 }
 
-// `found` is the search's own layout, before any container was put back, and `need` is its digging.
-pub fn without_limit(start: Layout, found: Layout, need: Effort) -> Text {
-  proved require identical(start.site, found.site)
-
-  volume = effort_volume(start.site.terrain.grid, need)
-  "Without the limit: {lifts.between(start, found).size} lifts, and {volume} m³ of digging.\n"
+fn without_limit(grid: Grid, given_up: GivenUp?) -> Text {
+  best = given_up else return ""
+  "Without the limit: {best.lifts} lifts, and {effort_volume(grid, best.digging)} m³ of digging.\n"
 }
 
 fn describe(spot: Spot) -> Text {

@@ -128,6 +128,13 @@ pub fn total_digging(layout: Layout, storms: [Storm]) -> Effort {
   digging_by_job(layout, storms).sum()
 }
 
+// The digging that a layout needs over the season, for each job.
+pub data Score { name: Text, by_job: List<Effort> }
+
+pub fn score_of(name: Str, layout: Layout, storms: [Storm]) -> Score {
+  Score { name, by_job: digging_by_job(layout, storms) }
+}
+
 // Takes the snow through one hour of the period.
 fn weather_through(edit snow: Snow, site: Site, ground: [F64], period: Period, hour: Size) {
   claim snow.loose.size == (old snow).loose.size

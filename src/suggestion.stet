@@ -1,11 +1,46 @@
-// Keeps a suggestion within the crane's time, by putting containers back where they started, or by
-// going back to a layout that the search passed on its way.
+// Makes a suggestion from what the search found. It keeps within the crane's time by putting
+// containers back where they started, or by going back to a layout that the search passed.
 import parallel
+import ./effort { Effort }
 import ./layout { Layout, Spot }
 import ./lifts { Limit }
 import ./search { Found, is_worth_it }
-import ./season { total_digging }
+import ./season { Score, score_of, total_digging }
 import ./weather { Storm }
+
+// All that `suggest` has to say.
+pub type Suggestion {
+  pub readonly start: Layout,
+  pub readonly layout: Layout,
+  pub readonly scores: List<Score>,  // Of those two layouts.
+  pub readonly tried: Size,
+  pub readonly given_up: GivenUp?,
+}
+  claim identical(@layout.site, @start.site)
+
+// What the search's own layout would have taken, where the limit ruled it out.
+pub data GivenUp { lifts: Size, digging: Effort }
+
+pub fn Suggestion.new(found: Found, start_name: Str, storms: [Storm], limit: Limit?) -> Suggestion {
+  from found
+  proved require found.has_only_gains(storms)
+  claim identical(result.start, found.start)
+  claim identical(result.layout, choose(found, storms, limit))
+
+  (start, best) = (found.start, found.best())
+  chosen = choose(found, storms, limit)
+  Suggestion {
+    start,
+    layout: chosen,
+    scores: [score_of(start_name, start, storms), score_of("suggested", chosen, storms)],
+    tried: found.tried,
+    given_up: if chosen.spots == best.spots {
+      none
+    } else {
+      GivenUp { lifts: lifts.between(start, best).size, digging: total_digging(best, storms) }
+    },
+  }
+}
 
 // Each container has its spot from one layout or the other.
 spec fn is_mix(spots: [Spot], one: [Spot], other: [Spot]) -> Bool {
@@ -14,7 +49,7 @@ spec fn is_mix(spots: [Spot], one: [Spot], other: [Spot]) -> Bool {
 
 // Returns the better of what putting containers back leaves, and the last layout within the limit
 // that the search kept.
-pub fn choose(found: Found, storms: [Storm], limit: Limit?) -> Layout {
+fn choose(found: Found, storms: [Storm], limit: Limit?) -> Layout {
   from found
   proved require found.has_only_gains(storms)
   spec start = found.start
@@ -44,9 +79,17 @@ pub fn choose(found: Found, storms: [Storm], limit: Limit?) -> Layout {
   if lifts.between(found.start, found.best()).size <= most { return found.best() }
 
   left = trim(found.start, found.best(), storms, most)
-  earlier = found.kept.last_where(each => lifts.between(found.start, each).size <= most)
+  better_of(left, last_within(found, most), storms)
+}
+
+// Returns the last layout within the limit that the search kept.
+fn last_within(found: Found, limit: Limit) -> read Layout {
+  proved require every each in found.kept { identical(each.site, found.start.site) }
+  claim lifts.count(found.start.spots, result.spots) <= limit
+  claim any each in found.kept { identical(result, each) }
+
+  found.kept.last_where(each => lifts.between(found.start, each).size <= limit)
     else panic("the first layout that's kept takes one lift")
-  better_of(left, earlier, storms)
 }
 
 // Returns the one that needs less digging, or on a tie the first.
