@@ -1,5 +1,6 @@
 // What the crew digs out, and where they put it.
 import big { Integer }
+import ./doorsteps { are_doorsteps_of, doorsteps_of }
 import ./layout { Layout }
 import ./site { Place, Site }
 import ./snow {
@@ -30,12 +31,12 @@ pub type SnowTaken = List<Amount>
 pub fn jobs_for(layout: Layout) -> List<Job> {
   claim are_jobs_for(layout, result)
 
-  jobs_at(layout.site, layout.doorsteps())
+  jobs_at(layout.site, doorsteps_of(layout))
 }
 
 pub spec fn are_jobs_for(layout: Layout, jobs: [Job]) -> Bool {
   any steps: List<Place> {
-    layout.has_doorsteps(steps) and are_jobs_at(layout.site, steps, jobs)
+    are_doorsteps_of(layout, steps) and are_jobs_at(layout.site, steps, jobs)
   }
 }
 

@@ -1,7 +1,7 @@
 import random
 import ./fixtures { camp, camp_json, site_of }
 import ./input { BadInput }
-import ./layout { Spot }
+import ./spot { Spot }
 
 fn camp_with_dug_track() -> Site {
   site_of(

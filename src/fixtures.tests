@@ -1,8 +1,8 @@
 // The helpers that the tests share, and a small station called the camp.
 import ./geometry { Rect, format_metres }
-import ./layout { End, Spot }
 import ./site { Site }
 import ./site_file
+import ./spot { End, Spot }
 import ./terrain
 
 pub type Bearing = Int where 0 <= it <= 360

@@ -2,35 +2,9 @@
 // it was read from a file or suggested.
 import ./geometry { Rect, lie_within }
 import ./input { BadInput }
-import ./site { Container, Place, Site, doorstep_name }
+import ./site { Container, Site }
+import ./spot { Spot, doorstep, footprint, footprints_of, suits_door }
 import ./way_out
-
-// The way that a container's length runs.
-pub table Axis | word: Str {
-  east_west    | "east-west"
-  north_south  | "north-south"
-}
-
-// The end of a container that its door is at.
-pub table End | along: Axis {
-  east        | :east_west
-  west        | :east_west
-  north       | :north_south
-  south       | :north_south
-}
-
-pub table End.opposite(self) -> End {
-  :east  => :west
-  :west  => :east
-  :north => :south
-  :south => :north
-}
-
-pub fn Axis.ends(self) -> List<End> { End.all.filter(end => end.along == self) }
-
-// The position of a container's south-west corner, in millimetres, and the way that it faces.
-pub data Spot { x: Coordinate, y: Coordinate, along: Axis, door: End? = none }
-pub type Coordinate = Int where -2_000_000_000 <= it <= 2_000_000_000
 
 // `spots` is in the order of the site's containers.
 pub type Layout { pub readonly site: read Site, pub readonly spots: List<Spot> }
@@ -49,16 +23,6 @@ spec fn stands_well(site: Site, spots: [Spot], i: Int) -> Bool {
   is_free(site, area)
     and suits_door(site.containers[i], spots[i])
     and every j in 0..i { not area.overlaps(footprint(site.containers[j], spots[j])) }
-}
-
-spec fn suits_door(container: Container, spot: Spot) -> Bool {
-  if container.door is none {
-    spot.door is none
-  } else if spot.along is :east_west {
-    spot.door is some(:east | :west)
-  } else {
-    spot.door is some(:north | :south)
-  }
 }
 
 // The area is on the map, and clear of every building, marked place, route and dump.
@@ -140,52 +104,6 @@ spec fn can_be_left(site: Site, spots: [Spot], i: Int) -> Bool {
   }
 }
 
-pub fn footprint(container: Container, spot: Spot) -> Rect {
-  // The rules for layouts are stated of footprints, so a footprint mustn't be short of the real
-  // thing.
-  claim result.west == spot.x and result.south == spot.y
-  claim if spot.along is :east_west {
-    result.east - result.west == container.length and result.north - result.south == container.width
-  } else {
-    result.north - result.south == container.length and result.east - result.west == container.width
-  }
-
-  (across, up) = match spot.along {
-    :east_west => (container.length, container.width)
-    :north_south => (container.width, container.length)
-  }
-
-  Rect { west: spot.x, south: spot.y, east: spot.x + across, north: spot.y + up }
-}
-
-// Returns the ground in front of the container's door, if it has one.
-pub fn doorstep(container: Container, spot: Spot) -> Rect? {
-  claim (result is none) == (container.door is none or spot.door is none)
-
-  // It's against an end, as wide as the container and `clear` long.
-  claim if result is some(step) and container.door is some(door) and suits_door(container, spot) {
-    (east, north) = (step.west - spot.x, step.south - spot.y)
-    size = (step.east - step.west, step.north - step.south)
-    match spot.door {
-      some(:east) =>
-        (east, north) == (container.length, 0) and size == (door.clear, container.width)
-      some(:west) => (east, north) == (-door.clear, 0) and size == (door.clear, container.width)
-      some(:north) =>
-        (east, north) == (0, container.length) and size == (container.width, door.clear)
-      else => (east, north) == (0, -door.clear) and size == (container.width, door.clear)
-    }
-  }
-
-  (door, end) = (try container.door, try spot.door)
-  body = footprint(container, spot)
-  match end {
-    :east => Rect { ..body, west: body.east, east: body.east + door.clear }
-    :west => Rect { ..body, west: body.west - door.clear, east: body.west }
-    :north => Rect { ..body, south: body.north, north: body.north + door.clear }
-    :south => Rect { ..body, south: body.south - door.clear, north: body.south }
-  }
-}
-
 pub fn Layout.new(site: Site, take spots: List<Spot>) -> Layout {
   require spots.size == site.containers.size
   claim succeeds
@@ -232,52 +150,6 @@ pub fn Layout.footprints(self) -> List<Rect> {
   claim every i, spot in @spots { result[i] == footprint(@site.containers[i], spot) }
 
   footprints_of(@site, @spots)
-}
-
-// Returns each doorstep as a place to keep open, in the order of the containers.
-pub fn Layout.doorsteps(self) -> List<Place> {
-  claim @has_doorsteps(result)
-
-  var steps = List<Place>()
-  for i, container in @site.containers {
-    door = container.door else continue
-    area = doorstep(container, @spots[i]) else panic("a layout gives each door an end")
-    cells = @site.terrain.grid.cells_in(area)
-    steps.push(Place {
-      name: doorstep_name(container.name),
-      area,
-      cells,
-      max_depth: door.max_depth,
-    })
-  }
-
-  steps
-}
-
-// Returns all that a map marks as a place.
-pub fn Layout.marked_places(self) -> List<Place> { @site.places + @doorsteps() }
-
-// Every door has its doorstep, where the rules were checked, and there are no others.
-pub spec fn Layout.has_doorsteps(self, steps: [Place]) -> Bool {
-  has_all = every i in 0..@spots.size {
-    @site.containers[i].door is none or any step in steps { @is_doorstep(i, step) }
-  }
-
-  has_all and every step in steps {
-    any i in 0..@spots.size { @is_doorstep(i, step) }
-  }
-}
-
-spec fn Layout.is_doorstep(self, i: Int, step: Place) -> Bool {
-  container = @site.containers[i]
-  container.door is some(door)
-    and doorstep(container, @spots[i]) == step.area
-    and step.max_depth == door.max_depth
-    and step.has_its_cells(@site.terrain.grid)
-}
-
-fn footprints_of(site: Site, spots: [Spot]) -> List<Rect> {
-  List.filled_by(spots.size, i => footprint(site.containers[i], spots[i]))
 }
 
 // Returns all that a person has to walk round.

@@ -2,8 +2,9 @@
 import csv
 import ./geometry { Metres }
 import ./input { BadInput }
-import ./layout { Axis, End, Layout, Spot }
+import ./layout { Layout }
 import ./site { Site }
+import ./spot { Axis, End, Spot }
 
 data Row { container: Text, x: Metres, y: Metres, along: Text, door: Text = "" }
 

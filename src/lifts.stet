@@ -1,5 +1,6 @@
 // Counts the crane's lifts between one layout and another.
-import ./layout { Layout, Spot }
+import ./layout { Layout }
+import ./spot { Spot }
 
 pub type Limit = Int where 1 <= it <= 1000
 

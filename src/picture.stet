@@ -1,6 +1,7 @@
 // A map of snow depths as an SVG picture, with the names of things on it.
 import markup
 import ./bands { Band }
+import ./doorsteps { marked_places }
 import ./geometry { Rect }
 import ./layout { Layout }
 import ./snow { Snow }
@@ -102,7 +103,7 @@ fn depths(view: View, grid: Grid, snow: Snow) -> List<Html> {
 // The labels come last, so that nothing covers them.
 fn things(view: View, layout: Layout) -> List<Html> {
   site = layout.site
-  places = layout.marked_places()
+  places = marked_places(layout)
   var shapes = List<Html>(), labels = List<Html>()
   var taken = places.map(place => view.in_pixels(place.area))
   for route in site.routes {

@@ -3,9 +3,10 @@ import unicode { Align }
 import ./digging { Job }
 import ./effort { Effort, Summary, Tally }
 import ./geometry
-import ./layout { Layout, Spot }
+import ./layout { Layout }
 import ./lifts
 import ./season { Aftermath, Score }
+import ./spot { Spot }
 import ./suggestion { GivenUp, Suggestion }
 import ./terrain { Grid }
 import ./weather { Storm }

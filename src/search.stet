@@ -3,10 +3,11 @@
 import parallel
 import random { Rng }
 import ./effort { Effort }
-import ./layout { Axis, Layout, Spot, footprint }
+import ./layout { Layout }
 import ./lifts
 import ./season { total_digging }
 import ./site { Site }
+import ./spot { Axis, Spot, footprint }
 import ./way_out
 import ./weather { Storm }
 

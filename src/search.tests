@@ -1,10 +1,11 @@
+import ./doorsteps { doorsteps_of }
 import ./fixtures {
   bad_layout, camp, camp_json, facing, flat_heights, layout_header, site_of, weather_header,
   westerlies, with_door,
 }
 import ./geometry
-import ./layout { End }
 import ./layout_file
+import ./spot { End }
 import ./way_out
 
 fn search(start: Layout, record: Str, tries: Size, seed: u64) -> Found {
@@ -277,7 +278,7 @@ test "moves face a door every way, and keep its doorstep clear and near a route"
   }
 
   for move in moves {
-    step = move.doorsteps()[0].area
+    step = doorsteps_of(move)[0].area
     solid = [station.buildings[0].area, station.dumps[0].area] + move.footprints()[..]
     expect station.terrain.grid.bounds().contains(step)
       and not solid.any(area => area.overlaps(step))

@@ -3,9 +3,10 @@ import ./digging { Job, SnowTaken }
 import ./drift
 import ./effort { Effort }
 import ./geometry { Rect }
-import ./layout { Layout, doorstep }
+import ./layout { Layout }
 import ./site { Site }
 import ./snow { Amount, Balance, Snow, is_rearranged, stands_apart }
+import ./spot { doorstep }
 import ./terrain { Terrain }
 import ./weather { Period, Storm, Wind }
 

@@ -3,8 +3,8 @@ import ./fixtures {
   weather_header, westerlies,
 }
 import ./geometry { format_metres }
-import ./layout { End, Spot }
 import ./layout_file
+import ./spot { End, Spot }
 
 fn aftermaths_of(layout_text: Str, record: Str) -> List<Aftermath> {
   run(layout_file.parse(layout_text, camp()), weather.parse(record), (_, _) => {})

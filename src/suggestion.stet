@@ -2,10 +2,11 @@
 // containers back where they started, or by going back to a layout that the search passed.
 import parallel
 import ./effort { Effort }
-import ./layout { Layout, Spot }
+import ./layout { Layout }
 import ./lifts { Limit }
 import ./search { Found, is_worth_it }
 import ./season { Score, score_of, total_digging }
+import ./spot { Spot }
 import ./weather { Storm }
 
 // All that `suggest` has to say.

@@ -1,8 +1,8 @@
 import random { Rng }
 import ./effort { Effort }
 import ./fixtures { facing, flat_heights, site_of, weather_header }
-import ./layout { End, Spot }
 import ./site { Site }
+import ./spot { End }
 
 // Every container is 2 m by 1 m, and so is its doorstep, which costs nothing where it's on the
 // apron.

@@ -1,5 +1,6 @@
 // A map of snow depths that fits a terminal.
 import ./bands { Band }
+import ./doorsteps { marked_places }
 import ./geometry { Rect }
 import ./layout { Layout }
 import ./snow { Snow }
@@ -23,7 +24,7 @@ pub fn draw(layout: Layout, snow: Snow) -> Text {
   var symbols = deepest.map(depth => Band.of_depth(depth).symbol)
   for building in layout.site.buildings { frame.mark(edit symbols, building.area, "B") }
   for area in layout.footprints() { frame.mark(edit symbols, area, "C") }
-  for place in layout.marked_places() { frame.mark(edit symbols, place.area, "o") }
+  for place in marked_places(layout) { frame.mark(edit symbols, place.area, "o") }
 
   edge = "+{"-".repeat(frame.width())}+\n"
   var text = copy edge
