@@ -1,28 +1,21 @@
 // Where the containers stand. A Layout can only be made here, so every one obeys the rules, whether
 // it was read from a file or suggested.
 import ./geometry { Rect }
-import ./layout_rules { is_legal, keeps_doors_open, seals_nothing, walls_nothing_in }
+import ./layout_rules { is_legal, never_closes_last_gap }
 import ./site { Site }
 import ./spot { Spot, footprint, footprints_of }
 
 // `spots` is in the order of the site's containers.
 pub type Layout { pub readonly site: read Site, pub readonly spots: List<Spot> }
   claim is_legal(@site, @spots)
-  claim walls_nothing_in(@site, @spots)
-  claim seals_nothing(@site, @spots)
-  claim keeps_doors_open(@site, @spots)
+  claim never_closes_last_gap(@site, @spots)
 
 pub fn Layout.new(site: Site, take spots: List<Spot>) -> Layout {
   require spots.size == site.containers.size
-  claim succeeds
-    == (is_legal(site, old spots)
-      and walls_nothing_in(site, old spots)
-      and keeps_doors_open(site, old spots))
+  claim succeeds == is_legal(site, old spots)
   claim if succeeds { identical(result.site, site) and result.spots == old spots }
 
-  layout_rules.check_containers(site, spots)
-  layout_rules.check_doors(site, spots)
-  layout_rules.check_ways_out(site, spots)
+  layout_rules.check(site, spots)
   Layout { site, spots }
 }
 

@@ -7,29 +7,46 @@ import ./site { Container, Site }
 import ./spot { Spot, doorstep, footprint, footprints_of, suits_door }
 import ./way_out
 
-// Each container has one spot, on free ground, and no two overlap. A door is at one of its ends.
 pub spec fn is_legal(site: Site, spots: [Spot]) -> Bool {
+  containers_stand_well(site, spots)
+    and doorsteps_are_usable(site, spots)
+    and leaves_wide_ways_out(site, :buildings, spots)
+    and leaves_wide_ways_out(site, :buildings_and_dumps, spots)
+}
+
+// Fails with the first rule that the spots break.
+pub fn check(site: Site, spots: [Spot]) {
+  require spots.size == site.containers.size
+  claim succeeds == is_legal(site, spots)
+
+  check_containers(site, spots)
+  check_doorsteps(site, spots)
+  check_ways_out(site, :buildings, spots)
+  check_ways_out(site, :buildings_and_dumps, spots)
+}
+
+// Each container has one spot, with room for it, and no two overlap. A door is at one of its ends.
+spec fn containers_stand_well(site: Site, spots: [Spot]) -> Bool {
   spots.size == site.containers.size and every i in 0..spots.size { stands_well(site, spots, i) }
 }
 
 spec fn stands_well(site: Site, spots: [Spot], i: Int) -> Bool {
   area = footprint(site.containers[i], spots[i])
-  is_free(site, area)
+  has_room_for_container(site, area)
     and suits_door(site.containers[i], spots[i])
     and every j in 0..i { not area.overlaps(footprint(site.containers[j], spots[j])) }
 }
 
-pub fn check_containers(site: Site, spots: [Spot]) {
+fn check_containers(site: Site, spots: [Spot]) {
   require spots.size == site.containers.size
-  claim succeeds == is_legal(site, spots)
+  claim succeeds == containers_stand_well(site, spots)
 
   for i, container in site.containers {
     invariant every done in 0..i { stands_well(site, spots, done) }
 
     area = footprint(container, spots[i])
-    if (misplaced_door(container, spots[i]) else obstruction(site, area)) is some(reason) {
-      fail BadInput { message: "\"{container.name}\" {reason}" }
-    }
+    fault = misplaced_door(container, spots[i]) else why_no_room_for_container(site, area)
+    if fault is some(reason) { fail BadInput { message: "\"{container.name}\" {reason}" } }
 
     for j in 0..i {
       invariant every done in 0..j {
@@ -59,10 +76,26 @@ fn misplaced_door(container: Container, spot: Spot) -> Text? {
   "lies {spot.along.word}, so its door must be {choices}"
 }
 
-// The area is on the map, and clear of every building, marked place, route and dump.
-spec fn is_free(site: Site, area: Rect) -> Bool {
+// The area is on the map, and on no building. Containers and doorsteps both have to be.
+spec fn is_outdoors(site: Site, area: Rect) -> Bool {
   site.terrain.grid.bounds().contains(area)
     and (every building in site.buildings { not area.overlaps(building.area) })
+}
+
+fn why_not_outdoors(site: Site, area: Rect) -> Text? {
+  claim (result is none) == is_outdoors(site, area)
+
+  if not site.terrain.grid.bounds().contains(area) { return "is off the map" }
+  for building in site.buildings {
+    if area.overlaps(building.area) { return "overlaps the building \"{building.name}\"" }
+  }
+
+  none
+}
+
+// A container may touch a marked place, a route or a dump, but not stand on one.
+spec fn has_room_for_container(site: Site, area: Rect) -> Bool {
+  is_outdoors(site, area)
     and (every place in site.places { not area.overlaps(place.area) })
     and (every route in site.routes {
       every piece in route.areas { not area.overlaps(piece) }
@@ -70,15 +103,10 @@ spec fn is_free(site: Site, area: Rect) -> Bool {
     and (every dump in site.dumps { not area.overlaps(dump.area) })
 }
 
-// Says why no container may stand on the area, if there's a reason.
-fn obstruction(site: Site, area: Rect) -> Text? {
-  claim (result is none) == is_free(site, area)
+fn why_no_room_for_container(site: Site, area: Rect) -> Text? {
+  claim (result is none) == has_room_for_container(site, area)
 
-  if not site.terrain.grid.bounds().contains(area) { return "is off the map" }
-  for building in site.buildings {
-    if area.overlaps(building.area) { return "overlaps the building \"{building.name}\"" }
-  }
-
+  if why_not_outdoors(site, area) is some(reason) { return reason }
   for place in site.places {
     if area.overlaps(place.area) { return "blocks \"{place.name}\"" }
   }
@@ -94,17 +122,17 @@ fn obstruction(site: Site, area: Rect) -> Text? {
   none
 }
 
-// Every doorstep is clear, is as near a route as was asked, and has a way out a metre wide that
+// Every doorstep has room, is as near a route as was asked, and has a way out a metre wide that
 // crosses no dump.
-pub spec fn keeps_doors_open(site: Site, spots: [Spot]) -> Bool {
+spec fn doorsteps_are_usable(site: Site, spots: [Spot]) -> Bool {
   every i in 0..spots.size {
-    has_good_doorstep(site, spots, i) and can_be_left(site, spots, i)
+    doorstep_lies_well(site, spots, i) and doorstep_has_way_out(site, spots, i)
   }
 }
 
-spec fn has_good_doorstep(site: Site, spots: [Spot], i: Int) -> Bool {
+spec fn doorstep_lies_well(site: Site, spots: [Spot], i: Int) -> Bool {
   if doorstep(site.containers[i], spots[i]) is some(step) {
-    is_clear(site, spots, step)
+    has_room_for_doorstep(site, spots, step)
       and if site.containers[i].door?.within is some(distance) {
         has_route_within(site, distance, step)
       }
@@ -117,20 +145,20 @@ spec fn has_route_within(site: Site, distance: Int, area: Rect) -> Bool {
   }
 }
 
-spec fn can_be_left(site: Site, spots: [Spot], i: Int) -> Bool {
+spec fn doorstep_has_way_out(site: Site, spots: [Spot], i: Int) -> Bool {
   if doorstep(site.containers[i], spots[i]) is some(step) {
     way_out.exists(step, obstacles(site, :buildings_and_dumps, spots), 1000)
   }
 }
 
 // The ways out come last, since they take the longest to check.
-pub fn check_doors(site: Site, spots: [Spot]) {
+fn check_doorsteps(site: Site, spots: [Spot]) {
   require spots.size == site.containers.size
-  claim succeeds == keeps_doors_open(site, spots)
+  claim succeeds == doorsteps_are_usable(site, spots)
 
   for i, container in site.containers {
     step = doorstep(container, spots[i]) else continue
-    if doorstep_obstruction(site, spots, step) is some(reason) {
+    if why_no_room_for_doorstep(site, spots, step) is some(reason) {
       fail bad_doorstep(container, reason)
     }
 
@@ -153,24 +181,18 @@ fn bad_doorstep(container: Container, reason: Str) -> BadInput {
   BadInput { message: "the doorstep of \"{container.name}\" {reason}" }
 }
 
-// The area is on the map, and clear of every building, dump and container.
-spec fn is_clear(site: Site, spots: [Spot], area: Rect) -> Bool {
-  site.terrain.grid.bounds().contains(area)
-    and (every building in site.buildings { not area.overlaps(building.area) })
+// A doorstep may lie on a marked place or a route, but not on a dump or a container.
+spec fn has_room_for_doorstep(site: Site, spots: [Spot], area: Rect) -> Bool {
+  is_outdoors(site, area)
     and (every dump in site.dumps { not area.overlaps(dump.area) })
     and (every j, spot in spots { not area.overlaps(footprint(site.containers[j], spot)) })
 }
 
-// Says why no doorstep may be on the area, if there's a reason.
-fn doorstep_obstruction(site: Site, spots: [Spot], area: Rect) -> Text? {
+fn why_no_room_for_doorstep(site: Site, spots: [Spot], area: Rect) -> Text? {
   require spots.size == site.containers.size
-  claim (result is none) == is_clear(site, spots, area)
+  claim (result is none) == has_room_for_doorstep(site, spots, area)
 
-  if not site.terrain.grid.bounds().contains(area) { return "is off the map" }
-  for building in site.buildings {
-    if area.overlaps(building.area) { return "overlaps the building \"{building.name}\"" }
-  }
-
+  if why_not_outdoors(site, area) is some(reason) { return reason }
   for dump in site.dumps {
     if area.overlaps(dump.area) { return "overlaps the dump \"{dump.name}\"" }
   }
@@ -188,7 +210,7 @@ type Walls = buildings | buildings_and_dumps
 
 // Returns all that a person has to walk round.
 fn obstacles(site: Site, walls: Walls, spots: [Spot]) -> List<Rect> {
-  // `walls_nothing_in` is stated through this, so it mustn't leave anything out.
+  // The rules for ways out are stated through this, so it mustn't leave anything out.
   spec first_dump = site.buildings.size + spots.size
   claim result.size == first_dump + if walls is :buildings { 0 } else { site.dumps.size }
   claim every i, building in site.buildings { result[i] == building.area }
@@ -206,11 +228,7 @@ fn obstacles(site: Site, walls: Walls, spots: [Spot]) -> List<Rect> {
 }
 
 // Every place that has a way out past the walls has one as wide past all the containers too.
-pub spec fn walls_nothing_in(site: Site, spots: [Spot]) -> Bool {
-  keeps_ways_out(site, :buildings, spots) and keeps_ways_out(site, :buildings_and_dumps, spots)
-}
-
-spec fn keeps_ways_out(site: Site, walls: Walls, spots: [Spot]) -> Bool {
+spec fn leaves_wide_ways_out(site: Site, walls: Walls, spots: [Spot]) -> Bool {
   every place in site.places {
     if way_out.width(place.area, obstacles(site, walls, [])) is some(width) {
       way_out.exists(place.area, obstacles(site, walls, spots), width)
@@ -218,30 +236,24 @@ spec fn keeps_ways_out(site: Site, walls: Walls, spots: [Spot]) -> Bool {
   }
 }
 
-pub fn check_ways_out(site: Site, spots: [Spot]) {
-  claim succeeds == walls_nothing_in(site, spots)
+// A place that the walls alone shut in isn't blamed on the containers.
+fn check_ways_out(site: Site, walls: Walls, spots: [Spot]) {
+  claim succeeds == leaves_wide_ways_out(site, walls, spots)
 
-  shut_in =
-    walled_in_place(site, :buildings, spots) else walled_in_place(site, :buildings_and_dumps, spots)
-  if shut_in is some(name) {
-    fail BadInput { message: "the containers leave no way out from \"{name}\"" }
+  (fixed, everything) = (obstacles(site, walls, []), obstacles(site, walls, spots))
+  shut_in = site.places.first_where(place => {
+    way_out.width(place.area, fixed) is some(width)
+      and not way_out.exists(place.area, everything, width)
+  })
+
+  if shut_in is some(place) {
+    fail BadInput { message: "the containers leave no way out from \"{place.name}\"" }
   }
 }
 
-// Names a place that the containers shut in. One that the walls alone shut in doesn't count.
-fn walled_in_place(site: Site, walls: Walls, spots: [Spot]) -> Text? {
-  claim (result is none) == keeps_ways_out(site, walls, spots)
-
-  (fixed, everything) = (obstacles(site, walls, []), obstacles(site, walls, spots))
-  site.places.first_where(place => {
-    way_out.width(place.area, fixed) is some(width)
-      and not way_out.exists(place.area, everything, width)
-  })?.name
-}
-
 // Whatever widths are asked for, the containers never close the last gap that leads from a place,
-// nor the last that crosses no dump.
-pub spec fn seals_nothing(site: Site, spots: [Spot]) -> Bool {
+// nor the last that crosses no dump. This has no check, as it's proved from `leaves_wide_ways_out`.
+pub spec fn never_closes_last_gap(site: Site, spots: [Spot]) -> Bool {
   every walls: Walls {
     every place in site.places {
       if way_out.exists(place.area, obstacles(site, walls, []), 1) {
