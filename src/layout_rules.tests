@@ -1,5 +1,5 @@
 import ./fixtures { camp_json, facing, site_of, with_door }
-import ./input { BadInput }
+import ./layout { Layout }
 
 const door = `{"name": "door", "corners": [[23, 14], [26, 17]]}`
 
