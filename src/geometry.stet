@@ -38,9 +38,16 @@ pub fn Rect.clipped_to(self, frame: Rect) -> Rect {
 pub fn Rect.is_within(self, distance: Int, other: Rect) -> Bool {
   claim result == lie_within(distance, self, other)
 
-  east = max(max(@west, other.west) - min(@east, other.east), 0)
-  north = max(max(@south, other.south) - min(@north, other.north), 0)
+  east = space_between(@west, @east, other.west, other.east)
+  north = space_between(@south, @north, other.south, other.north)
   east * east + north * north <= distance * distance
+}
+
+// Returns the space between two stretches of one axis, in any unit, or 0 if they meet.
+pub fn space_between(start: Int, end: Int, other_start: Int, other_end: Int) -> Int {
+  claim result == gap(start, end, other_start, other_end)
+
+  max(max(start, other_start) - min(end, other_end), 0)
 }
 
 pub spec fn lie_within(distance: Int, a: Rect, b: Rect) -> Bool {
@@ -50,7 +57,7 @@ pub spec fn lie_within(distance: Int, a: Rect, b: Rect) -> Bool {
 }
 
 // The space between two stretches of one axis.
-spec fn gap(start: Int, end: Int, other_start: Int, other_end: Int) -> Int {
+pub spec fn gap(start: Int, end: Int, other_start: Int, other_end: Int) -> Int {
   max(max(start, other_start) - min(end, other_end), 0)
 }
 

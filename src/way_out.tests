@@ -200,3 +200,10 @@ test "a narrow place is left from wherever the walker fits, however far from its
   ends = [rect(-1000, 0, 0, 900), rect(5000, 0, 6000, 900)]
   expect exists(place, walls[..] + ends[..], 1000) == is_open
 }
+
+test "at exactly a distance, two rectangles are within it but no closer" {
+  (a, b) = (rect(0, 0, 1000, 1000), rect(1600, 1800, 2000, 2000))
+  expect a.is_within(1000, b) and not a.is_within(999, b)
+  expect not is_closer(1_000_000, FineRect(a), FineRect(b))
+  expect is_closer(1_000_001, FineRect(a), FineRect(b))
+}
