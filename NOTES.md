@@ -67,7 +67,6 @@
 - A container that `suggest` doesn't move may be outside the parking areas.
 - With `--lifts`, the progress on standard error is that of the search, before any container is put
   back.
-- Layouts that tie are listed in the order they were given.
 - `--out` never replaces an input. `--maps` replaces maps of the same name, and removes no others.
 - `dig_every_hours` is written without a point, so `24.0` is refused.
 - A station's three files can't be links that lead out of its folder.

@@ -3,6 +3,7 @@
 set -eu
 
 cp -R "$(dirname "$0")/../example" example
+readme="$(dirname "$0")/../README.md"
 
 # Runs a command, saves what it prints in the files out and err, and checks its exit code.
 expect_exit() {
@@ -20,7 +21,22 @@ expect_text() {
   grep -qF -- "$2" "$1" || { echo "expected '$2' in $1, but got: $(cat "$1")"; exit 1; }
 }
 
-expect_exit 0 "$PROGRAM" run example example/as-unloaded.csv
+# Runs a command that README.md shows, which must also show its output from the line that matches $1.
+expect_as_in_readme() {
+  first_line=$1
+  shift
+  expect_text "$readme" "    ./snowdrift $*"
+  expect_exit 0 "$PROGRAM" "$@"
+  sed -n "/$first_line/,\$ s/^./    &/p" out > shown
+  [ -s shown ]
+  if grep -vxFf "$readme" shown; then
+    echo "README.md doesn't show those lines of: $*"
+    exit 1
+  fi
+}
+
+expect_as_in_readme '^Digging' compare example example/as-unloaded.csv example/cargo-line.csv
+expect_as_in_readme '^Digging' run example example/as-unloaded.csv
 expect_text out 'Workshop door'
 
 # The printed balance of all nine storms adds up, but for the rounding of its five figures.
@@ -37,7 +53,7 @@ expect_text maps/storm-10.svg old
 expect_text maps/storm-09.svg '>Workshop door</text>'
 
 # What's suggested can be read back, and beats both of the example's layouts.
-expect_exit 0 "$PROGRAM" suggest example example/as-unloaded.csv --out better.csv
+expect_as_in_readme '^Tried' suggest example example/as-unloaded.csv --out better.csv
 expect_exit 0 "$PROGRAM" compare example example/as-unloaded.csv example/cargo-line.csv better.csv
 grep -q '^place  *better.csv  *example/cargo-line.csv  *example/as-unloaded.csv$' out
 
