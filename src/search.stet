@@ -78,6 +78,14 @@ pub fn improve(
   for done in 0..tries by round_size {
     invariant least == total_digging(best, storms) and least <= total_digging(start, storms)
 
+    // `best` is the start until a layout is kept, and from then on the last that was.
+    invariant identical(best, if kept.is_empty() { start } else { kept[kept.size - 1] })
+    invariant every each in kept {
+      identical(each.site, start.site) and is_worth_it(start, each, storms)
+    }
+
+    invariant kept.is_empty() or lifts.count(start.spots, kept[0].spots) <= 1
+
     candidates = moves_from(start.site, best.spots, min(round_size, tries - done), edit rng)
     tried += candidates.size
 
